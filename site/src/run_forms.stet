@@ -1,0 +1,48 @@
+// The form that starts a run.
+import editing { Draft }
+import widgets/dialog
+import ../../src/run { Details }
+import ../../src/runs
+import ./layout { Field }
+
+pub view NewRunDialog(on.close) {
+  var draft = Draft<Details>.blank()
+
+  <dialog.Dialog aria-label="Add a run" on.close={on.close()}>
+    <form
+      edits={edit @draft}
+      key={1}
+      on.submit={
+        _ = await Server.runs.start(form)
+        on.close()
+      }
+    >
+      <h2>"Add a run"</h2>
+      <DetailsFields details={edit @draft}/>
+      <footer>
+        <button type="button" on.click={on.close()}>"Cancel"</button>
+        <button class="primary">"Add to the board"</button>
+      </footer>
+    </form>
+  </dialog.Dialog>
+}
+
+view DetailsFields(edit details: Draft<Details>) {
+  <Field
+    label="Name"
+    value={edit @details.title}
+    placeholder="Fe(II) porphyrin, quintet"
+    required
+    autofocus
+  />
+  <Field
+    label="Method (optional)"
+    value={edit @details.method}
+    placeholder="CASSCF(8,11)/def2-TZVP"
+  />
+  <Field label="Running on (optional)" value={edit @details.place} placeholder="LUMI, job 4417302"/>
+  <div class="field-pair">
+    <Field label="Target error" value={edit @details.target} placeholder="1e-8" required/>
+    <Field label="Started" type="date" value={edit @details.started} required/>
+  </div>
+}

@@ -1,0 +1,40 @@
+import test_tabs { css }
+import time
+import server/scenarios { anonymous }
+import ../share/figure { figure }
+import ./account { joined }
+import ./board
+import ./main { play }
+
+// Scenes begin on Monday 2027-03-01, which is day 0.
+pub fn day(number: Int) -> time.Date {
+  time.Date { year: 2027, month: 3, day: 1 }.plus_days(number) else panic("that's too far off")
+}
+
+pub fn details(title: Str, started: Int = -14) -> Details {
+  Details { title, method: "", place: "", target: figure("1e-8"), started: day(started) }
+}
+
+test "a run that one researcher adds is on everyone's board" with scenarios, test_tabs {
+  play(() => {
+    tab = joined("aino").open_tab("/")
+    tab.click("New run")
+    tab.type("Name", "Ferrocene")
+    tab.type("Started", "2027-02-27")
+    tab.type("Target error", "0")
+    tab.click("Add to the board")
+    expect tab.has_text(css(".field-error"), "a figure above zero, such as 3.2e-5")
+    tab.type("Target error", "0,5D-07")
+    tab.click("Add to the board")
+    expect joined("bo").open_tab("/").texts(css("main li")) == ["Ferrocene, aino, 5×10⁻⁸"]
+  })
+}
+
+test "a run can't start in the future, and a visitor can't add or see one" with scenarios {
+  play(() => {
+    expect joined("aino").send(Server.runs.start(details("Ozone", started: 1))) fails e
+      and e.message == "That day hasn't come yet."
+    expect anonymous().send(Server.runs.start(details("Ozone"))) fails e and e.kind is :signed_out
+    expect anonymous().send(Server.board.running()) fails e and e.kind is :signed_out
+  })
+}

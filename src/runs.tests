@@ -1,15 +1,10 @@
 import test_tabs { css }
-import time
 import server/scenarios { anonymous }
 import ../share/figure { figure }
+import ../share/readings { day }
 import ./account { joined }
 import ./board
 import ./main { play }
-
-// Scenes begin on Monday 2027-03-01, which is day 0.
-pub fn day(number: Int) -> time.Date {
-  time.Date { year: 2027, month: 3, day: 1 }.plus_days(number) else panic("that's too far off")
-}
 
 pub fn details(title: Str, started: Int = -14) -> Details {
   Details { title, method: "", place: "", target: figure("1e-8"), started: day(started) }

@@ -1,6 +1,7 @@
 // These tests break each rule in `State.rules` on purpose. The mutations never do, so nothing else
 // would notice if a rule were weakened or removed.
-import ./runs { day, details }
+import ../share/readings { day }
+import ./runs { details }
 
 fn run_of(owner_id: Str) -> Run { Run { owner_id, details: details("Ozone") } }
 

@@ -1,0 +1,60 @@
+// The figures that a researcher jots down, oldest first.
+import time
+import ./figure { Figure }
+
+pub type Step = Int where 0 <= it <= 1_000_000_000_000, "Enter a step count from 0 to a trillion."
+pub type Note = Text where it.char_count() <= 200, "Keep the note to 200 characters."
+
+pub data Reading { step: Step, error: Figure, day: time.Date, note: Note = "" }
+
+// That's years of daily readings. A run's are saved and sent together, so there has to be a limit.
+pub const max_readings = 1_000
+
+pub type Readings = List<Reading> where it.size <= max_readings and are_in_order(it)
+
+pub fn are_in_order(readings: [Reading]) -> Bool {
+  claim result == every i in 1..readings.size {
+    readings[i - 1].step < readings[i].step and readings[i - 1].day <= readings[i].day
+  }
+
+  for i in 1..readings.size {
+    (earlier, later) = (readings[i - 1], readings[i])
+    if later.step <= earlier.step or later.day < earlier.day { return false }
+  }
+
+  true
+}
+
+// The position of the latest reading that set a new low.
+pub fn best_position(readings: [Reading]) -> Size? {
+  claim (result is none) == readings.is_empty()
+  claim if result is some(at) {
+    at < readings.size
+      and every i in 0..at { readings[at].error.value < readings[i].error.value }
+      and every i in at..readings.size { readings[at].error.value <= readings[i].error.value }
+  }
+
+  if readings.is_empty() { return none }
+  var best: Size = 0
+  for position, reading in readings {
+    if reading.error.value < readings[best].error.value { best = position }
+  }
+
+  best
+}
+
+pub fn best(readings: [Reading]) -> Reading? { readings[try best_position(readings)] }
+
+pub fn count_since_best(readings: [Reading]) -> Int {
+  readings.size - 1 - (best_position(readings) else return 0)
+}
+
+pub fn is_new_low(readings: [Reading], position: Size) -> Bool {
+  require position < readings.size
+
+  readings[..position].all(earlier => readings[position].error.value < earlier.error.value)
+}
+
+pub fn has_converged(readings: [Reading], target: Figure) -> Bool {
+  readings.last() is some(latest) and latest.error.value < target.value
+}

@@ -1,0 +1,71 @@
+// Which label a run's readings earn it.
+import time
+import ./figure { Figure }
+import ./readings { Reading, count_since_best, has_converged }
+
+pub table Label | title: Str {
+  improving     | "Improving"
+  swinging      | "Swinging"
+  stalled       | "Stalled"
+  unwatched     | "Unwatched"
+  converged     | "Converged"
+  stopped       | "Stopped"
+}
+
+pub const days_until_unwatched = 3
+
+// How many of the latest readings a trend is judged by.
+pub const window = 3
+
+// The label of a run that its owner hasn't stopped.
+pub fn label(readings: [Reading], target: Figure, today: time.Date) -> Label {
+  spec is_done = readings.size > 0 and readings[readings.size - 1].error.value < target.value
+  spec is_fresh =
+    readings.size > 0 and time.days_between(readings[readings.size - 1].day, today) <= 2
+  claim (result == :converged) == is_done
+  claim (result == :unwatched) == (not is_done and not is_fresh)
+  claim if is_fresh and not is_done { result == trend(readings) }
+
+  if has_converged(readings, target) { return :converged }
+  latest = readings.last() else return :unwatched
+  if time.days_between(latest.day, today) >= days_until_unwatched { return :unwatched }
+  trend(readings)
+}
+
+// What the figures say, however old they are.
+pub fn trend(readings: [Reading]) -> Label {
+  spec count = readings.size
+  spec is_stuck = count >= 3 and every i in count - 3..count { not sets_new_low(readings, i) }
+  claim (result == :improving) == not is_stuck
+  claim (result == :swinging) == (is_stuck and ends_in_zigzag(readings))
+  claim (result == :stalled) == (is_stuck and not ends_in_zigzag(readings))
+
+  // Nobody is told to give up on a run that has just had its best reading.
+  claim if count > 0 and sets_new_low(readings, count - 1) { result == :improving }
+
+  // A run whose error keeps climbing, or doesn't move, is never passed off as anything better.
+  claim if count >= 4
+      and every i in count - 3..count { readings[i - 1].error.value <= readings[i].error.value } {
+    result == :stalled
+  }
+
+  if count_since_best(readings) < window { return :improving }
+  first = readings[readings.size - 3].error.value
+  middle = readings[readings.size - 2].error.value
+  last = readings[readings.size - 1].error.value
+  is_peak = middle > first and middle > last
+  is_dip = middle < first and middle < last
+  if is_peak or is_dip { :swinging } else { :stalled }
+}
+
+// These two put the brief's words as plainly as possible, apart from the code that they check.
+spec fn sets_new_low(readings: [Reading], at: Int) -> Bool {
+  0 <= at < readings.size
+    and every i in 0..at { readings[at].error.value < readings[i].error.value }
+}
+
+spec fn ends_in_zigzag(readings: [Reading]) -> Bool {
+  [.., a, b, c] = readings else return false
+  (a.error.value < b.error.value and b.error.value > c.error.value)
+    or (a.error.value > b.error.value and b.error.value < c.error.value)
+}

@@ -1,16 +1,47 @@
 // What the whole lab can see of its runs.
-import server/backend { User }
+import time
+import server/backend { Now, User }
+import ../share/readings { Readings }
+import ../share/verdict { Label }
 import ./access
 import ./account
-import ./run { Details }
+import ./lab_time
+import ./run { Details, Run }
 import ./state { State }
 
-pub data RunSummary { key id: Text, owner: Text, details: Details }
+// A run as it stands `today`.
+pub data RunSummary {
+  key id: Text,
+  owner: Text,
+  is_mine: Bool,
+  details: Details,
+  readings: Readings,
+  today: time.Date,
+  label: Label,
+  days_without_best: Int,
+}
 
-export query running(user: User, db: State) -> List<RunSummary> {
-  access.runs(db, user).map(((id, run)) => RunSummary {
+export query today(_user: User, now: Now) -> time.Date { lab_time.day_of(now) }
+
+// Gives them in the order that they were added.
+export query running(user: User, db: State, now: Now) -> List<RunSummary> {
+  access.running(db, user).map(((id, run)) => summary(db, user, id, run, now))
+}
+
+export query one(user: User, db: State, now: Now, id: Text) -> RunSummary {
+  summary(db, user, id, access.run(db, user, id), now)
+}
+
+pub fn summary(db: State, user: User, id: Str, run: Run, now: Moment) -> RunSummary {
+  day = lab_time.day_of(now)
+  RunSummary {
     id,
     owner: account.name_of(db, run.owner_id),
+    is_mine: access.is_owner(user, run),
     details: run.details,
-  })
+    readings: run.readings,
+    today: day,
+    label: run.label(day),
+    days_without_best: run.days_without_best(day),
+  }
 }

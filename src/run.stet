@@ -1,6 +1,9 @@
 // A calculation, as it's saved.
 import time
+import server/store
 import ../share/figure { Figure }
+import ../share/readings { Readings, best, has_converged }
+import ../share/verdict { Label }
 
 // A form shows the message that follows each `where`.
 pub type Title = Text
@@ -17,4 +20,26 @@ pub data Details {
   started: time.Date,
 }
 
-pub data Run { owner_id: Text, details: Details }
+pub data Run { owner_id: Text, details: Details, readings: Readings = [] }
+
+pub type Stage = running | converged
+
+pub data RunIndexes { stage: store.Index<Text> }
+
+pub RunIndexes is store.Indexes<Text, Run> {
+  fn add_keys(edit self, _id: Text, run: Run) { @stage.add(run.stage().name) }
+}
+
+pub fn Run.stage(self) -> Stage {
+  if has_converged(@readings, @details.target) { :converged } else { :running }
+}
+
+pub fn Run.label(self, today: time.Date) -> Label {
+  verdict.label(@readings, @details.target, today)
+}
+
+// This counts up to today, and not to the latest reading, so silence doesn't stop the count. A run
+// with no readings counts from its start.
+pub fn Run.days_without_best(self, today: time.Date) -> Int {
+  time.days_between(best(@readings)?.day else @details.started, today)
+}

@@ -1,13 +1,24 @@
 import test_tabs { css }
-import server/scenarios { anonymous }
+import server/scenarios { TestClient, anonymous }
 import ../share/figure { figure }
-import ../share/readings { day }
+import ../share/readings { daily, day }
 import ./account { joined }
 import ./board
+import ./logbook
 import ./main { play }
 
 pub fn details(title: Str, started: Int = -14) -> Details {
   Details { title, method: "", place: "", target: figure("1e-8"), started: day(started) }
+}
+
+// Adds a run with one of `errors` for each day up to `ending`, and returns its id.
+pub fn run_with(owner: TestClient, title: Str, errors: Str, ending: Int = 0) -> Text {
+  id = owner.send(Server.runs.start(details(title)))
+  for reading in daily(errors, ending) {
+    owner.send(Server.logbook.record(id, reading.step, reading.error, reading.day))
+  }
+
+  id
 }
 
 test "a run that one researcher adds is on everyone's board" with scenarios, test_tabs {

@@ -3,8 +3,9 @@
 import server/members
 import server/saved_state
 import server/store
+import ./lab_time
 import ./roles { Role }
-import ./run { Run }
+import ./run { Run, RunIndexes }
 
 // A form shows the message that follows each `where`.
 pub type UserName = Text
@@ -13,7 +14,7 @@ pub type UserName = Text
 pub type State {
   // By user id. Show these to others, and not email addresses.
   pub names: store.Table<Text, UserName> = store.Table(),
-  pub runs: store.Table<Text, Run> = store.Table(),  // by id
+  pub runs: store.Table<Text, Run, store.InMemory, RunIndexes> = store.Table(),  // by id
 }
 
 pub State is store.Tables
@@ -51,5 +52,18 @@ pub State is saved_state.Stored {
       and runs.all_new_values(before.runs, run => run.owner_id, id => id == tx.user_id)
     kept_owners = tx.keeps_rule("only its owner can start, change or stop a run", only_own_runs)
     proved require kept_owners
+
+    today = lab_time.day_of(tx.now)
+    has_possible_days = runs.all_changes(before.runs, (_, _, changed) => {
+      run = changed else return true
+      started = run.details.started
+      started <= today and run.readings.all(reading => started <= reading.day <= today)
+    })
+
+    tx.guard_rule(
+      "a reading is dated between its run's start and today",
+      has_possible_days,
+      message: "One of this run's dates is in the future, or before its start.",
+    )
   }
 }

@@ -1,6 +1,6 @@
 // These tests break each rule in `State.rules` on purpose. The mutations never do, so nothing else
 // would notice if a rule were weakened or removed.
-import ../share/readings { day }
+import ../share/readings { daily, day }
 import ./runs { details }
 
 fn run_of(owner_id: Str) -> Run { Run { owner_id, details: details("Ozone") } }
@@ -29,4 +29,10 @@ test "only its owner can start, change or remove a run, whatever anyone's role" 
   expect not is_allowed("bo", role, current => current.runs.put("2", run_of("ann")))
   expect not is_allowed("bo", role, current => current.runs.remove("1"))
   expect not is_allowed(each("ann", "bo"), role, current => current.runs.put("1", run_of("bo")))
+}
+
+test "a reading is dated between its run's start and today" {
+  (ending, is_possible) = each((1, false), (0, true), (-13, true), (-14, false))
+  changed = Run { ..run_of("ann"), readings: daily("5 4", ending) }
+  expect is_allowed("ann", current => current.runs.put("1", changed)) == is_possible
 }

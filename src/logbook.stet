@@ -1,0 +1,81 @@
+// What an owner does to a run's readings.
+import calls
+import time
+import server/backend { Tx }
+import ../share/figure { Figure }
+import ../share/readings { Note, Reading, Readings, Step, max_readings }
+import ./access
+import ./lab_time
+import ./run { Run }
+import ./state { State }
+
+// A reading with no `day` is today's.
+export mutation record(
+  edit db: State,
+  edit tx: Tx,
+  id: Text,
+  step: Step,
+  error: Figure,
+  day: time.Date? = none,
+  note: Note = "",
+) {
+  var run = access.own_run(db, tx, id)
+  today = lab_time.day_of(tx.now)
+  run.readings = with_reading(run, Reading { step, error, day: day else today, note }, today)
+  db.runs.put(id, run)
+}
+
+fn with_reading(run: Run, reading: Reading, today: time.Date) -> Readings {
+  // The rules would all hold if every reading were refused, so this says just when one is taken.
+  claim succeeds
+    == (run.stage() == :running
+      and run.readings.size < 1_000
+      and run.details.started <= reading.day <= today
+      and if run.readings.last() is some(latest) {
+        latest.step < reading.step and latest.day <= reading.day
+      })
+
+  claim if succeeds { result == run.readings + [reading] }
+
+  check_running(run)
+  if run.readings.size >= max_readings {
+    fail calls.invalid("A run can have at most 1,000 readings. Go on with it as a new run.")
+  }
+
+  check_day(run, reading.day, today)
+  if run.readings.last() is some(previous) { check_follows(reading, previous) }
+  run.readings + [reading]
+}
+
+pub fn check_running(run: Run) {
+  match run.stage() {
+    :running => {}
+    :converged => fail calls.invalid("This run has already converged.")
+  }
+}
+
+fn check_day(run: Run, day: time.Date, today: time.Date) {
+  if day > today {
+    fail calls.invalid("That day hasn't come yet.", field: "day")
+  }
+
+  if day < run.details.started {
+    fail calls.invalid("The run only started on {run.details.started}.", field: "day")
+  }
+}
+
+fn check_follows(reading: Reading, previous: Reading) {
+  if reading.step <= previous.step {
+    fail calls.invalid(
+      "Steps must rise. The reading before is at step {previous.step}.",
+      field: "step",
+    )
+  }
+
+  if reading.day < previous.day {
+    fail calls.invalid(
+      "Dates can't go back. The reading before is from {previous.day}.",
+      field: "day",
+    )
+  }
+}

@@ -3,6 +3,16 @@
 /* The build works out the page's colors from this one. `stet doc PAGE-PARTS.look` has the other settings, and the classes. */
 @palette { color: #1d4f9c; gray: cool }
 
+/* A label's color, for whatever is drawn inside. */
+.is-improving { --label: light-dark(#0b7552, #4cd3a0) }
+.is-swinging { --label: light-dark(#9c5700, #f2b24c) }
+.is-stalled { --label: light-dark(#bb2540, #ff8a9b) }
+.is-unwatched { --label: light-dark(#665a99, #b4a9e6) }
+.is-converged { --label: var(--primary-text) }
+.is-stopped { --label: var(--muted-foreground) }
+.label-badge { border-color: transparent; color: var(--label); background: color-mix(in srgb, var(--label) 11%, var(--card)) }
+
+.run-cards { display: grid; grid-template-columns: repeat(auto-fill, minmax(min(20rem, 100%), 1fr)); gap: 1rem; padding: 0; list-style: none }
 .columns { align-items: start }
 .field-pair { display: grid; grid-template-columns: repeat(2, minmax(0, 1fr)); gap: 0.75rem }
 

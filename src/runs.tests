@@ -32,7 +32,11 @@ test "a run that one researcher adds is on everyone's board" with scenarios, tes
     expect tab.has_text(css(".field-error"), "a figure above zero, such as 3.2e-5")
     tab.type("Target error", "0,5D-07")
     tab.click("Add to the board")
-    expect joined("bo").open_tab("/").texts(css("main li")) == ["Ferrocene, aino, 5×10⁻⁸"]
+    bo = joined("bo")
+    expect bo.open_tab("/").is_visible("No readings yet. It started 2 days ago.")
+    added = copy bo.send(Server.board.running())[0]
+    expect (added.owner, added.details.title, added.details.target)
+      == ("aino", "Ferrocene", figure("5e-8"))
   })
 }
 

@@ -1,21 +1,59 @@
 // Every run that's still going.
-import ../../src/board
+import text_search
+import ../../share/verdict { Label }
+import ../../src/board { RunSummary }
+import ./labels { LabelIcon }
 import ./layout { Shell }
-import ./run_forms { NewRunDialog }
+import ./run_card { RunCard }
+import ./run_forms { NewRunButton }
 
-view BoardScreen() at "/" in Shell {
+const running_labels: [Label] = [:improving, :swinging, :stalled, :unwatched]
+
+view BoardScreen(edit only: Label? = none, edit search: Text = "") at "/" in Shell {
   live runs = await Server.board.running()
-  var is_adding = false
+  live found = @runs.filter(run => is_match(run, @search))
+  live shown = @found.filter(run => @only is none or @only == run.label)
 
-  <title>"Board"</title>
+  <title>"Lab board"</title>
   <header>
-    <h1>"Lab board"</h1>
-    <button class="primary" on.click={@is_adding = true}>"New run"</button>
+    <hgroup>
+      <h1>"Lab board"</h1>
+      <p>"{@runs.size.with_noun("calculation", "calculations")} running"</p>
+    </hgroup>
+    <div class="search">
+      <input
+        type="search"
+        aria-label="Search"
+        placeholder="Run, owner or method"
+        value={edit @search}
+      />
+    </div>
+    <NewRunButton/>
   </header>
-  if @is_adding { <NewRunDialog on.close={@is_adding = false}/> }
-  <ul class="list">
-    for run in @runs {
-      <li>"{run.details.title}, {run.owner}, {run.details.target.pretty()}"</li>
+  <div class="tallies" role="group" aria-label="Show one label">
+    for label in running_labels key label {
+      <button
+        class="plain tally is-{label.name}"
+        aria-pressed={@only == label}
+        on.click={@only = if @only == label { none } else { label }}
+      >
+        <strong>"{@found.count(run => run.label == label)}"</strong>
+        <span>{label.title}</span>
+        <LabelIcon label={label}/>
+      </button>
     }
+  </div>
+  if @runs.is_empty() {
+    <p class="empty">"Nothing is running. Add a run, and then enter its figures once a day."</p>
+  } else if @shown.is_empty() {
+    <p class="empty">"No run matches."</p>
+  }
+  <ul class="run-cards">
+    for run in @shown { <RunCard run={run}/> }
   </ul>
+}
+
+fn is_match(run: RunSummary, search: Str) -> Bool {
+  about: Text = "{run.details.title} {run.owner} {run.details.method} {run.details.place}"
+  search.words().all(word => text_search.contains(about, word))
 }

@@ -1,12 +1,25 @@
 // The form that starts a run.
 import editing { Draft }
+import icons { Icon }
+import time
 import widgets/dialog
+import ../../src/board
 import ../../src/run { Details }
 import ../../src/runs
 import ./layout { Field }
 
-pub view NewRunDialog(on.close) {
-  var draft = Draft<Details>.blank()
+pub view NewRunButton() {
+  live today = Server.board.today()
+  var is_open = false
+
+  <button class="primary" on.click={@is_open = true}><Icon name={icons.plus}/>"New run"</button>
+  if @is_open and @today is some(today) {
+    <NewRunDialog today={today} on.close={@is_open = false}/>
+  }
+}
+
+view NewRunDialog(today: time.Date, on.close) {
+  var draft = Draft<Details>.blank().preset((edit new) => new.started.set(today))
 
   <dialog.Dialog aria-label="Add a run" on.close={on.close()}>
     <form

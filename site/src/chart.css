@@ -1,0 +1,20 @@
+.chart { height: 10.5rem; padding: 0.25rem 0 1.4rem 2.25rem; font-size: 0.72rem; color: var(--muted-foreground) }
+.plot { position: relative; height: 100% }
+.plot > * { position: absolute }
+
+svg { inset: 0; width: 100%; height: 100%; overflow: visible }
+line { stroke: var(--label); stroke-width: 2; stroke-linecap: round; vector-effect: non-scaling-stroke }
+
+.judged { inset-block: 0; right: 0; border-radius: 0.3rem; background: color-mix(in srgb, var(--label) 10%, transparent) }
+.error-tick { inset-inline: 0; border-top: 1px solid color-mix(in srgb, var(--border) 70%, transparent) }
+.error-tick span { position: absolute; right: calc(100% + 0.4rem); translate: 0 -50%; white-space: nowrap }
+.step-tick { top: calc(100% + 0.2rem); translate: -50% }
+.target { inset-inline: 0; border-top: 1.5px dashed var(--primary-text); color: var(--primary-text) }
+.target span { position: absolute; bottom: 0.1rem; left: 0.2rem }
+
+.dot { width: 0.8em; height: 0.8em; border: 2px solid var(--label); border-radius: 50%; background: var(--card) }
+.dot.new-low { background: var(--label) }
+.plot > .dot { translate: -50% -50% }
+
+/* This gives the pointer more to aim at. */
+.plot > .dot::after { content: ""; position: absolute; inset: -0.7rem }

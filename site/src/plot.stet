@@ -1,0 +1,82 @@
+// Where things go on a chart: steps across, and the error down a log scale. Every position is a
+// percentage, from the left or from the top.
+import ../../share/figure { Figure, power_of_ten }
+import ../../share/readings { Reading, is_new_low }
+
+pub data Point { x: F64, y: F64, reading: Reading, is_new_low: Bool }
+pub data Tick { at: F64, key label: Text }
+
+pub data Plot {
+  points: List<Point> = [],
+  target_y: F64? = none,
+  error_ticks: List<Tick> = [],
+  step_ticks: List<Tick> = [],
+}
+
+// The share of each edge that's left empty, so that no point is cut off.
+const margin = 5.0
+
+const most_error_ticks = 8
+const least_step_tick_gap = 14.0
+
+// Plots the readings from position `from` on, with room for `target` if there is one.
+pub fn Plot.new(readings: [Reading], from: Size, target: Figure?) -> Plot {
+  if from >= readings.size { return Plot {} }
+
+  var figures = readings[from..].map(reading => reading.error)
+  if target is some(figure) { figures.push(figure) }
+  figures.sort_with((a, b) => a.value < b.value)
+  (lowest, highest) = (figures[0], figures[figures.size - 1])
+  down = Scale { first: highest.value.log10(), last: lowest.value.log10() }
+  across = Scale { first: F64(readings[from].step), last: F64(readings[readings.size - 1].step) }
+
+  var points = List<Point>()
+  for position in from..readings.size {
+    reading = readings[position]
+    (x, y) = (across.place(F64(reading.step)), down.place(reading.error.value.log10()))
+    points.push(Point { x, y, reading, is_new_low: is_new_low(readings, position) })
+  }
+
+  Plot {
+    target_y: target.map(figure => down.place(figure.value.log10())),
+    error_ticks: error_ticks(down, lowest, highest),
+    step_ticks: step_ticks(points),
+    points,
+  }
+}
+
+data Scale { first: F64, last: F64 }
+
+fn Scale.place(self, value: F64) -> F64 {
+  if @first == @last { return 50.0 }
+  (margin + (100.0 - 2.0 * margin) * (value - @first) / (@last - @first)).round_to(2)
+}
+
+// Marks the powers of ten, or just the two ends if the range is too narrow to hold two powers.
+fn error_ticks(scale: Scale, lowest: Figure, highest: Figure) -> List<Tick> {
+  top = scale.first.floor().to_int_clamped(-30, 30)
+  bottom = scale.last.ceil().to_int_clamped(-30, 30)
+  if top <= bottom {
+    ends: List<Figure> = if lowest == highest { [lowest] } else { [lowest, highest] }
+    return ends.map(end => Tick { at: scale.place(end.value.log10()), label: end.pretty() })
+  }
+
+  stride = (top - bottom + 1).ceil_div(most_error_ticks)
+  var ticks = List<Tick>()
+  for exponent in bottom..=top by stride {
+    ticks.push(Tick { at: scale.place(F64(exponent)), label: power_of_ten(exponent) })
+  }
+
+  ticks
+}
+
+// Marks the readings' own steps, from the latest back, and skips any that would be crowded.
+fn step_ticks(points: [Point]) -> List<Tick> {
+  var ticks = List<Tick>()
+  for point in reverse points {
+    if ticks.last() is some(next) and next.at - point.x < least_step_tick_gap { continue }
+    ticks.push(Tick { at: point.x, label: "{point.reading.step}" })
+  }
+
+  ticks.reversed()
+}

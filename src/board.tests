@@ -1,0 +1,58 @@
+import test_tabs { css }
+import server/scenarios { TestClient, becomes_true }
+import ../share/figure { figure }
+import ./account { joined }
+import ./logbook
+import ./main { play }
+import ./runs { run_with }
+
+with scenarios, test_tabs
+
+// Their days without a new best are 0, 3, 4, 6 and 5, and the last run has converged.
+pub fn fill_lab(aino: TestClient, bo: TestClient) {
+  _ = run_with(aino, "Ozone", "1e-2 1e-3 1e-5")
+  _ = run_with(aino, "Ferrocene", "1e-4 3e-4 2e-4 3e-4")
+  _ = run_with(bo, "Caffeine", "1e-3 2e-3 3e-3 4e-3", ending: -1)
+  _ = run_with(bo, "Benzene", "5 4 6", ending: -5)
+  _ = run_with(aino, "Water", "2 2 2 2 2 2")
+  _ = run_with(bo, "Helium", "1e-3 1e-9")
+}
+
+test "the board shows each running calculation's label and figures" {
+  play(() => {
+    (aino, bo) = (joined("aino"), joined("bo"))
+    fill_lab(aino, bo)
+    tab = bo.open_tab("/")
+    expect tab.is_visible("5 calculations running")
+    expect tab.texts(css(".tally strong")) == ["1", "1", "2", "1"]
+    expect tab.texts(css(".run-card h2")) == ["Ozone", "Ferrocene", "Caffeine", "Benzene", "Water"]
+    expect tab.texts(css(".label-badge"))
+      == ["Improving", "Swinging", "Stalled", "Unwatched", "Stalled"]
+
+    tab.click(css(".tally.is-stalled"))
+    expect tab.texts(css(".run-card h2")) == ["Caffeine", "Water"]
+    tab.type("Search", "BO")
+    expect tab.texts(css(".run-card dt")) == ["Latest, yesterday", "Best, 4 days ago"]
+    expect tab.texts(css(".run-card dd")) == ["4×10⁻³", "1×10⁻³"]
+    tab.type("Search", "xenon")
+    expect tab.is_visible("No run matches.")
+  })
+}
+
+test "an open board follows other people's readings, and draws them" {
+  play(() => {
+    (aino, tab) = (joined("aino"), joined("bo").open_tab("/"))
+    expect tab.has_text(css(".empty"), "Nothing is running.")
+    id = run_with(aino, "Ozone", "1e-5 1e-2 1e-4")
+    aino.send(Server.logbook.record(id, 400, figure("1e-3")))
+    expect becomes_true(5s, () => tab.texts(css(".label-badge")) == ["Swinging"])
+    expect tab.count(css(".dot")) == 4 and tab.count(css(".dot.new-low")) == 1
+    expect tab.attribute(css(".dot.new-low"), "style") == "left: 5%; top: 50%;"
+    expect tab.attribute(css(".target"), "style") == "top: 95%;"
+    expect tab.attribute(css(".judged"), "style") == "left: 32.5%;"
+    last_line = ["x1", "y1", "x2", "y2"].map(
+      name => tab.attribute(css(".plot line:last-child"), name) else ""
+    )
+    expect last_line == ["65", "35", "95", "20"]
+  })
+}

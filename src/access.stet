@@ -12,6 +12,10 @@ pub fn running(db: State, _user: User) -> List<(Text, Run)> {
   db.runs.all_with_key(it => it.stage, Stage.running.name).to_list()
 }
 
+pub fn own_runs(db: State, user: User) -> List<(Text, Run)> {
+  db.runs.all_with_key(it => it.owner, user.id).to_list()
+}
+
 pub fn run(db: State, _user: User, id: Str) -> Run { find_run(db, id) }
 
 pub fn is_owner(user: User, saved: Run) -> Bool { saved.owner_id == user.id }

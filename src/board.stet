@@ -28,6 +28,18 @@ export query running(user: User, db: State, now: Now) -> List<RunSummary> {
   access.running(db, user).map(((id, run)) => summary(db, user, id, run, now))
 }
 
+// The user's running calculations, and any that converged today. Otherwise a mistyped exponent
+// would make a run vanish from under their hands.
+export query mine(user: User, db: State, now: Now) -> List<RunSummary> {
+  day = lab_time.day_of(now)
+  current = access.own_runs(db, user).filter(((_, run)) => match run.stage() {
+    :running => true
+    :converged => run.readings.last()?.day == day
+  })
+
+  current.map(((id, run)) => summary(db, user, id, run, now))
+}
+
 export query one(user: User, db: State, now: Now, id: Text) -> RunSummary {
   summary(db, user, id, access.run(db, user, id), now)
 }

@@ -1,4 +1,5 @@
 import tasks
+import test_tabs { BrowserTab, css }
 import server/scenarios { TestClient, kill, start, wait }
 import ../share/figure { figure }
 import ../share/readings { day }
@@ -101,4 +102,73 @@ test "a run that's full says so" {
   full = Run { owner_id: "aino", details: runs.details("Ozone"), readings }
   expect with_reading(full, Reading { ..readings[0], step: 5_000 }, day(0)) fails e
     and e.message.contains("at most 1,000 readings")
+}
+
+// ## Through the page
+
+fn enter(tab: BrowserTab, step: Str, error: Str) {
+  tab.type("Step count", step)
+  tab.type("Error", error)
+}
+
+test "a researcher sees what a reading will do, and then records it" with test_tabs {
+  play(() => {
+    aino = joined("aino")
+    _ = (run_with(aino, "Ozone", "1e-4 3e-4 2e-4", ending: -1), run_with(joined("bo"), "Neon", "5"))
+    tab = aino.open_tab("/mine")
+    expect tab.texts(css(".run-card h2")) == ["Ozone"]
+      and tab.is_visible("1 run needs today's reading")
+    enter(tab, "400", "0,00009")
+    expect tab.is_visible("9×10⁻⁵ is a new low. The run will be labeled improving.")
+    enter(tab, "400", "0.25D-03")
+    expect tab.is_visible("2.5×10⁻⁴ is no new low. The run will be labeled swinging.")
+    tab.click("Record")
+    expect tab.texts(css(".label-badge")) == ["Swinging"] and tab.value("Error") == ""
+    expect tab.is_visible("Today's reading is in") and tab.is_visible("Nothing more to enter today")
+  })
+}
+
+test "a step that doesn't rise is explained at its field, and the typing stays" with test_tabs {
+  play(() => {
+    aino = joined("aino")
+    id = run_with(aino, "Ozone", "5", ending: -2)
+    tab = aino.open_tab("/mine")
+    enter(tab, "100", "4")
+    tab.click("Add a note or an earlier date")
+    tab.type("Note", "More damping")
+    tab.type("Date, if not today", "2027-02-28")
+    tab.click("Record")
+    expect tab.texts(css(".field-error")) == ["Steps must rise. The reading before is at step 100."]
+    tab.type("Step count", "101")
+    tab.click("Record")
+    expect aino.send(Server.board.one(id)).readings.last()
+      == Reading { step: 101, error: figure("4"), day: day(-1), note: "More damping" }
+    expect tab.is_visible("Today's reading is due")
+  })
+}
+
+test "a reading is recorded once, whatever the network does" with test_tabs {
+  play(() => {
+    aino = joined("aino")
+    id = run_with(aino, "Ozone", "5")
+    tab = aino.open_tab("/mine")
+    enter(tab, "200", "4")
+    tab.set_network(each(:lost_request(1), :lost_reply(1), :repeat(5s)))
+    tab.click("Record")
+    wait(45s)
+    expect steps_of(aino, id) == [100, 200]
+    expect tab.value("Error") == "" and tab.count(css(".field-error")) == 0
+  })
+}
+
+test "a run that converges stays among its owner's for the rest of that day" with test_tabs {
+  play(() => {
+    aino = joined("aino")
+    _ = (run_with(aino, "Ozone", "5"), run_with(aino, "Neon", "1e-9", ending: -1))
+    tab = aino.open_tab("/mine")
+    enter(tab, "200", "9e-9")
+    tab.click("Record")
+    expect tab.texts(css(".run-card h2")) == ["Ozone"]
+    expect tab.is_visible("It has reached its target.") and not tab.is_visible("Record")
+  })
 }

@@ -24,10 +24,13 @@ pub data Run { owner_id: Text, details: Details, readings: Readings = [] }
 
 pub type Stage = running | converged
 
-pub data RunIndexes { stage: store.Index<Text> }
+pub data RunIndexes { stage: store.Index<Text>, owner: store.Index<Text> }
 
 pub RunIndexes is store.Indexes<Text, Run> {
-  fn add_keys(edit self, _id: Text, run: Run) { @stage.add(run.stage().name) }
+  fn add_keys(edit self, _id: Text, run: Run) {
+    @stage.add(run.stage().name)
+    @owner.add(run.owner_id)
+  }
 }
 
 pub fn Run.stage(self) -> Stage {

@@ -40,6 +40,9 @@ pub view Shell(children: view()) in Layout {
         <a href="/" aria-current={if @section == "" { "page" }}>
           <Icon name={icons.layout_grid}/>"Board"
         </a>
+        <a href="/mine" aria-current={if @section == "mine" { "page" }}>
+          <Icon name={icons.notebook_pen}/>"My runs"
+        </a>
       </nav>
       <div class="row">
         <menus.Menu class="ghost" aria-label="Account menu">

@@ -12,6 +12,8 @@ pub table Label | title: Str {
   stopped       | "Stopped"
 }
 
+pub fn Label.is_running(self) -> Bool { self is not (:converged | :stopped) }
+
 pub const days_until_unwatched = 3
 
 // How many of the latest readings a trend is judged by.

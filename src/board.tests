@@ -1,4 +1,4 @@
-import test_tabs { css }
+import test_tabs { BrowserTab, css }
 import server/scenarios { TestClient, becomes_true }
 import ../share/figure { figure }
 import ./account { joined }
@@ -55,4 +55,30 @@ test "an open board follows other people's readings, and draws them" {
     )
     expect last_line == ["65", "35", "95", "20"]
   })
+}
+
+test "a run's screen explains its label, and lists and exports its readings" {
+  play(() => {
+    id = run_with(joined("aino"), "Ozone", "1e-2 2e-4 9e-4 9e-4 3e-4 1e-3", ending: -3)
+    tab = joined("bo").open_tab("/")
+    tab.click("Ozone")
+    expect tab.address() == "/runs/{id}" and not tab.is_visible("Record")
+    expect tab.is_visible("No reading for 3 days. It was swinging when last seen.")
+    expect tab.texts(css(".stats dd"))
+      == ["1×10⁻³", "step 600, 3 days ago", "2×10⁻⁴", "step 200", "1×10⁻⁸", "7 days", "4 readings"]
+    expect column(tab, 2) == ["600", "500", "400", "300", "200", "100"]
+    expect column(tab, 3) == ["1×10⁻³", "3×10⁻⁴", "9×10⁻⁴", "9×10⁻⁴", "2×10⁻⁴", "1×10⁻²"]
+    expect column(tab, 4) == ["↑ Up", "↓ Down", "→ Level", "↑ Up", "↓ New low", "First"]
+
+    tab.click("Close-up")
+    expect tab.texts(css(".step-tick")) == ["300", "400", "500", "600"]
+    expect tab.texts(css(".error-tick")) == ["3×10⁻⁴", "1×10⁻³"]
+
+    tab.click("Download CSV")
+    expect tab.downloads()[0].text().contains("2027-02-22,200,2e-4,")
+  })
+}
+
+pub fn column(tab: BrowserTab, number: Int) -> List<Text> {
+  tab.texts(css("tbody tr > :nth-child({number})"))
 }

@@ -7,8 +7,6 @@ import ./layout { Shell }
 import ./run_card { RunCard }
 import ./run_forms { NewRunButton }
 
-const running_labels: [Label] = [:improving, :swinging, :stalled, :unwatched]
-
 view BoardScreen(edit only: Label? = none, edit search: Text = "") at "/" in Shell {
   live runs = await Server.board.running()
   live found = @runs.filter(run => is_match(run, @search))
@@ -31,7 +29,7 @@ view BoardScreen(edit only: Label? = none, edit search: Text = "") at "/" in She
     <NewRunButton/>
   </header>
   <div class="tallies" role="group" aria-label="Show one label">
-    for label in running_labels key label {
+    for label in Label.all.filter(it => it.is_running()) key label {
       <button
         class="plain tally is-{label.name}"
         aria-pressed={@only == label}

@@ -1,4 +1,5 @@
 .chart { height: 10.5rem; padding: 0.25rem 0 1.4rem 2.25rem; font-size: 0.72rem; color: var(--muted-foreground) }
+.chart.large { height: 19rem; padding-left: 4rem; font-size: 0.8rem }
 .plot { position: relative; height: 100% }
 .plot > * { position: absolute }
 
@@ -18,3 +19,7 @@ line { stroke: var(--label); stroke-width: 2; stroke-linecap: round; vector-effe
 
 /* This gives the pointer more to aim at. */
 .plot > .dot::after { content: ""; position: absolute; inset: -0.7rem }
+
+.key { display: flex; flex-wrap: wrap; justify-content: center; gap: 0.25rem 1.25rem; padding: 0; font-size: 0.8rem; color: var(--muted-foreground) }
+.key li { display: flex; align-items: center; gap: 0.4rem; margin: 0 }
+.key .judged { width: 1.3rem; height: 0.9rem }

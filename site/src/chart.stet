@@ -4,8 +4,8 @@ import locale
 import ../../share/verdict { window }
 import ./plot { Plot, Point }
 
-pub view Chart(plot: Plot, label: Str, ...div) {
-  <div class="chart" role="img" aria-label={label} ...>
+pub view Chart(plot: Plot, label: Str, is_large: Bool = false) {
+  <div class="chart" role="img" aria-label={label} class.large={is_large}>
     <div class="plot">
       if plot.points.size > window {
         <div class="judged" style.left="{plot.points[plot.points.size - window].x - 2.5}%"></div>
@@ -28,6 +28,14 @@ pub view Chart(plot: Plot, label: Str, ...div) {
       for point in plot.points key point.reading.step { <Dot point={point}/> }
     </div>
   </div>
+}
+
+pub view ChartKey() {
+  <ul class="key">
+    <li><i class="dot new-low"></i>"New low"</li>
+    <li><i class="dot"></i>"No new low"</li>
+    <li><i class="judged"></i>"Last three readings"</li>
+  </ul>
 }
 
 view Dot(point: Point) {

@@ -1,0 +1,79 @@
+// A run's readings, newest first.
+import browser
+import csv
+import fields
+import icons { Icon }
+import time
+import extra/data_table
+import ../../share/figure { Figure }
+import ../../share/readings { Reading, is_new_low }
+import ../../src/board { RunSummary }
+
+table Move | title: Str {
+  first    | "First"
+  new_low  | "↓ New low"
+  down     | "↓ Down"
+  level    | "→ Level"
+  up       | "↑ Up"
+}
+
+// The column of errors sorts by `magnitude`, since a Figure would sort as its text does.
+data Row { step: Int, day: time.Date, error: Figure, magnitude: F64, move: Move, note: Text }
+
+pub Row is fields.Fields
+
+pub view ReadingsTable(run: RunSummary) {
+  live rows = List.filled_by(run.readings.size, position => row_at(run.readings, position))
+  live columns = [
+    data_table.column("day", "Date", sortable: false),
+    data_table.column("step", "Step"),
+    data_table.column("magnitude", "Error figure"),
+    data_table.column("move", "Change", sortable: false),
+    data_table.column("note", "Notes", sortable: false, cell_class: "wrap"),
+  ]
+  live table = data_table.table(@rows, row => "{row.step}", @columns, default_sort: "-step")
+
+  <div class="row">
+    <h2>"Readings"</h2>
+    <button
+      class="ghost small end"
+      on.click={Files.download(File([as_csv(run.readings)], "{run.details.title}.csv"))}
+    >
+      <Icon name={icons.download}/>"Download CSV"
+    </button>
+  </div>
+  <data_table.Table table={@table} label="Readings">
+    view cell(row, field) {
+      match field {
+        "step" => "{row.step}"
+        "magnitude" => "{row.error.pretty()}"
+        "move" => <span class.success={row.move is :new_low}>{row.move.title}</span>
+        else => "{@table.cell_text(row, field)}"
+      }
+    }
+  </data_table.Table>
+  if @rows.size > 25 { <data_table.Footer table={@table}/> }
+}
+
+fn row_at(readings: [Reading], position: Size) -> Row {
+  Reading { step, day, error, note } = readings[position]
+  Row { step, day, error, magnitude: error.value, move: move_at(readings, position), note }
+}
+
+fn move_at(readings: [Reading], position: Size) -> Move {
+  if position == 0 { return :first }
+  if is_new_low(readings, position) { return :new_low }
+  (before, after) = (readings[position - 1].error.value, readings[position].error.value)
+  if after < before { :down } else if after > before { :up } else { :level }
+}
+
+fn as_csv(readings: [Reading]) -> Text {
+  var sheet = csv.Writer.for_people(',', [:general, :general, :general, :words])
+  sheet.write_row(["date", "step", "error", "note"])
+  for it in readings {
+    sheet.write_row(["{it.day}", "{it.step}", "{it.error}", it.note])
+  }
+
+  // Without the byte-order mark, Excel garbles ä and ö.
+  "\u{feff}{sheet.take_text()}"
+}

@@ -1,0 +1,93 @@
+// All about one run.
+import locale
+import time
+import ../../share/readings { best, count_since_best }
+import ../../share/verdict { window }
+import ../../src/board { RunSummary }
+import ./chart { Chart, ChartKey }
+import ./labels { LabelBadge, days, days_ago, reason }
+import ./layout { Shell }
+import ./plot { Plot }
+import ./reading_form { ReadingForm }
+import ./readings_table { ReadingsTable }
+import ./run_card { byline }
+
+view RunScreen(id: Text) at "/runs/{id}" in Shell {
+  live run = await Server.board.one(id)
+  live details = @run.details
+
+  <title>{@details.title}</title>
+  <header>
+    <hgroup>
+      <h1>{@details.title}</h1>
+      started: Text = "started {locale.date(@details.started)}"
+      <p>{byline([@run.owner, @details.method, @details.place, started])}</p>
+    </hgroup>
+  </header>
+  <p class="verdict"><LabelBadge label={@run.label}/><span>{reason(@run)}</span></p>
+  <div class="run-parts is-{@run.label.name}">
+    <div class="stack">
+      <Figures run={@run}/>
+      if not @run.readings.is_empty() {
+        <ChartCard run={@run}/>
+        <ReadingsTable run={@run}/>
+      }
+    </div>
+    <div class="stack beside">
+      if @run.is_mine and @run.label.is_running() {
+        <div class="card stack">
+          <h2>"New reading"</h2>
+          <ReadingForm run={@run} key={id}/>
+        </div>
+      }
+    </div>
+  </div>
+}
+
+view Figures(run: RunSummary) {
+  <dl class="stats">
+    if run.readings.last() is some(latest) and best(run.readings) is some(lowest) {
+      <div>
+        <dt>"Latest"</dt>
+        <dd>{latest.error.pretty()}</dd>
+        <dd>"step {latest.step}, {days_ago(time.days_between(latest.day, run.today))}"</dd>
+      </div>
+      <div><dt>"Best"</dt><dd>{lowest.error.pretty()}</dd><dd>"step {lowest.step}"</dd></div>
+    }
+    <div><dt>"Target"</dt><dd>{run.details.target.pretty()}</dd></div>
+    if run.label.is_running() {
+      <div>
+        <dt>"No new best for"</dt>
+        <dd>{days(run.days_without_best)}</dd>
+        <dd>{count_since_best(run.readings).with_noun("reading", "readings")}</dd>
+      </div>
+    }
+  </dl>
+}
+
+view ChartCard(run: RunSummary) {
+  var is_close_up = false
+
+  // A close-up has the readings that decide the label, and the one before them.
+  live plot = if @is_close_up {
+    Plot(run.readings, max(0, run.readings.size - window - 1), none)
+  } else {
+    Plot(run.readings, 0, run.details.target)
+  }
+
+  <div class="card stack">
+    <div class="row">
+      <h2>"Error by step"</h2>
+      <div class="segmented end" role="group" aria-label="Range">
+        <button class="small" aria-pressed={not @is_close_up} on.click={@is_close_up = false}>
+          "Whole run"
+        </button>
+        <button class="small" aria-pressed={@is_close_up} on.click={@is_close_up = true}>
+          "Close-up"
+        </button>
+      </div>
+    </div>
+    <Chart plot={@plot} label={reason(run)} is_large={true}/>
+    <ChartKey/>
+  </div>
+}

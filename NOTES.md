@@ -39,3 +39,4 @@ Requests:
 - An error or a target is from 1e-30 to 1e30, so never zero or negative. It may be written as 0.000032, 3.2e-5, 0.32D-04 or 3.2×10^-5. A comma is always a decimal mark.
 - A reading is today's unless it's given an earlier date. A run takes up to 1,000 readings, and none once it has converged.
 - Days without a new best are counted up to today, from the best reading's date, or from the start of a run that has none.
+- An improving run's pace is how fast its best error fell over its last three readings. The days that it needs count from its latest reading.

@@ -28,6 +28,7 @@ test "the board shows each running calculation's label and figures" {
     expect tab.texts(css(".run-card h2")) == ["Ozone", "Ferrocene", "Caffeine", "Benzene", "Water"]
     expect tab.texts(css(".label-badge"))
       == ["Improving", "Swinging", "Stalled", "Unwatched", "Stalled"]
+    expect tab.texts(css(".forecast")) == ["At this pace, it needs about 2 days more."]
 
     tab.click(css(".tally.is-stalled"))
     expect tab.texts(css(".run-card h2")) == ["Caffeine", "Water"]

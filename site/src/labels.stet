@@ -3,6 +3,7 @@ import icons { Icon }
 import time
 import ../../share/verdict { Label, trend }
 import ../../src/board { RunSummary }
+import ./pace { pace_of }
 
 // Each label has a shape as well as a color.
 pub view LabelIcon(label: Label) {
@@ -18,6 +19,17 @@ pub view LabelIcon(label: Label) {
 
 pub view LabelBadge(label: Label) {
   <span class="badge label-badge is-{label.name}"><LabelIcon label={label}/>{label.title}</span>
+}
+
+pub view Forecast(run: RunSummary) {
+  if run.label is :improving and pace_of(run.readings, run.details.target) is some(pace) {
+    <span class="forecast" class.warning={pace is :creeping}>
+      match pace {
+        :days_left(count) => "At this pace, it needs about {days(count)} more."
+        :creeping => "At this pace, it needs over two months more."
+      }
+    </span>
+  }
 }
 
 pub fn days(count: Int) -> Text { count.with_noun("day", "days") }

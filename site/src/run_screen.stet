@@ -5,7 +5,7 @@ import ../../share/readings { best, count_since_best }
 import ../../share/verdict { window }
 import ../../src/board { RunSummary }
 import ./chart { Chart, ChartKey }
-import ./labels { LabelBadge, days, days_ago, reason }
+import ./labels { Forecast, LabelBadge, days, days_ago, reason }
 import ./layout { Shell }
 import ./plot { Plot }
 import ./reading_form { ReadingForm }
@@ -24,7 +24,11 @@ view RunScreen(id: Text) at "/runs/{id}" in Shell {
       <p>{byline([@run.owner, @details.method, @details.place, started])}</p>
     </hgroup>
   </header>
-  <p class="verdict"><LabelBadge label={@run.label}/><span>{reason(@run)}</span></p>
+  <p class="verdict">
+    <LabelBadge label={@run.label}/>
+    <span>{reason(@run)}</span>
+    <Forecast run={@run}/>
+  </p>
   <div class="run-parts is-{@run.label.name}">
     <div class="stack">
       <Figures run={@run}/>

@@ -40,3 +40,4 @@ Requests:
 - A reading is today's unless it's given an earlier date. A run takes up to 1,000 readings, and none once it has converged.
 - Days without a new best are counted up to today, from the best reading's date, or from the start of a run that has none.
 - An improving run's pace is how fast its best error fell over its last three readings. The days that it needs count from its latest reading.
+- An owner can resume a run that they've stopped. One that has converged can't be stopped.

@@ -13,6 +13,9 @@
 .label-badge { border-color: transparent; color: var(--label); background: color-mix(in srgb, var(--label) 11%, var(--card)) }
 
 .run-cards { display: grid; grid-template-columns: repeat(auto-fill, minmax(min(20rem, 100%), 1fr)); gap: 1rem; padding: 0; list-style: none }
+.timeline { display: grid; gap: 0.9rem; margin: 0; padding: 0; list-style: none }
+.timeline li { margin: 0; padding-left: 0.75rem; border-left: 2px solid var(--border) }
+.timeline p { margin: 0; white-space: pre-line; overflow-wrap: anywhere }
 .columns { align-items: start }
 .field-pair { display: grid; grid-template-columns: repeat(2, minmax(0, 1fr)); gap: 0.75rem }
 

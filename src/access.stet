@@ -2,7 +2,7 @@
 // test the user themselves.
 import calls
 import server/backend { Tx, User }
-import ./run { Run, Stage }
+import ./run { Event, Run, Stage }
 import ./state { State }
 
 // ## Runs
@@ -17,6 +17,10 @@ pub fn own_runs(db: State, user: User) -> List<(Text, Run)> {
 }
 
 pub fn run(db: State, _user: User, id: Str) -> Run { find_run(db, id) }
+
+pub fn history(db: State, _user: User, id: Str) -> List<Event> {
+  db.history.all().under(id).values()
+}
 
 pub fn is_owner(user: User, saved: Run) -> Bool { saved.owner_id == user.id }
 

@@ -4,6 +4,7 @@ import server/two_worlds
 import ./account { joined, signed_in }
 import ./main { play }
 import ./people { invited }
+import ./runs { run_with, seen_by }
 
 // This fails if a user can see or change what's another's, or use what's only for staff. It finds
 // each export by itself. What the whole lab is meant to share is listed here.
@@ -45,6 +46,9 @@ fn set_up_users(name: Str) -> Customer {
   expect signed_out.post("/_calls/sign_out", "").status() == 204
   ((clerk, _), (leaver, leaver_id)) =
     (invited("clerk-{name}", :leader), invited("left-{name}", :leader))
+  id = run_with(user, "Ozone", "5 4")
+  user.send(Server.runs.stop(seen_by(user, id)))
+  user.send(Server.runs.resume(seen_by(user, id)))
   Customer {
     people: [user],
     staff: [copy admin, copy clerk],  // They may see every user's data.

@@ -6,7 +6,7 @@ import ../share/verdict { Label }
 import ./access
 import ./account
 import ./lab_time
-import ./run { Details, Run }
+import ./run { Change, Details, Run }
 import ./state { State }
 
 // A run as it stands `today`.
@@ -19,6 +19,15 @@ pub data RunSummary {
   today: time.Date,
   label: Label,
   days_without_best: Int,
+  standing: Standing,
+}
+
+// What someone saw when they decided about a run. It changes with each reading, correction, stop or
+// new target, so a decision from a screen that's behind is refused.
+pub data Standing { id: Text, reading_count: Int, event_count: Int }
+
+pub fn Standing.new(db: State, id: Str, run: Run) -> Standing {
+  Standing { id, reading_count: run.readings.size, event_count: db.history.count_under(id) }
 }
 
 export query today(_user: User, now: Now) -> time.Date { lab_time.day_of(now) }
@@ -35,6 +44,7 @@ export query mine(user: User, db: State, now: Now) -> List<RunSummary> {
   current = access.own_runs(db, user).filter(((_, run)) => match run.stage() {
     :running => true
     :converged => run.readings.last()?.day == day
+    :stopped => false
   })
 
   current.map(((id, run)) => summary(db, user, id, run, now))
@@ -42,6 +52,12 @@ export query mine(user: User, db: State, now: Now) -> List<RunSummary> {
 
 export query one(user: User, db: State, now: Now, id: Text) -> RunSummary {
   summary(db, user, id, access.run(db, user, id), now)
+}
+
+pub data HistoryEntry { at: Moment, change: Change }
+
+export query history(user: User, db: State, id: Text) -> List<HistoryEntry> {
+  access.history(db, user, id).map(event => HistoryEntry { at: event.at, change: event.change })
 }
 
 pub fn summary(db: State, user: User, id: Str, run: Run, now: Moment) -> RunSummary {
@@ -55,5 +71,6 @@ pub fn summary(db: State, user: User, id: Str, run: Run, now: Moment) -> RunSumm
     today: day,
     label: run.label(day),
     days_without_best: run.days_without_best(day),
+    standing: Standing(db, id, run),
   }
 }

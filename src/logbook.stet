@@ -51,6 +51,7 @@ pub fn check_running(run: Run) {
   match run.stage() {
     :running => {}
     :converged => fail calls.invalid("This run has already converged.")
+    :stopped => fail calls.invalid("This run has been stopped.")
   }
 }
 

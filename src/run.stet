@@ -10,6 +10,7 @@ pub type Title = Text
   where not it.is_blank() and it.char_count() <= 80, "Name the run, in up to 80 characters."
 
 pub type Caption = Text where it.char_count() <= 80, "Keep this to 80 characters."
+pub type Remark = Text where it.char_count() <= 1_000, "Keep this to 1,000 characters."
 
 // What the owner says about a run. `place` is where it's running, such as a cluster and a job id.
 pub data Details {
@@ -20,9 +21,19 @@ pub data Details {
   started: time.Date,
 }
 
-pub data Run { owner_id: Text, details: Details, readings: Readings = [] }
+pub data Run {
+  owner_id: Text,
+  details: Details,
+  readings: Readings = [],
+  stopped_at: Moment? = none,
+}
 
-pub type Stage = running | converged
+// An entry in a run's history.
+pub data Event { at: Moment, change: Change }
+
+pub type Change = stopped(Remark) | resumed
+
+pub type Stage = running | converged | stopped
 
 pub data RunIndexes { stage: store.Index<Text>, owner: store.Index<Text> }
 
@@ -34,10 +45,15 @@ pub RunIndexes is store.Indexes<Text, Run> {
 }
 
 pub fn Run.stage(self) -> Stage {
+  if @stopped_at is not none { return :stopped }
   if has_converged(@readings, @details.target) { :converged } else { :running }
 }
 
 pub fn Run.label(self, today: time.Date) -> Label {
+  // No figure, and no passing of time, can make a run look stopped or hide that it is.
+  claim (result == :stopped) == (@stopped_at is not none)
+
+  if @stopped_at is not none { return :stopped }
   verdict.label(@readings, @details.target, today)
 }
 
@@ -45,4 +61,13 @@ pub fn Run.label(self, today: time.Date) -> Label {
 // with no readings counts from its start.
 pub fn Run.days_without_best(self, today: time.Date) -> Int {
   time.days_between(best(@readings)?.day else @details.started, today)
+}
+
+// Whether all that a run is judged by is as it was, apart from any new readings.
+pub fn Run.only_adds_to(self, earlier: Run) -> Bool {
+  @stopped_at == earlier.stopped_at
+    and @details.target == earlier.details.target
+    and @details.started == earlier.details.started
+    and @readings.size >= earlier.readings.size
+    and @readings[..earlier.readings.size] == earlier.readings
 }

@@ -2,10 +2,11 @@ import test_tabs { css }
 import server/scenarios { TestClient, anonymous }
 import ../share/figure { figure }
 import ../share/readings { daily, day }
-import ./account { joined }
+import ./account { joined, signed_in }
 import ./board
 import ./logbook
 import ./main { play }
+import ./people { invited }
 
 pub fn details(title: Str, started: Int = -14) -> Details {
   Details { title, method: "", place: "", target: figure("1e-8"), started: day(started) }
@@ -19,6 +20,10 @@ pub fn run_with(owner: TestClient, title: Str, errors: Str, ending: Int = 0) -> 
   }
 
   id
+}
+
+pub fn seen_by(member: TestClient, id: Str) -> Seen<Standing> {
+  Seen.of(member.send(Server.board.one(id)).standing)
 }
 
 test "a run that one researcher adds is on everyone's board" with scenarios, test_tabs {
@@ -46,5 +51,54 @@ test "a run can't start in the future, and a visitor can't add or see one" with 
       and e.message == "That day hasn't come yet."
     expect anonymous().send(Server.runs.start(details("Ozone"))) fails e and e.kind is :signed_out
     expect anonymous().send(Server.board.running()) fails e and e.kind is :signed_out
+  })
+}
+
+test "an owner stops a run and resumes it, and the lab can see both" with scenarios, test_tabs {
+  play(() => {
+    (aino, bo) = (joined("aino"), joined("bo"))
+    id = run_with(aino, "Ozone", "1 2 3 4")
+    tab = aino.open_tab("/runs/{id}")
+    tab.click("Mark stopped")
+    tab.type("What was learned (optional)", "Bad guess")
+    tab.click("Stop the run")
+    expect tab.texts(css(".label-badge")) == ["Stopped"] and not tab.is_visible("Record")
+    expect bo.send(Server.board.running()).is_empty() and aino.send(Server.board.mine()).is_empty()
+    expect aino.send(Server.logbook.record(id, 500, figure("1"))) fails e
+      and e.message == "This run has been stopped."
+
+    tab.click("Resume")
+    other = bo.open_tab("/runs/{id}")
+    expect other.texts(css(".history p")) == ["Stopped: Bad guess", "Resumed"]
+    expect other.texts(css(".label-badge")) == ["Stalled"] and not other.is_visible("Mark stopped")
+  })
+}
+
+test "nobody else can stop or resume a run, whatever their role" with scenarios {
+  play(() => {
+    aino = joined("aino")
+    id = run_with(aino, "Ozone", "1 2 3 4")
+    for other in [joined("bo"), invited("kaisa", :leader).0, signed_in("admin")] {
+      expect other.send(Server.runs.stop(seen_by(other, id))) fails e and e.kind is :forbidden
+      aino.send(Server.runs.stop(seen_by(aino, id)))
+      expect other.send(Server.runs.resume(seen_by(other, id))) fails e and e.kind is :forbidden
+      aino.send(Server.runs.resume(seen_by(aino, id)))
+    }
+  })
+}
+
+test "a late stop doesn't undo a resume, or pass over a new reading" with scenarios {
+  play(() => {
+    aino = joined("aino")
+    id = run_with(aino, "Ozone", "1 2 3 4")
+    late_stop = Server.runs.stop(seen_by(aino, id))
+    if each(true, false) {
+      aino.send(Server.logbook.record(id, 500, figure("0.1")))
+    } else {
+      aino.send(Server.runs.stop(seen_by(aino, id)))
+      aino.send(Server.runs.resume(seen_by(aino, id)))
+    }
+
+    expect aino.send(late_stop) fails e and e.code == "changed_elsewhere"
   })
 }

@@ -5,7 +5,7 @@ import server/saved_state
 import server/store
 import ./lab_time
 import ./roles { Role }
-import ./run { Run, RunIndexes }
+import ./run { Event, Run, RunIndexes }
 
 // A form shows the message that follows each `where`.
 pub type UserName = Text
@@ -15,6 +15,7 @@ pub type State {
   // By user id. Show these to others, and not email addresses.
   pub names: store.Table<Text, UserName> = store.Table(),
   pub runs: store.Table<Text, Run, store.InMemory, RunIndexes> = store.Table(),  // by id
+  pub history: store.Table<(Text, Text), Event> = store.Table(),  // by run, oldest first
 }
 
 pub State is store.Tables
@@ -40,7 +41,7 @@ pub State is saved_state.Stored {
   // This runs after every change, whichever mutation, job or sign-up made it. If a rule is broken,
   // nothing is saved. Each `proved require` has `stet prove` show that no mutation breaks its rule.
   fn rules(before: State, after: State, edit tx: saved_state.Tx) {
-    State { names, runs } = after
+    State { names, runs, history } = after
 
     only_own_name = names.all_changes(before.names, (member_id, _, _) => member_id == tx.user_id)
     tx.guard_rule(
@@ -52,6 +53,25 @@ pub State is saved_state.Stored {
       and runs.all_new_values(before.runs, run => run.owner_id, id => id == tx.user_id)
     kept_owners = tx.keeps_rule("only its owner can start, change or stop a run", only_own_runs)
     proved require kept_owners
+
+    stay_frozen = runs.all_changes(before.runs, (_, old_run, new_run) => {
+      old_run?.stopped_at is none or new_run?.readings == old_run?.readings
+    })
+
+    kept_frozen = tx.keeps_rule("a stopped run's readings don't change", stay_frozen)
+    proved require kept_frozen
+
+    are_recorded = runs.all_changes(before.runs, (id, old_run, new_run) => {
+      (some(earlier), some(later)) = (old_run, new_run) else return true
+      later.only_adds_to(earlier) or history.count_under(id) > before.history.count_under(id)
+    })
+
+    kept_recorded = tx.keeps_rule("a change to a run's past shows in its history", are_recorded)
+    proved require kept_recorded
+
+    history_is_fixed = history.all_old_rows(before.history, _ => false)
+    kept_history = tx.keeps_rule("the history is never rewritten", history_is_fixed)
+    proved require kept_history
 
     today = lab_time.day_of(tx.now)
     has_possible_days = runs.all_changes(before.runs, (_, _, changed) => {

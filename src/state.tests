@@ -5,15 +5,32 @@ import ./runs { details }
 
 fn run_of(owner_id: Str) -> Run { Run { owner_id, details: details("Ozone") } }
 
-// Returns whether the rules let `user_id` make this edit, starting from a State in which Ann has
-// one run.
-fn is_allowed(user_id: Str, role: Int = 0, make_edit: fn(edit State)) -> Bool {
-  var before = State {}
-  before.runs.insert("1", run_of("ann"))
+// Ann has one run, with two readings.
+fn sample() -> State {
+  var saved = State {}
+  saved.runs.insert("1", Run { ..run_of("ann"), readings: daily("5 4") })
+  saved
+}
+
+// Returns the rule that `user_id` would break by making this edit to `before`.
+fn broken_rule(before: State, user_id: Str, role: Int, make_edit: fn(edit State)) -> Text? {
   var after = copy before, tx = saved_state.fake_tx(user_id, day(0).start_of_day(), role)
   make_edit(edit after)
   saved_state.run_rules(before, after, edit tx)
-  tx.broken_rule is none  // It's an Error, whose text() is the rule's message, or else its name.
+  tx.broken_rule.map(rule => Text("{rule}"))
+}
+
+fn is_allowed(user_id: Str, role: Int = 0, make_edit: fn(edit State)) -> Bool {
+  broken_rule(sample(), user_id, role, make_edit) is none
+}
+
+fn stop(edit current: State) {
+  _ = current.runs.update("1", run => { run.stopped_at = Moment.epoch() })
+  add_event(edit current, "first")
+}
+
+fn add_event(edit current: State, id: Str) {
+  current.history.put(("1", id), Event { at: Moment.epoch(), change: :stopped("") })
 }
 
 test "only a leader can set someone else's name" {
@@ -28,11 +45,47 @@ test "only its owner can start, change or remove a run, whatever anyone's role" 
   expect is_allowed("ann", role, current => current.runs.remove("1"))
   expect not is_allowed("bo", role, current => current.runs.put("2", run_of("ann")))
   expect not is_allowed("bo", role, current => current.runs.remove("1"))
-  expect not is_allowed(each("ann", "bo"), role, current => current.runs.put("1", run_of("bo")))
+  expect not is_allowed(each("ann", "bo"), role, current => {
+    _ = current.runs.update("1", run => { run.owner_id = "bo" })
+  })
 }
 
 test "a reading is dated between its run's start and today" {
   (ending, is_possible) = each((1, false), (0, true), (-13, true), (-14, false))
   changed = Run { ..run_of("ann"), readings: daily("5 4", ending) }
-  expect is_allowed("ann", current => current.runs.put("1", changed)) == is_possible
+  expect is_allowed("ann", current => current.runs.put("2", changed)) == is_possible
+}
+
+test "only its owner can mark a run stopped" {
+  expect is_allowed("ann", current => stop(edit current))
+  expect not is_allowed(each("bo", ""), each(0, 1, 5), current => stop(edit current))
+}
+
+test "a change to a run's past shows in its history" {
+  (change, is_recorded) = (each("stop", "target", "start", "correct", "remove"), each(true, false))
+  expect is_recorded == is_allowed("ann", current => {
+    _ = current.runs.update("1", run => match change {
+      "stop" => run.stopped_at = Moment.epoch()
+      "target" => run.details.target.value = 1.0
+      "start" => run.details.started = day(-2)
+      "correct" => run.readings = daily("6 4")
+      else => run.readings = []
+    })
+
+    if is_recorded { add_event(edit current, "first") }
+  })
+}
+
+test "a stopped run's readings and its history don't change" {
+  var stopped = sample()
+  stop(edit stopped)
+  expect broken_rule(stopped, "ann", 5, current => current.history.remove(("1", "first")))
+    == "the history is never rewritten"
+
+  emptying = broken_rule(stopped, "ann", 5, current => {
+    _ = current.runs.update("1", run => { run.readings = [] })
+    add_event(edit current, "second")
+  })
+
+  expect emptying == "a stopped run's readings don't change"
 }

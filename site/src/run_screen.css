@@ -1,7 +1,7 @@
 hgroup { overflow-wrap: anywhere }
 .verdict { display: flex; flex-wrap: wrap; align-items: center; gap: 0.25rem 0.6rem; max-width: none }
 .run-parts { display: grid; grid-template-columns: minmax(0, 1fr); gap: 1.5rem; align-items: start }
-.beside:not(:has(*)) { display: none }
+.beside:empty { display: none }
 .stats dt + dd { font-size: 1.35rem; overflow-wrap: anywhere }
 
 @media (min-width: 62rem) {

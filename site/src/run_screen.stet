@@ -5,15 +5,18 @@ import ../../share/readings { best, count_since_best }
 import ../../share/verdict { window }
 import ../../src/board { RunSummary }
 import ./chart { Chart, ChartKey }
+import ./history { History }
 import ./labels { Forecast, LabelBadge, days, days_ago, reason }
 import ./layout { Shell }
 import ./plot { Plot }
 import ./reading_form { ReadingForm }
 import ./readings_table { ReadingsTable }
+import ./run_actions { RunActions }
 import ./run_card { byline }
 
 view RunScreen(id: Text) at "/runs/{id}" in Shell {
   live run = await Server.board.one(id)
+  live events = await Server.board.history(id)
   live details = @run.details
 
   <title>{@details.title}</title>
@@ -23,6 +26,7 @@ view RunScreen(id: Text) at "/runs/{id}" in Shell {
       started: Text = "started {locale.date(@details.started)}"
       <p>{byline([@run.owner, @details.method, @details.place, started])}</p>
     </hgroup>
+    if @run.is_mine { <RunActions run={@run}/> }
   </header>
   <p class="verdict">
     <LabelBadge label={@run.label}/>
@@ -44,6 +48,7 @@ view RunScreen(id: Text) at "/runs/{id}" in Shell {
           <ReadingForm run={@run} key={id}/>
         </div>
       }
+      if not @events.is_empty() { <History events={@events}/> }
     </div>
   </div>
 }

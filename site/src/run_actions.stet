@@ -1,0 +1,44 @@
+// What an owner can do to a run as a whole.
+import calls
+import icons { Icon }
+import widgets/dialog
+import ../../src/board { RunSummary }
+import ../../src/runs
+
+pub view RunActions(run: RunSummary) {
+  live decision = calls.deciding_on(run.standing)
+
+  <div class="row">
+    if run.label.is_running() { <StopButton run={run} key={run.id}/> }
+    if run.label is :stopped {
+      <button on.click={await Server.runs.resume(@decision.seen)}>
+        <Icon name={icons.play}/>"Resume"
+      </button>
+    }
+  </div>
+}
+
+pub view StopButton(run: RunSummary, label: Str = "Mark stopped") {
+  live decision = calls.deciding_on(run.standing)
+  var is_open = false
+
+  <button type="button" on.click={@is_open = true}><Icon name={icons.circle_stop}/>{label}</button>
+  if @is_open {
+    <dialog.Dialog aria-label="Stop this run?" on.close={@is_open = false}>
+      <form
+        on.submit={
+          await Server.runs.stop(@decision.seen, form)
+          @is_open = false
+        }
+      >
+        <h2>"Stop {run.details.title}?"</h2>
+        <p class="muted">"This takes it off the board. You still have to cancel the job itself."</p>
+        <label>"What was learned (optional)" <textarea name="remark"></textarea></label>
+        <footer>
+          <button type="button" on.click={@is_open = false}>"Cancel"</button>
+          <button class="danger">"Stop the run"</button>
+        </footer>
+      </form>
+    </dialog.Dialog>
+  }
+}

@@ -41,3 +41,4 @@ Requests:
 - Days without a new best are counted up to today, from the best reading's date, or from the start of a run that has none.
 - An improving run's pace is how fast its best error fell over its last three readings. The days that it needs count from its latest reading.
 - An owner can resume a run that they've stopped. One that has converged can't be stopped.
+- An owner can correct or remove any reading, even after the run has converged, which may put it back on the board.

@@ -1,5 +1,5 @@
 // What an owner does to a run's readings.
-import calls
+import calls { Edit, Seen }
 import time
 import server/backend { Tx }
 import ../share/figure { Figure }
@@ -7,6 +7,7 @@ import ../share/readings { Note, Reading, Readings, Step, max_readings }
 import ./access
 import ./lab_time
 import ./run { Run }
+import ./runs { add_event }
 import ./state { State }
 
 // A reading with no `day` is today's.
@@ -23,6 +24,48 @@ export mutation record(
   today = lab_time.day_of(tx.now)
   run.readings = with_reading(run, Reading { step, error, day: day else today, note }, today)
   db.runs.put(id, run)
+}
+
+// A reading is known by its step, which no other in the run has.
+export mutation correct(
+  edit db: State,
+  edit tx: Tx,
+  id: Text,
+  at_step: Step,
+  change: Edit<Reading>,
+) -> Reading {
+  var run = access.own_run(db, tx, id)
+  position = position_to_change(run, at_step)
+  saved = copy run.readings[position]
+  corrected = change.over(saved)
+  if corrected == saved { return saved }
+
+  (earlier, later) = (run.readings[..position], run.readings[position + 1..])
+  check_day(run, corrected.day, lab_time.day_of(tx.now))
+  if earlier.last() is some(previous) { check_follows(corrected, previous) }
+  if later.first() is some(next) { check_precedes(corrected, next) }
+  run.readings[position] = corrected
+  db.runs.put(id, run)
+  add_event(edit db, edit tx, id, :corrected(saved, corrected))
+  corrected
+}
+
+export mutation remove(edit db: State, edit tx: Tx, id: Text, seen: Seen<Reading>) {
+  var run = access.own_run(db, tx, id)
+  removed = run.readings.remove(position_to_change(run, seen.value.step))
+  seen.check_unchanged(removed)
+  db.runs.put(id, run)
+  add_event(edit db, edit tx, id, :removed(removed))
+}
+
+// A converged run's readings can still change, since a slip may be why it seems to have converged.
+fn position_to_change(run: Run, step: Step) -> Size {
+  if run.stopped_at is not none {
+    fail calls.invalid("Resume this run to change its readings.")
+  }
+
+  run.readings.find_where(reading => reading.step == step)
+    else fail calls.invalid("That reading has been changed or removed since you saw it.")
 }
 
 fn with_reading(run: Run, reading: Reading, today: time.Date) -> Readings {
@@ -78,5 +121,15 @@ fn check_follows(reading: Reading, previous: Reading) {
       "Dates can't go back. The reading before is from {previous.day}.",
       field: "day",
     )
+  }
+}
+
+fn check_precedes(reading: Reading, next: Reading) {
+  if reading.step >= next.step {
+    fail calls.invalid("Steps must rise. The reading after is at step {next.step}.", field: "step")
+  }
+
+  if reading.day > next.day {
+    fail calls.invalid("Dates can't go back. The reading after is from {next.day}.", field: "day")
   }
 }

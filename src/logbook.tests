@@ -7,7 +7,7 @@ import ./account { joined, signed_in }
 import ./board
 import ./main { play }
 import ./people { invited }
-import ./runs { run_with }
+import ./runs { run_with, seen_by }
 
 with scenarios
 
@@ -97,6 +97,51 @@ test "a reading is saved once, through crashes, a repeat and a restart" {
   })
 }
 
+test "a correction has to fit between its neighbors" {
+  play(() => {
+    aino = joined("aino")
+    id = run_with(aino, "Ozone", "5 4 3", ending: -1)
+    middle = copy aino.send(Server.board.one(id)).readings[1]
+    mistakes: [(Step, Int, Str)] = [
+      (100, -2, "Steps must rise. The reading before is at step 100."),
+      (300, -2, "Steps must rise. The reading after is at step 300."),
+      (200, -4, "Dates can't go back. The reading before is from 2027-02-26."),
+      (200, 0, "Dates can't go back. The reading after is from 2027-02-28."),
+    ]
+    for (step, number, message) in mistakes {
+      change = Edit.of(middle, Reading { ..middle, step, day: day(number) })
+      expect aino.send(Server.logbook.correct(id, 200, change)) fails e and e.message == message
+    }
+
+    _ = aino.send(Server.logbook.correct(id, 200, Edit.of(middle, middle)))
+    expect aino.send(Server.board.history(id)).is_empty()
+  })
+}
+
+test "a reading isn't changed by someone else, from a screen that's behind, or after a stop" {
+  play(() => {
+    (aino, admin) = (joined("aino"), signed_in("admin"))
+    id = run_with(aino, "Ozone", "5")
+    seen = copy aino.send(Server.board.one(id)).readings[0]
+    removing = Server.logbook.remove(id, Seen.of(seen))
+    correcting =
+      Server.logbook.correct(id, 100, Edit.of(seen, Reading { ..seen, error: figure("6") }))
+    expect admin.send(removing) fails e and e.kind is :forbidden
+    expect admin.send(correcting) fails e and e.kind is :forbidden
+
+    _ = aino.send(Server.logbook.correct(id, 100, Edit.of(seen, Reading {
+      ..seen,
+      error: figure("7"),
+    })))
+
+    expect aino.send(removing) fails e and e.code == "changed_elsewhere"
+    expect aino.send(correcting) fails e and e.code == "changed_elsewhere"
+
+    aino.send(Server.runs.stop(seen_by(aino, id)))
+    expect aino.send(removing) fails e and e.message == "Resume this run to change its readings."
+  })
+}
+
 test "a run that's full says so" {
   readings = List.filled_by(1_000, i => Reading { step: i, error: figure("1"), day: day(0) })
   full = Run { owner_id: "aino", details: runs.details("Ozone"), readings }
@@ -170,5 +215,28 @@ test "a run that converges stays among its owner's for the rest of that day" wit
     tab.click("Record")
     expect tab.texts(css(".run-card h2")) == ["Ozone"]
     expect tab.is_visible("It has reached its target.") and not tab.is_visible("Record")
+  })
+}
+
+test "mending a mistyped exponent puts the run back, and shows in its history" with test_tabs {
+  play(() => {
+    aino = joined("aino")
+    id = run_with(aino, "Ozone", "1e-3 2e-3 3e-3 4e-13")
+    tab = aino.open_tab("/runs/{id}")
+    tab.click("Correct step 400")
+    tab.type("Error at that step", "4e-3")
+    tab.type("Step", "410")
+    tab.click("Save")
+    expect tab.texts(css(".label-badge")) == ["Stalled"] and tab.count(css("dialog")) == 0
+    tab.click("Correct step 200")
+    tab.click("Remove reading")
+    expect steps_of(aino, id) == [100, 300, 410]
+
+    other = joined("bo").open_tab("/runs/{id}")
+    expect not other.is_visible("Correct step 100")
+    expect other.texts(css(".history p")) == [
+      "Corrected 4×10⁻¹³ at step 400 (Mar 1, 2027) to 4×10⁻³ at step 410 (Mar 1, 2027)",
+      "Removed 2×10⁻³ at step 200 (Feb 27, 2027)",
+    ]
   })
 }

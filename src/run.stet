@@ -2,7 +2,7 @@
 import time
 import server/store
 import ../share/figure { Figure }
-import ../share/readings { Readings, best, has_converged }
+import ../share/readings { Reading, Readings, best, has_converged }
 import ../share/verdict { Label }
 
 // A form shows the message that follows each `where`.
@@ -31,7 +31,11 @@ pub data Run {
 // An entry in a run's history.
 pub data Event { at: Moment, change: Change }
 
-pub type Change = stopped(Remark) | resumed
+pub type Change =
+  | stopped(Remark)
+  | resumed
+  | corrected(from: Reading, to: Reading)
+  | removed(Reading)
 
 pub type Stage = running | converged | stopped
 

@@ -1,5 +1,6 @@
 // What the owner has done to a run, apart from adding readings.
 import locale
+import ../../share/readings { Reading }
 import ../../src/board { HistoryEntry }
 import ../../src/run { Change }
 
@@ -21,5 +22,12 @@ fn describe(change: Change) -> Text {
   match change {
     :stopped(remark) => if remark.is_blank() { "Stopped" } else { "Stopped: {remark}" }
     :resumed => "Resumed"
+    :corrected(from, to) if figures(from) == figures(to) => "Changed the note at step {to.step}"
+    :corrected(from, to) => "Corrected {figures(from)} to {figures(to)}"
+    :removed(reading) => "Removed {figures(reading)}"
   }
+}
+
+fn figures(reading: Reading) -> Text {
+  "{reading.error.pretty()} at step {reading.step} ({locale.date(reading.day)})"
 }

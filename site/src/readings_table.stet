@@ -8,6 +8,7 @@ import extra/data_table
 import ../../share/figure { Figure }
 import ../../share/readings { Reading, is_new_low }
 import ../../src/board { RunSummary }
+import ./reading_editor { ReadingEditor }
 
 table Move | title: Str {
   first    | "First"
@@ -24,14 +25,9 @@ pub Row is fields.Fields
 
 pub view ReadingsTable(run: RunSummary) {
   live rows = List.filled_by(run.readings.size, position => row_at(run.readings, position))
-  live columns = [
-    data_table.column("day", "Date", sortable: false),
-    data_table.column("step", "Step"),
-    data_table.column("magnitude", "Error figure"),
-    data_table.column("move", "Change", sortable: false),
-    data_table.column("note", "Notes", sortable: false, cell_class: "wrap"),
-  ]
+  live columns = columns_for(is_editable: run.is_mine and run.label is not :stopped)
   live table = data_table.table(@rows, row => "{row.step}", @columns, default_sort: "-step")
+  var edited_step: Int? = none
 
   <div class="row">
     <h2>"Readings"</h2>
@@ -48,11 +44,35 @@ pub view ReadingsTable(run: RunSummary) {
         "step" => "{row.step}"
         "magnitude" => "{row.error.pretty()}"
         "move" => <span class.success={row.move is :new_low}>{row.move.title}</span>
+        "actions" => {
+          <button
+            class="ghost icon small"
+            aria-label="Correct step {row.step}"
+            on.click={@edited_step = row.step}
+          >
+            <Icon name={icons.pencil}/>
+          </button>
+        }
         else => "{@table.cell_text(row, field)}"
       }
     }
   </data_table.Table>
   if @rows.size > 25 { <data_table.Footer table={@table}/> }
+  if run.readings.first_where(it => it.step == @edited_step) is some(reading) {
+    <ReadingEditor run_id={run.id} reading={reading} on.close={@edited_step = none}/>
+  }
+}
+
+fn columns_for(is_editable: Bool) -> List<data_table.Column> {
+  var columns: List<data_table.Column> = [
+    data_table.column("day", "Date", sortable: false),
+    data_table.column("step", "Steps"),
+    data_table.column("magnitude", "Error figure"),
+    data_table.column("move", "Change", sortable: false),
+    data_table.column("note", "Notes", sortable: false, cell_class: "wrap"),
+  ]
+  if is_editable { columns.push(data_table.actions_column("Corrections")) }
+  columns
 }
 
 fn row_at(readings: [Reading], position: Size) -> Row {

@@ -21,8 +21,9 @@ Runs and readings:
 - Only the owner can change a run or its readings, and a run never changes hands.
 - Step counts rise with each reading, and dates never go back.
 - No reading is dated in the future, or before its run started.
+- A run can be deleted only if it has never had a reading, a request or an entry in its history.
 - A stopped run's readings don't change.
-- Nobody changes an earlier reading, moves a target, or stops or resumes a run, without that showing in its history. The history is never rewritten.
+- Nobody changes an earlier reading, moves a target or a start, or stops or resumes a run, without that showing in its history. The history is never rewritten.
 
 Labels:
 - A reading sets a new low if it's lower than every earlier one. The first always does, and a tie never does.

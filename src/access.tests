@@ -1,7 +1,10 @@
+import calls { Edit }
 import server/access_test { Customer }
 import server/scenarios { anonymous }
 import server/two_worlds
 import ./account { joined, signed_in }
+import ./board
+import ./logbook
 import ./main { play }
 import ./people { invited }
 import ./runs { run_with, seen_by }
@@ -47,6 +50,8 @@ fn set_up_users(name: Str) -> Customer {
   ((clerk, _), (leaver, leaver_id)) =
     (invited("clerk-{name}", :leader), invited("left-{name}", :leader))
   id = run_with(user, "Ozone", "5 4")
+  reading = copy user.send(Server.board.one(id)).readings[0]
+  _ = user.send(Server.logbook.correct(id, reading.step, Edit.of(reading, reading)))
   user.send(Server.runs.stop(seen_by(user, id)))
   user.send(Server.runs.resume(seen_by(user, id)))
   Customer {

@@ -14,6 +14,7 @@ pub data RunSummary {
   key id: Text,
   owner: Text,
   is_mine: Bool,
+  may_delete: Bool,
   details: Details,
   readings: Readings,
   today: time.Date,
@@ -66,6 +67,7 @@ pub fn summary(db: State, user: User, id: Str, run: Run, now: Moment) -> RunSumm
     id,
     owner: account.name_of(db, run.owner_id),
     is_mine: access.is_owner(user, run),
+    may_delete: access.is_owner(user, run) and db.is_untouched(id, run),
     details: run.details,
     readings: run.readings,
     today: day,

@@ -7,7 +7,6 @@ import ../share/readings { Note, Reading, Readings, Step, max_readings }
 import ./access
 import ./lab_time
 import ./run { Run }
-import ./runs { add_event }
 import ./state { State }
 
 // A reading with no `day` is today's.
@@ -46,7 +45,7 @@ export mutation correct(
   if later.first() is some(next) { check_precedes(corrected, next) }
   run.readings[position] = corrected
   db.runs.put(id, run)
-  add_event(edit db, edit tx, id, :corrected(saved, corrected))
+  db.add_event(edit tx, id, :corrected(saved, corrected))
   corrected
 }
 
@@ -55,7 +54,7 @@ export mutation remove(edit db: State, edit tx: Tx, id: Text, seen: Seen<Reading
   removed = run.readings.remove(position_to_change(run, seen.value.step))
   seen.check_unchanged(removed)
   db.runs.put(id, run)
-  add_event(edit db, edit tx, id, :removed(removed))
+  db.add_event(edit tx, id, :removed(removed))
 }
 
 // A converged run's readings can still change, since a slip may be why it seems to have converged.

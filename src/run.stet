@@ -36,6 +36,8 @@ pub type Change =
   | resumed
   | corrected(from: Reading, to: Reading)
   | removed(Reading)
+  | target_moved(from: Figure, to: Figure)
+  | start_moved(from: time.Date, to: time.Date)
 
 pub type Stage = running | converged | stopped
 

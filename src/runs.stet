@@ -1,21 +1,37 @@
 // What an owner does to a run as a whole.
-import calls { Seen }
+import calls { Edit, Seen }
 import server/backend { Tx }
 import ./access
 import ./board { Standing }
 import ./lab_time
 import ./logbook
-import ./run { Change, Details, Event, Remark, Run }
+import ./run { Details, Remark, Run }
 import ./state { State }
 
 export mutation start(edit db: State, edit tx: Tx, details: Details) -> Text {
-  if details.started > lab_time.day_of(tx.now) {
-    fail calls.invalid("That day hasn't come yet.", field: "started")
+  run = Run { owner_id: tx.user_id, details }
+  check_start(run, tx.now)
+  id = tx.new_id()
+  db.runs.insert(id, run)
+  id
+}
+
+export mutation update(edit db: State, edit tx: Tx, id: Text, change: Edit<Details>) -> Details {
+  var run = access.own_run(db, tx, id)
+  saved = copy run.details
+  edited = change.over(saved)
+  run.details = edited
+  check_start(run, tx.now)
+  db.runs.put(id, run)
+  if edited.target != saved.target {
+    db.add_event(edit tx, id, :target_moved(saved.target, edited.target))
   }
 
-  id = tx.new_id()
-  db.runs.insert(id, Run { owner_id: tx.user_id, details })
-  id
+  if edited.started != saved.started {
+    db.add_event(edit tx, id, :start_moved(saved.started, edited.started))
+  }
+
+  edited
 }
 
 export mutation stop(edit db: State, edit tx: Tx, seen: Seen<Standing>, remark: Remark = "") {
@@ -25,7 +41,7 @@ export mutation stop(edit db: State, edit tx: Tx, seen: Seen<Standing>, remark: 
   seen.check_unchanged(Standing(db, id, run))
   run.stopped_at = tx.now
   db.runs.put(id, run)
-  add_event(edit db, edit tx, id, :stopped(remark))
+  db.add_event(edit tx, id, :stopped(remark))
 }
 
 export mutation resume(edit db: State, edit tx: Tx, seen: Seen<Standing>) {
@@ -35,9 +51,25 @@ export mutation resume(edit db: State, edit tx: Tx, seen: Seen<Standing>) {
   seen.check_unchanged(Standing(db, id, run))
   run.stopped_at = none
   db.runs.put(id, run)
-  add_event(edit db, edit tx, id, :resumed)
+  db.add_event(edit tx, id, :resumed)
 }
 
-pub fn add_event(edit db: State, edit tx: Tx, id: Str, take change: Change) {
-  db.history.insert((id, tx.new_id()), Event { at: tx.now, change })
+// This is for a run that was added by mistake. Any other is stopped instead, so its record stays.
+export mutation delete(edit db: State, edit tx: Tx, id: Text) {
+  if not db.is_untouched(id, access.own_run(db, tx, id)) {
+    fail calls.invalid("This run has a record now, so it can be stopped but not deleted.")
+  }
+
+  db.runs.remove(id)
+}
+
+fn check_start(run: Run, now: Moment) {
+  started = run.details.started
+  if started > lab_time.day_of(now) {
+    fail calls.invalid("That day hasn't come yet.", field: "started")
+  }
+
+  if run.readings.first() is some(first) and started > first.day {
+    fail calls.invalid("It already had a reading on {first.day}.", field: "started")
+  }
 }

@@ -102,3 +102,45 @@ test "a late stop doesn't undo a resume, or pass over a new reading" with scenar
     expect aino.send(late_stop) fails e and e.code == "changed_elsewhere"
   })
 }
+
+test "loosening a target can converge a run, but not in secret" with scenarios, test_tabs {
+  play(() => {
+    aino = joined("aino")
+    tab = aino.open_tab("/runs/{run_with(aino, "Ozone", "1e-3 2e-6")}")
+    tab.click("Edit")
+    tab.type("Target error", "1e-5")
+    tab.type("Started", "2027-03-01")
+    tab.click("Save")
+    expect tab.texts(css(".field-error")) == ["It already had a reading on 2027-02-28."]
+    tab.type("Started", "2027-02-28")
+    tab.click("Save")
+    expect tab.texts(css(".label-badge")) == ["Converged"] and not tab.is_visible("Mark stopped")
+    expect tab.texts(css(".history p")) == [
+      "Moved the target from 1×10⁻⁸ to 1×10⁻⁵",
+      "Moved the start from Feb 15, 2027 to Feb 28, 2027",
+    ]
+    expect aino.send(Server.runs.stop(Seen.of(aino.send(Server.board.mine())[0].standing))) fails e
+      and e.message == "This run has already converged."
+  })
+}
+
+test "only its owner can edit or delete a run, and one with a record stays"
+    with scenarios, test_tabs {
+  play(() => {
+    (aino, admin) = (joined("aino"), signed_in("admin"))
+    (mistake, real) = (run_with(aino, "Ozone", ""), run_with(aino, "Neon", "5"))
+    renaming = Server.runs.update(mistake, Edit.of(details("Ozone"), details("Mine now")))
+    expect admin.send(renaming) fails e and e.kind is :forbidden
+    expect admin.send(Server.runs.delete(mistake)) fails e and e.kind is :forbidden
+
+    tab = aino.open_tab("/runs/{mistake}")
+    tab.click("Delete")
+    tab.click("Delete it")
+    expect tab.address() == "/mine" and tab.texts(css(".run-card h2")) == ["Neon"]
+
+    tab.click("Neon")
+    expect not tab.is_visible("Delete")
+    aino.send(Server.logbook.remove(real, Seen.of(daily("5")[0])))
+    expect aino.send(Server.runs.delete(real)) fails e and e.message.contains("has a record now")
+  })
+}

@@ -5,7 +5,7 @@ import server/saved_state
 import server/store
 import ./lab_time
 import ./roles { Role }
-import ./run { Event, Run, RunIndexes }
+import ./run { Change, Event, Run, RunIndexes }
 
 // A form shows the message that follows each `where`.
 pub type UserName = Text
@@ -19,6 +19,15 @@ pub type State {
 }
 
 pub State is store.Tables
+
+pub fn State.add_event(edit self, edit tx: saved_state.Tx, run_id: Str, take change: Change) {
+  @history.insert((run_id, tx.new_id()), Event { at: tx.now, change })
+}
+
+// Whether nothing has been recorded about a run since it was added.
+pub fn State.is_untouched(self, id: Str, run: Run) -> Bool {
+  run.readings.is_empty() and @history.count_under(id) == 0
+}
 
 pub const database = saved_state.Database<State>.new()
 
@@ -55,7 +64,8 @@ pub State is saved_state.Stored {
     proved require kept_owners
 
     stay_frozen = runs.all_changes(before.runs, (_, old_run, new_run) => {
-      old_run?.stopped_at is none or new_run?.readings == old_run?.readings
+      (some(earlier), some(later)) = (old_run, new_run) else return true
+      earlier.stopped_at is none or later.readings == earlier.readings
     })
 
     kept_frozen = tx.keeps_rule("a stopped run's readings don't change", stay_frozen)
@@ -68,6 +78,14 @@ pub State is saved_state.Stored {
 
     kept_recorded = tx.keeps_rule("a change to a run's past shows in its history", are_recorded)
     proved require kept_recorded
+
+    only_untouched_go = runs.all_changes(before.runs, (id, old_run, new_run) => {
+      (some(deleted), none) = (old_run, new_run) else return true
+      before.is_untouched(id, deleted)
+    })
+
+    kept_records = tx.keeps_rule("a run that has a record isn't deleted", only_untouched_go)
+    proved require kept_records
 
     history_is_fixed = history.all_old_rows(before.history, _ => false)
     kept_history = tx.keeps_rule("the history is never rewritten", history_is_fixed)

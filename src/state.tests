@@ -5,9 +5,10 @@ import ./runs { details }
 
 fn run_of(owner_id: Str) -> Run { Run { owner_id, details: details("Ozone") } }
 
-// Ann has one run, with two readings.
+// Ann's run 1 has two readings, and her run 0 has none.
 fn sample() -> State {
   var saved = State {}
+  saved.runs.insert("0", run_of("ann"))
   saved.runs.insert("1", Run { ..run_of("ann"), readings: daily("5 4") })
   saved
 }
@@ -42,9 +43,9 @@ test "only a leader can set someone else's name" {
 test "only its owner can start, change or remove a run, whatever anyone's role" {
   role = each(0, 1, 5)
   expect is_allowed("ann", role, current => current.runs.put("2", run_of("ann")))
-  expect is_allowed("ann", role, current => current.runs.remove("1"))
+  expect is_allowed("ann", role, current => current.runs.remove("0"))
   expect not is_allowed("bo", role, current => current.runs.put("2", run_of("ann")))
-  expect not is_allowed("bo", role, current => current.runs.remove("1"))
+  expect not is_allowed("bo", role, current => current.runs.remove("0"))
   expect not is_allowed(each("ann", "bo"), role, current => {
     _ = current.runs.update("1", run => { run.owner_id = "bo" })
   })
@@ -88,4 +89,8 @@ test "a stopped run's readings and its history don't change" {
   })
 
   expect emptying == "a stopped run's readings don't change"
+}
+
+test "a run that has a record isn't deleted" {
+  expect not is_allowed("ann", current => current.runs.remove("1"))
 }

@@ -25,6 +25,8 @@ fn describe(change: Change) -> Text {
     :corrected(from, to) if figures(from) == figures(to) => "Changed the note at step {to.step}"
     :corrected(from, to) => "Corrected {figures(from)} to {figures(to)}"
     :removed(reading) => "Removed {figures(reading)}"
+    :target_moved(from, to) => "Moved the target from {from.pretty()} to {to.pretty()}"
+    :start_moved(from, to) => "Moved the start from {locale.date(from)} to {locale.date(to)}"
   }
 }
 

@@ -1,9 +1,9 @@
-// The form that starts a run.
+// The forms that add a run and edit its details.
 import editing { Draft }
 import icons { Icon }
 import time
 import widgets/dialog
-import ../../src/board
+import ../../src/board { RunSummary }
 import ../../src/run { Details }
 import ../../src/runs
 import ./layout { Field }
@@ -27,7 +27,7 @@ view NewRunDialog(today: time.Date, on.close) {
       key={1}
       on.submit={
         _ = await Server.runs.start(form)
-        on.close()
+        await on.close()
       }
     >
       <h2>"Add a run"</h2>
@@ -35,6 +35,29 @@ view NewRunDialog(today: time.Date, on.close) {
       <footer>
         <button type="button" on.click={on.close()}>"Cancel"</button>
         <button class="primary">"Add to the board"</button>
+      </footer>
+    </form>
+  </dialog.Dialog>
+}
+
+pub view EditRunDialog(run: RunSummary, on.close) {
+  var draft = Draft.of(run.details)
+
+  <dialog.Dialog aria-label="Edit this run" on.close={on.close()}>
+    <form
+      edits={edit @draft}
+      key={run.id}
+      on.submit={
+        await Server.runs.update(run.id, form)
+        await on.close()
+      }
+    >
+      <h2>"Edit this run"</h2>
+      <DetailsFields details={edit @draft}/>
+      <p class="muted">"A new target or start will show in the run's history."</p>
+      <footer>
+        <button type="button" on.click={on.close()}>"Cancel"</button>
+        <button class="primary">"Save"</button>
       </footer>
     </form>
   </dialog.Dialog>

@@ -32,7 +32,7 @@ Labels:
 - Keeping quiet about a run never moves it down the leader's list.
 
 Requests:
-- Only a leader can ask or withdraw, and only the owner can answer.
+- Only a leader can ask or withdraw, and never about their own run, and only the owner can answer.
 - A run has at most one request waiting, and what has been said is never changed.
 
 ## Other rules that a user would notice
@@ -43,3 +43,4 @@ Requests:
 - An improving run's pace is how fast its best error fell over its last three readings. The days that it needs count from its latest reading.
 - An owner can resume a run that they've stopped. One that has converged can't be stopped.
 - An owner can correct or remove any reading, even after the run has converged, which may put it back on the board.
+- A leader can ask about any running calculation, whatever its label, and can ask again after an answer. A defense needs a reason, and stopping the run is an answer too. A request needs no answer while the run has converged.

@@ -2,8 +2,11 @@
 // test the user themselves.
 import calls
 import server/backend { Tx, User }
-import ./run { Event, Run, Stage }
+import server/private_rows
+import ./roles
+import ./run { Event, Party, Run, Stage }
 import ./state { State }
+import ./thread { Act, Thread }
 
 // ## Runs
 // Every member of the lab may read every run, but only its owner may change it.
@@ -32,4 +35,40 @@ pub fn own_run(db: State, tx: Tx, id: Str) -> Run {
 
 fn find_run(db: State, id: Str) -> Run {
   db.runs.get(id) else fail calls.not_found("There's no such run. It may have been deleted.")
+}
+
+// ## Requests
+// What's said about stopping a run is between its owner and the leaders.
+
+pub fn thread(db: State, user: User, id: Str) -> Thread? {
+  claim if result is not none {
+    db.runs.row(id)?.owner_id == user.id or user.role >= roles.Role.leader.rank()
+  }
+
+  if (try db.runs.get(id)).party(user.id, user.role) is :colleague { return none }
+  open_thread(db, id)
+}
+
+// Returns a run and its thread, if `act` is for this caller to do.
+pub fn thread_to_add_to(db: State, tx: Tx, id: Str, act: Act) -> (Run, Thread) {
+  claim if succeeds {
+    db.runs.row(id)?.owner_id == tx.user_id or tx.role >= roles.Role.leader.rank()
+  }
+
+  saved = find_run(db, id)
+  if refusal(saved.party(tx.user_id, tx.role), act) is some(reason) { fail calls.forbidden(reason) }
+  (saved, open_thread(db, id))
+}
+
+table refusal(party: Party, act: Act) -> Str? {
+  :leader    | :asked or :withdrew   => none
+  :owner     | :asked or :withdrew   => "You can't make or withdraw a request about your own run."
+  :colleague | :asked or :withdrew   => "Only a group leader can do that."
+  :owner     | :defended or :stopped => none
+  _          | :defended or :stopped => "Only the run's owner can answer for it."
+}
+
+fn open_thread(db: State, id: Str) -> Thread {
+  stored = db.threads.get(id) else return Thread {}
+  stored.read(private_rows.read_as(stored.owner)) else panic("a row's owner can read it")
 }

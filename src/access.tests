@@ -7,6 +7,7 @@ import ./board
 import ./logbook
 import ./main { play }
 import ./people { invited }
+import ./requests { lab_with_stall, position }
 import ./runs { run_with, seen_by }
 
 // This fails if a user can see or change what's another's, or use what's only for staff. It finds
@@ -21,9 +22,8 @@ test "each route keeps users apart" with scenarios {
 }
 
 // The test above lets a `:shared` route send anything. This one plays a scene twice, changing only
-// a secret, and fails if any route then sends an outsider something different. Copy it for each
-// thing that your app hides, such as a private title or a bid.
-test "only staff can tell what a member's email address is" with scenarios {
+// a secret, and fails if any route then sends an outsider something different.
+test "only a leader can tell what a member's email address is" with scenarios {
   set_time_limit(5m)
   two_worlds.run(play, worlds => {
     (admin, (bo, _)) = (signed_in("admin"), invited("bo"))
@@ -33,6 +33,17 @@ test "only staff can tell what a member's email address is" with scenarios {
       () => admin.post_call(Server.people.invite("Ann", "ann@example.com", :researcher)),
       () => admin.post_call(Server.people.invite("Ann", "amy@example.com", :researcher)),
     )
+  })
+}
+
+test "a colleague can't tell that an owner has been asked, or what they answered" with scenarios {
+  set_time_limit(5m)
+  two_worlds.run(play, worlds => {
+    ((kaisa, aino, id), bo) = (lab_with_stall(), joined("bo"))
+    _ = worlds.secretly(owner: aino, outsiders: [bo, anonymous()], () => {
+      kaisa.send(Server.requests.ask(position(kaisa, id), "Is it stuck?"))
+      aino.post_call(Server.requests.defend(position(aino, id), "It will turn"))
+    })
   })
 }
 
@@ -47,18 +58,23 @@ const only_for_admins = """
 fn set_up_users(name: Str) -> Customer {
   (user, signed_out, admin) = (joined(name), joined("old-{name}"), signed_in("admin"))
   expect signed_out.post("/_calls/sign_out", "").status() == 204
-  ((clerk, _), (leaver, leaver_id)) =
-    (invited("clerk-{name}", :leader), invited("left-{name}", :leader))
+  ((leader, _), (leaver, leaver_id)) =
+    (invited("leader-{name}", :leader), invited("left-{name}", :leader))
   id = run_with(user, "Ozone", "5 4")
   reading = copy user.send(Server.board.one(id)).readings[0]
   _ = user.send(Server.logbook.correct(id, reading.step, Edit.of(reading, reading)))
+  leader.send(Server.requests.ask(position(leader, id)))
+  leader.send(Server.requests.withdraw(position(leader, id)))
+  leader.send(Server.requests.ask(position(leader, id)))
+  user.send(Server.requests.defend(position(user, id), "It will turn"))
   user.send(Server.runs.stop(seen_by(user, id)))
   user.send(Server.runs.resume(seen_by(user, id)))
+  leader.send(Server.requests.ask(position(leader, id)))
   Customer {
     people: [user],
-    staff: [copy admin, copy clerk],  // They may see every user's data.
-    staff_only: ["/_calls/people/*"],
-    refused: [(signed_out, "/_calls/account/my_name"), (clerk, only_for_admins)],
+    staff: [copy admin, copy leader],  // They may see every user's data.
+    staff_only: ["/_calls/people/*", "/_calls/requests/ask", "/_calls/requests/withdraw"],
+    refused: [(signed_out, "/_calls/account/my_name"), (leader, only_for_admins)],
     leavers: [(leaver, admin.new_call(Server.people.set_disabled(leaver_id, true)))],
   }
 }

@@ -4,6 +4,7 @@ import server/store
 import ../share/figure { Figure }
 import ../share/readings { Reading, Readings, best, has_converged }
 import ../share/verdict { Label }
+import ./roles
 
 // A form shows the message that follows each `where`.
 pub type Title = Text
@@ -41,6 +42,9 @@ pub type Change =
 
 pub type Stage = running | converged | stopped
 
+// What someone is to a run. A leader is only an owner where their own run is concerned.
+pub type Party = owner | leader | colleague
+
 pub data RunIndexes { stage: store.Index<Text>, owner: store.Index<Text> }
 
 pub RunIndexes is store.Indexes<Text, Run> {
@@ -48,6 +52,13 @@ pub RunIndexes is store.Indexes<Text, Run> {
     @stage.add(run.stage().name)
     @owner.add(run.owner_id)
   }
+}
+
+pub fn Run.party(self, user_id: Str, rank: Int) -> Party {
+  claim (result == :owner) == (user_id == @owner_id)
+  claim (result == :leader) == (user_id != @owner_id and rank >= roles.Role.leader.rank())
+
+  if user_id == @owner_id { :owner } else if roles.is_leader(rank) { :leader } else { :colleague }
 }
 
 pub fn Run.stage(self) -> Stage {

@@ -5,6 +5,7 @@ import ./access
 import ./board { Standing }
 import ./lab_time
 import ./logbook
+import ./requests
 import ./run { Details, Remark, Run }
 import ./state { State }
 
@@ -42,6 +43,7 @@ export mutation stop(edit db: State, edit tx: Tx, seen: Seen<Standing>, remark: 
   run.stopped_at = tx.now
   db.runs.put(id, run)
   db.add_event(edit tx, id, :stopped(remark))
+  requests.answer_by_stopping(edit db, tx, id, remark)
 }
 
 export mutation resume(edit db: State, edit tx: Tx, seen: Seen<Standing>) {

@@ -1,11 +1,13 @@
 // What the server saves, and the rules that it follows. Rows are held in memory, and each change is
 // synced to a log on disk before the reply is sent.
 import server/members
+import server/private_rows { Private }
 import server/saved_state
 import server/store
 import ./lab_time
 import ./roles { Role }
 import ./run { Change, Event, Run, RunIndexes }
+import ./thread { Thread }
 
 // A form shows the message that follows each `where`.
 pub type UserName = Text
@@ -16,6 +18,7 @@ pub type State {
   pub names: store.Table<Text, UserName> = store.Table(),
   pub runs: store.Table<Text, Run, store.InMemory, RunIndexes> = store.Table(),  // by id
   pub history: store.Table<(Text, Text), Event> = store.Table(),  // by run, oldest first
+  pub threads: store.Table<Text, Private<Thread>> = store.Table(),  // by run
 }
 
 pub State is store.Tables
@@ -26,7 +29,7 @@ pub fn State.add_event(edit self, edit tx: saved_state.Tx, run_id: Str, take cha
 
 // Whether nothing has been recorded about a run since it was added.
 pub fn State.is_untouched(self, id: Str, run: Run) -> Bool {
-  run.readings.is_empty() and @history.count_under(id) == 0
+  run.readings.is_empty() and @history.count_under(id) == 0 and not @threads.has(id)
 }
 
 pub const database = saved_state.Database<State>.new()
@@ -50,7 +53,7 @@ pub State is saved_state.Stored {
   // This runs after every change, whichever mutation, job or sign-up made it. If a rule is broken,
   // nothing is saved. Each `proved require` has `stet prove` show that no mutation breaks its rule.
   fn rules(before: State, after: State, edit tx: saved_state.Tx) {
-    State { names, runs, history } = after
+    State { names, runs, history, threads } = after
 
     only_own_name = names.all_changes(before.names, (member_id, _, _) => member_id == tx.user_id)
     tx.guard_rule(
@@ -90,6 +93,18 @@ pub State is saved_state.Stored {
     history_is_fixed = history.all_old_rows(before.history, _ => false)
     kept_history = tx.keeps_rule("the history is never rewritten", history_is_fixed)
     proved require kept_history
+
+    are_in_turn = threads.all_changes(before.threads, (id, old_row, new_row) => {
+      (some(stored), some(run)) = (new_row, runs.get(id)) else return false
+      later = stored.read(private_rows.read_as(run.owner_id)) else return false
+      party = run.party(tx.user_id, tx.role)
+      previous = old_row else return later.follows(Thread {}, tx.user_id, party)
+      earlier = previous.read(private_rows.read_as(previous.owner)) else return false
+      later.follows(earlier, tx.user_id, party)
+    })
+
+    kept_turns = tx.keeps_rule("a leader asks, the owner answers, and it stays said", are_in_turn)
+    proved require kept_turns
 
     today = lab_time.day_of(tx.now)
     has_possible_days = runs.all_changes(before.runs, (_, _, changed) => {

@@ -2,6 +2,7 @@
 // would notice if a rule were weakened or removed.
 import ../share/readings { daily, day }
 import ./runs { details }
+import ./thread { Act, Message }
 
 fn run_of(owner_id: Str) -> Run { Run { owner_id, details: details("Ozone") } }
 
@@ -93,4 +94,29 @@ test "a stopped run's readings and its history don't change" {
 
 test "a run that has a record isn't deleted" {
   expect not is_allowed("ann", current => current.runs.remove("1"))
+}
+
+fn set_thread(edit current: State, said: [(Str, Act)]) {
+  messages =
+    said.map(((author_id, act)) => Message { author_id, at: Moment.epoch(), act, text: "" })
+  current.threads.put("1", Private("ann", Thread { messages }))
+}
+
+test "only a leader asks, in their own name" {
+  expect is_allowed("kaisa", 1, current => set_thread(edit current, [("kaisa", :asked)]))
+  expect not is_allowed("kaisa", 0, current => set_thread(edit current, [("kaisa", :asked)]))
+  expect not is_allowed("bo", 1, current => set_thread(edit current, [("kaisa", :asked)]))
+}
+
+test "a waiting request can only be answered by the owner or withdrawn by a leader" {
+  var asked = sample()
+  set_thread(edit asked, [("kaisa", :asked)])
+  (author, act): (Str, Act) = (each("ann", "kaisa"), each(:asked, :withdrew, :defended, :stopped))
+  broken =
+    broken_rule(asked, author, 1, it => set_thread(edit it, [("kaisa", :asked), (author, act)]))
+  expect (broken is none) == ((author, act) is ("kaisa", :withdrew) | ("ann", :defended | :stopped))
+
+  expect broken_rule(asked, author, 1, it => it.threads.remove("1")) is not none
+  expect broken_rule(asked, author, 1, it => set_thread(edit it, [("bo", :asked), (author, act)]))
+    is not none
 }

@@ -1,0 +1,93 @@
+// A leader asks an owner to stop or defend a run, and the owner answers.
+import calls { Seen }
+import server/backend { Now, Tx, User }
+import server/private_rows { Private }
+import ./access
+import ./account
+import ./board { RunSummary, Standing }
+import ./logbook
+import ./run { Remark, Run }
+import ./state { State }
+import ./thread { Act, Message, Thread }
+
+pub type Defense = Remark where not it.is_blank(), "Say why the run should go on."
+
+pub data ShownMessage { author: Text, at: Moment, act: Act, text: Text }
+
+// A run and what's been said about it, for its owner or a leader.
+pub data Case {
+  run: RunSummary,
+  messages: List<ShownMessage>,
+  position: Position,
+  may_ask: Bool,
+  may_withdraw: Bool,
+  may_answer: Bool,
+}
+
+// What someone saw of a case when they chose what to say.
+pub data Position { run: Standing, message_count: Int }
+
+// Gives none to a colleague, whether or not anything has been asked.
+export query about(user: User, db: State, now: Now, id: Text) -> Case? {
+  case_for(db, user, id, access.run(db, user, id), now)
+}
+
+export query to_answer(user: User, db: State, now: Now) -> List<Case> {
+  mine = access.running(db, user).filter(((_, run)) => access.is_owner(user, run))
+  mine.filter_map(((id, run)) => case_for(db, user, id, run, now)).filter(it => it.may_answer)
+}
+
+pub fn case_for(db: State, user: User, id: Str, run: Run, now: Moment) -> Case? {
+  said = try access.thread(db, user, id)
+  (party, is_running) = (run.party(user.id, user.role), run.stage() is :running)
+  Case {
+    run: board.summary(db, user, id, run, now),
+    messages: said.messages.map(it => ShownMessage {
+      author: account.name_of(db, it.author_id),
+      at: it.at,
+      act: it.act,
+      text: it.text,
+    }),
+    position: Position { run: Standing(db, id, run), message_count: said.messages.size },
+    may_ask: is_running and said.allows(party, :asked),
+    may_withdraw: is_running and said.allows(party, :withdrew),
+    may_answer: is_running and said.allows(party, :defended),
+  }
+}
+
+export mutation ask(edit db: State, edit tx: Tx, seen: Seen<Position>, text: Remark = "") {
+  say(edit db, tx, seen, :asked, text)
+}
+
+export mutation withdraw(edit db: State, edit tx: Tx, seen: Seen<Position>) {
+  say(edit db, tx, seen, :withdrew, "")
+}
+
+export mutation defend(edit db: State, edit tx: Tx, seen: Seen<Position>, text: Defense) {
+  say(edit db, tx, seen, :defended, text)
+}
+
+fn say(edit db: State, tx: Tx, seen: Seen<Position>, act: Act, text: Remark) {
+  id = seen.value.run.id
+  (run, said) = access.thread_to_add_to(db, tx, id, act)
+  logbook.check_running(run)
+  if act is :asked and said.is_waiting() { fail calls.invalid("Its owner has already been asked.") }
+  if act is not :asked and not said.is_waiting() {
+    fail calls.invalid("No request is waiting. It may have been answered or withdrawn.")
+  }
+
+  seen.check_unchanged(Position { run: Standing(db, id, run), message_count: said.messages.size })
+  db.threads.put(id, Private(run.owner_id, with_message(said, tx, act, text)))
+}
+
+// Stopping a run answers the request that's waiting, if there is one.
+pub fn answer_by_stopping(edit db: State, tx: Tx, id: Str, remark: Remark) {
+  (run, said) = access.thread_to_add_to(db, tx, id, :stopped)
+  if said.is_waiting() {
+    db.threads.put(id, Private(run.owner_id, with_message(said, tx, :stopped, remark)))
+  }
+}
+
+fn with_message(said: Thread, tx: Tx, act: Act, text: Remark) -> Thread {
+  Thread { messages: said.messages + [Message { author_id: tx.user_id, at: tx.now, act, text }] }
+}

@@ -1,0 +1,124 @@
+import tasks
+import server/scenarios { TestClient, wait }
+import ../share/figure { figure }
+import ./account { joined, signed_in }
+import ./main { play }
+import ./people { invited }
+import ./requests
+import ./runs { run_with, seen_by }
+
+with scenarios
+
+pub fn case_of(member: TestClient, id: Str) -> Case {
+  member.send(Server.requests.about(id)) else panic("they're only a colleague")
+}
+
+pub fn position(member: TestClient, id: Str) -> Seen<Position> {
+  Seen.of(case_of(member, id).position)
+}
+
+// Returns Kaisa, who leads the group, and Aino, with the id of her stalled run.
+pub fn lab_with_stall() -> (TestClient, TestClient, Text) {
+  aino = joined("aino")
+  id = run_with(aino, "Ozone", "1 2 3 4")
+  (invited("kaisa", :leader).0, aino, id)
+}
+
+test "a request changes nothing about a run, however long it waits, until the owner stops it" {
+  play(() => {
+    (kaisa, aino, id) = lab_with_stall()
+    kaisa.send(Server.requests.ask(position(kaisa, id)))
+    wait(100h)
+    expect kaisa.send(Server.runs.stop(seen_by(kaisa, id))) fails e and e.kind is :forbidden
+    expect case_of(aino, id).run.label == :unwatched
+
+    aino.send(Server.logbook.record(id, 500, figure("0.5")))
+    expect aino.send(Server.requests.to_answer()).size == 1
+    aino.send(Server.runs.stop(seen_by(aino, id), "Fair enough"))
+    expect case_of(kaisa, id).messages.map(it => (it.author, it.act, it.text))
+      == [("kaisa", :asked, ""), ("aino", :stopped, "Fair enough")]
+  })
+}
+
+test "only a leader asks or withdraws, and only the owner answers" {
+  play(() => {
+    ((kaisa, aino, id), bo) = (lab_with_stall(), joined("bo"))
+    asking = Server.requests.ask(position(kaisa, id))
+    for other in [copy aino, copy bo] { expect other.send(asking) fails e and e.kind is :forbidden }
+    expect aino.send(Server.requests.defend(position(aino, id), "Unasked")) fails e
+      and e.message.starts_with("No request is waiting.")
+
+    kaisa.send(asking)
+    seen = position(kaisa, id)
+    for other in [copy aino, copy bo] {
+      expect other.send(Server.requests.withdraw(seen)) fails e and e.kind is :forbidden
+    }
+
+    for other in [copy kaisa, copy bo] {
+      expect other.send(Server.requests.defend(seen, "Fine")) fails e and e.kind is :forbidden
+    }
+  })
+}
+
+test "a leader can't be rid of a request about their own run without answering" {
+  play(() => {
+    (admin, (kaisa, _)) = (signed_in("admin"), invited("kaisa", :leader))
+    id = run_with(kaisa, "Neon", "")
+    admin.send(Server.requests.ask(position(admin, id)))
+    expect kaisa.send(Server.requests.withdraw(position(kaisa, id))) fails e
+      and e.kind is :forbidden
+    expect kaisa.send(Server.runs.delete(id)) fails e and e.message.contains("has a record now")
+  })
+}
+
+test "a leader can't ask without having seen the latest reading" {
+  play(() => {
+    (kaisa, aino, id) = lab_with_stall()
+    asking = Server.requests.ask(position(kaisa, id))
+    aino.send(Server.logbook.record(id, 500, figure("0.5")))
+    expect kaisa.send(asking) fails e and e.code == "changed_elsewhere"
+  })
+}
+
+test "a defense isn't taken as the answer to a later request" {
+  play(() => {
+    (kaisa, aino, id) = lab_with_stall()
+    kaisa.send(Server.requests.ask(position(kaisa, id), "Is it stuck?"))
+    late_answer = Server.requests.defend(position(aino, id), "No")
+    kaisa.send(Server.requests.withdraw(position(kaisa, id)))
+    kaisa.send(Server.requests.ask(position(kaisa, id), "Do you still need it?"))
+    expect aino.send(late_answer) fails e and e.code == "changed_elsewhere"
+  })
+}
+
+test "a run that converges needs no answer, unless that reading is taken back" {
+  play(() => {
+    (kaisa, aino, id) = lab_with_stall()
+    kaisa.send(Server.requests.ask(position(kaisa, id)))
+    aino.send(Server.logbook.record(id, 500, figure("1e-9")))
+    expect aino.send(Server.requests.to_answer()).is_empty()
+    expect aino.send(Server.requests.defend(position(aino, id), "See?")) fails e
+      and e.message == "This run has already converged."
+    aino.send(Server.logbook.remove(id, Seen.of(case_of(aino, id).run.readings[4])))
+    expect aino.send(Server.requests.to_answer()).size == 1
+  })
+}
+
+test "if two leaders ask as the owner stops, no request is doubled or left waiting" {
+  play(() => {
+    ((kaisa, aino, id), admin) = (lab_with_stall(), signed_in("admin"))
+    (asking, stopping) =
+      (Server.requests.ask(position(kaisa, id)), Server.runs.stop(seen_by(aino, id)))
+    simulate(only: [], () => {
+      _ = tasks.map_index(3, i => match i {
+        0 => kaisa.post_call(asking)
+        1 => admin.post_call(asking)
+        else => aino.post_call(stopping)
+      })
+    })
+
+    acts = case_of(aino, id).messages.map(it => it.act)
+    expect case_of(aino, id).run.label == :stopped
+    expect acts.is_empty() or acts == [:asked, :stopped]
+  })
+}

@@ -1,5 +1,6 @@
 import tasks
-import server/scenarios { TestClient, wait }
+import test_tabs { css }
+import server/scenarios { TestClient, becomes_true, wait }
 import ../share/figure { figure }
 import ./account { joined, signed_in }
 import ./main { play }
@@ -120,5 +121,67 @@ test "if two leaders ask as the owner stops, no request is doubled or left waiti
     acts = case_of(aino, id).messages.map(it => it.act)
     expect case_of(aino, id).run.label == :stopped
     expect acts.is_empty() or acts == [:asked, :stopped]
+  })
+}
+
+// ## Through the page
+
+test "a leader asks, the owner defends, and each sees the other's words" with test_tabs {
+  play(() => {
+    (kaisa, aino, id) = lab_with_stall()
+    (leader, owner) = (kaisa.open_tab("/runs/{id}"), aino.open_tab("/mine"))
+    leader.click("Ask about Ozone")
+    leader.type("Message (optional)", "We need the nodes")
+    leader.click("Send the request")
+    expect becomes_true(5s, () => owner.is_visible("“We need the nodes”"))
+    expect owner.has_text(css("nav .badge"), "1") and not leader.is_visible("Defend it")
+
+    wait(1s)
+    owner.click("Defend it")
+    owner.type("Why should it go on?", " ")
+    owner.click("Send the answer")
+    expect owner.is_visible("Say why the run should go on.")
+    owner.type("Why should it go on?", "It's leaving a saddle point")
+    owner.click("Send the answer")
+    expect owner.count(css(".request, nav .badge, dialog")) == 0
+    expect becomes_true(
+      5s,
+      () => leader.texts(css(".messages p")) == [
+        "kaisa asked: stop or defend?",
+        "“We need the nodes”",
+        "aino defended the run",
+        "“It's leaving a saddle point”",
+      ],
+    )
+    expect not joined("bo").open_tab("/runs/{id}").is_visible("Stop or defend")
+  })
+}
+
+test "an owner enters the day's reading, and then answers by stopping" with test_tabs {
+  play(() => {
+    (kaisa, aino, id) = lab_with_stall()
+    kaisa.send(Server.requests.ask(position(kaisa, id)))
+    tab = aino.open_tab("/mine")
+    tab.type("Step count", "500")
+    tab.type("Error", "5")
+    tab.click("Record")
+    tab.click("Stop it")
+    tab.click("Stop the run")
+    expect tab.has_text(css(".empty"), "You have nothing running.")
+    expect case_of(kaisa, id).messages.map(it => it.act) == [:asked, :stopped]
+  })
+}
+
+test "a leader who is writing a request is told if a new reading comes in" with test_tabs {
+  play(() => {
+    (kaisa, aino, id) = lab_with_stall()
+    tab = kaisa.open_tab("/runs/{id}")
+    tab.click("Ask about Ozone")
+    aino.send(Server.logbook.record(id, 500, figure("0.5")))
+    wait(3s)
+    tab.click("Send the request")
+    expect tab.has_text(css("dialog"), "has changed since")
+      and tab.has_text(css("dialog"), "It's improving")
+    expect case_of(aino, id).messages.is_empty()
   })
 }

@@ -7,6 +7,7 @@ import widgets/menus
 import widgets/toasts
 import widgets/tooltips
 import ../../src/account
+import ../../src/requests
 import ./sign_in { SignInAgain }
 
 // Goes around every screen.
@@ -31,6 +32,7 @@ pub view Doorway(children: view()) in Layout { <main class="flow narrow">childre
 pub view Shell(children: view()) in Layout {
   live name = await Server.account.my_name()
   live is_leader = await Server.account.is_leader()
+  live to_answer = await Server.requests.to_answer()
   live section = router.segments().first() else ""
 
   task live { await Server.follow_changes() }
@@ -44,6 +46,11 @@ pub view Shell(children: view()) in Layout {
         </a>
         <a href="/mine" aria-current={if @section == "mine" { "page" }}>
           <Icon name={icons.notebook_pen}/>"My runs"
+          if not @to_answer.is_empty() {
+            <span class="badge danger">
+              "{@to_answer.size}"<span class="sr-only">" to answer"</span>
+            </span>
+          }
         </a>
       </nav>
       <div class="row">

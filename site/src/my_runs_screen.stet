@@ -1,6 +1,8 @@
 // The daily round, where a researcher enters the figures for all of their runs.
 import icons { Icon }
 import ../../src/board { RunSummary }
+import ../../src/requests { Case }
+import ./conversation { AnswerButtons, Messages }
 import ./layout { Shell }
 import ./reading_form { ReadingForm }
 import ./run_card { RunCard }
@@ -8,6 +10,7 @@ import ./run_forms { NewRunButton }
 
 view MyRunsScreen() at "/mine" in Shell {
   live runs = await Server.board.mine()
+  live to_answer = await Server.requests.to_answer()
   live due_count = @runs.count(run => is_due(run))
 
   <title>"My runs"</title>
@@ -24,6 +27,7 @@ view MyRunsScreen() at "/mine" in Shell {
     </hgroup>
     <NewRunButton/>
   </header>
+  for case in @to_answer key case.run.id { <WaitingRequest case={case}/> }
   if @runs.is_empty() {
     <p class="empty">"You have nothing running. Add a run when you start a calculation."</p>
   }
@@ -43,6 +47,16 @@ view MyRunsScreen() at "/mine" in Shell {
       </RunCard>
     }
   </ul>
+}
+
+view WaitingRequest(case: Case) {
+  <div class="card request">
+    <div class="stack">
+      <h2><a href="/runs/{case.run.id}">{case.run.details.title}</a>" needs your answer"</h2>
+      <Messages messages={case.messages[max(0, case.messages.size - 1)..]}/>
+    </div>
+    <AnswerButtons case={case}/>
+  </div>
 }
 
 fn is_due(run: RunSummary) -> Bool { run.readings.last()?.day != run.today }

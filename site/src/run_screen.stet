@@ -4,7 +4,9 @@ import time
 import ../../share/readings { best, count_since_best }
 import ../../share/verdict { window }
 import ../../src/board { RunSummary }
+import ../../src/requests
 import ./chart { Chart, ChartKey }
+import ./conversation { Conversation }
 import ./history { History }
 import ./labels { Forecast, LabelBadge, days, days_ago, reason }
 import ./layout { Shell }
@@ -17,6 +19,7 @@ import ./run_card { byline }
 view RunScreen(id: Text) at "/runs/{id}" in Shell {
   live run = await Server.board.one(id)
   live events = await Server.board.history(id)
+  live case = await Server.requests.about(id)
   live details = @run.details
 
   <title>{@details.title}</title>
@@ -47,6 +50,9 @@ view RunScreen(id: Text) at "/runs/{id}" in Shell {
           <h2>"New reading"</h2>
           <ReadingForm run={@run} key={id}/>
         </div>
+      }
+      if @case is some(case) and (case.may_ask or not case.messages.is_empty()) {
+        <Conversation case={case}/>
       }
       if not @events.is_empty() { <History events={@events}/> }
     </div>

@@ -40,6 +40,10 @@ fn find_run(db: State, id: Str) -> Run {
 // ## Requests
 // What's said about stopping a run is between its owner and the leaders.
 
+pub fn check_leader(user: User) {
+  if not roles.is_leader(user.role) { fail calls.forbidden("This is only for group leaders.") }
+}
+
 pub fn thread(db: State, user: User, id: Str) -> Thread? {
   claim if result is not none {
     db.runs.row(id)?.owner_id == user.id or user.role >= roles.Role.leader.rank()

@@ -73,7 +73,9 @@ fn set_up_users(name: Str) -> Customer {
   Customer {
     people: [user],
     staff: [copy admin, copy leader],  // They may see every user's data.
-    staff_only: ["/_calls/people/*", "/_calls/requests/ask", "/_calls/requests/withdraw"],
+    staff_only: [
+      "/_calls/people/*", "/_calls/review/*", "/_calls/requests/ask", "/_calls/requests/withdraw",
+    ],
     refused: [(signed_out, "/_calls/account/my_name"), (leader, only_for_admins)],
     leavers: [(leaver, admin.new_call(Server.people.set_disabled(leaver_id, true)))],
   }

@@ -8,6 +8,7 @@ import ./logbook
 import ./people
 import ./requests
 import ./reset
+import ./review
 import ./runs
 import ./state { database }
 
@@ -26,6 +27,7 @@ pub fn add(edit router: backend.Router) {
   people.add_routes(edit router)
   requests.add_routes(edit router)
   reset.add_routes(edit router)
+  review.add_routes(edit router)
   runs.add_routes(edit router)
   backend.add_sign_out(edit router, database)
   router.background(() => account_mail.send_codes(database))

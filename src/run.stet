@@ -74,10 +74,15 @@ pub fn Run.label(self, today: time.Date) -> Label {
   verdict.label(@readings, @details.target, today)
 }
 
-// This counts up to today, and not to the latest reading, so silence doesn't stop the count. A run
-// with no readings counts from its start.
+// A run with no readings counts from its start.
 pub fn Run.days_without_best(self, today: time.Date) -> Int {
   time.days_between(best(@readings)?.day else @details.started, today)
+}
+
+// Each day of silence adds a day to a run's count, so keeping quiet can't hide it from a leader.
+pub proof fn silence_counts(run: Run, today: time.Date, later: time.Date) {
+  claim run.days_without_best(later) - run.days_without_best(today)
+    == time.days_between(today, later)
 }
 
 // Whether all that a run is judged by is as it was, apart from any new readings.

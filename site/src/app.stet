@@ -8,6 +8,7 @@ import ./board_screen
 import ./my_runs_screen
 import ./people_screen
 import ./reset_screens
+import ./review_screen
 import ./run_screen
 import ./sign_in { SignInForm }
 

@@ -1,7 +1,7 @@
 // A run's chart. Its lines are an SVG that stretches to fit, and its dots and labels are placed
 // over that, so that they keep their size on any screen.
 import locale
-import ../../share/verdict { window }
+import ../../share/verdict { Label, window }
 import ./plot { Plot, Point }
 
 pub view Chart(plot: Plot, label: Str, is_large: Bool = false) {
@@ -19,15 +19,23 @@ pub view Chart(plot: Plot, label: Str, is_large: Bool = false) {
       if plot.target_y is some(y) {
         <div class="target" style.top="{y}%"><span>"target"</span></div>
       }
-      <svg viewBox="0 0 100 100" preserveAspectRatio="none" aria-hidden="true">
-        for i in 1..plot.points.size {
-          (from, to) = (plot.points[i - 1], plot.points[i])
-          <line x1={from.x} y1={from.y} x2={to.x} y2={to.y}/>
-        }
-      </svg>
+      <Trace points={plot.points}/>
       for point in plot.points key point.reading.step { <Dot point={point}/> }
     </div>
   </div>
+}
+
+pub view Sparkline(plot: Plot, label: Label) {
+  <div class="sparkline is-{label.name}"><Trace points={plot.points}/></div>
+}
+
+view Trace(points: [Point]) {
+  <svg viewBox="0 0 100 100" preserveAspectRatio="none" aria-hidden="true">
+    for i in 1..points.size {
+      (from, to) = (points[i - 1], points[i])
+      <line x1={from.x} y1={from.y} x2={to.x} y2={to.y}/>
+    }
+  </svg>
 }
 
 pub view ChartKey() {

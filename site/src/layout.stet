@@ -52,6 +52,11 @@ pub view Shell(children: view()) in Layout {
             </span>
           }
         </a>
+        if @is_leader {
+          <a href="/review" aria-current={if @section == "review" { "page" }}>
+            <Icon name={icons.hourglass}/>"Review"
+          </a>
+        }
       </nav>
       <div class="row">
         <menus.Menu class="ghost" aria-label="Account menu">

@@ -1,0 +1,92 @@
+// The leaders' screen. For anyone else its query is refused, and they get the error page.
+import fields
+import extra/data_table
+import widgets/relative_time { RelativeTime }
+import ../../share/readings { count_since_best }
+import ../../share/verdict { Label }
+import ../../src/requests { Case }
+import ../../src/review
+import ./chart { Sparkline }
+import ./conversation { LeaderButton }
+import ./labels { Forecast, LabelBadge, days }
+import ./layout { Shell }
+import ./plot { Plot }
+
+// What the table sorts by. Its cells are drawn from the case that has the same id.
+data Row { id: Text, title: Text, days: Int, label: Label }
+
+pub Row is fields.Fields
+
+view ReviewScreen() at "/review" in Shell {
+  live cases = await Server.review.queue()
+  live rows = @cases.map(case => Row {
+    id: case.run.id,
+    title: case.run.details.title,
+    days: case.run.days_without_best,
+    label: case.run.label,
+  })
+
+  live columns = [
+    data_table.column("title", "Run", cell_class: "wrap"),
+    data_table.column("days", "No new best for"),
+    data_table.column("trace", "Error", cell_class: "wide-only", has_data: false),
+    data_table.column("label", "Label", cell_class: "wrap"),
+    data_table.column("request", "Request", cell_class: "wrap", has_data: false),
+    data_table.actions_column("Ask or withdraw", width: 140),
+  ]
+  live table = data_table.table(@rows, row => row.id, @columns, default_sort: "-days")
+
+  <title>"Review"</title>
+  <hgroup>
+    <h1>"Longest without a new best"</h1>
+    <p>"Ask an owner to stop or defend a run. Only they can stop it."</p>
+  </hgroup>
+  <data_table.Table table={@table} label="Running calculations" empty="Nothing is running.">
+    view cell(row, field) {
+      if @cases.first_where(it => it.run.id == row.id) is some(case) {
+        <Cell case={case} field={field}/>
+      }
+    }
+  </data_table.Table>
+  if @rows.size > 25 { <data_table.Footer table={@table}/> }
+}
+
+view Cell(case: Case, field: Str) {
+  live run = case.run
+
+  <div class="cell">
+    match field {
+      "title" => {
+        <a href="/runs/{@run.id}">{@run.details.title}</a>
+        <small>{@run.owner}</small>
+      }
+      "days" => {
+        <strong>{days(@run.days_without_best)}</strong>
+        <small>{count_since_best(@run.readings).with_noun("reading", "readings")}</small>
+      }
+      "trace" => <Sparkline plot={Plot(@run.readings, 0, none)} label={@run.label}/>
+      "label" => {
+        <LabelBadge label={@run.label}/>
+        <small><Forecast run={@run}/></small>
+      }
+      "request" => <LatestWord case={case}/>
+      else => <LeaderButton case={case}/>
+    }
+  </div>
+}
+
+view LatestWord(case: Case) {
+  match case.messages.last() {
+    some(latest) if latest.act is :asked => {
+      <span class="status warning">"Waiting"</span>
+      <small>"asked "<RelativeTime at={latest.at} is_past={true}/></small>
+    }
+    some(latest) if latest.act is :defended => {
+      <span class="status primary">"Defended "<RelativeTime at={latest.at} is_past={true}/></span>
+      <small class="excerpt">"“{latest.text.trim()}”"</small>
+    }
+    else => <span class="muted">
+      if case.run.is_mine { "Your own run" } else { "None" }
+    </span>
+  }
+}

@@ -1,0 +1,22 @@
+// The leaders' list of the runs that have gone longest without a new best.
+import server/backend { Now, User }
+import ./access
+import ./requests { Case, case_for }
+import ./state { State }
+
+export query queue(user: User, db: State, now: Now) -> List<Case> {
+  access.check_leader(user)
+  longest_first(
+    access.running(db, user).filter_map(((id, run)) => case_for(db, user, id, run, now))
+  )
+}
+
+// Ties keep their order, so the run that was added first comes first.
+fn longest_first(cases: [Case]) -> List<Case> {
+  claim is_permutation(result, cases)
+  claim every i in 1..result.size {
+    result[i - 1].run.days_without_best >= result[i].run.days_without_best
+  }
+
+  cases.sorted_by(case => -i128(case.run.days_without_best))
+}

@@ -1,0 +1,52 @@
+import test_tabs { css }
+import server/scenarios { becomes_true }
+import ./account { joined }
+import ./board { fill_lab }
+import ./main { play }
+import ./people { invited }
+import ./requests { lab_with_stall, position }
+
+with scenarios, test_tabs
+
+test "the leader's list begins with the run that has gone longest without a new best" {
+  play(() => {
+    tab = invited("kaisa", :leader).0.open_tab("/review")
+    expect tab.is_visible("Nothing is running.")
+    fill_lab(joined("aino"), joined("bo"))
+    tab.reload()
+    expect tab.texts(css("tbody a")) == ["Benzene", "Water", "Caffeine", "Ferrocene", "Ozone"]
+    expect tab.texts(css("tbody strong")) == ["6 days", "5 days", "4 days", "3 days", "0 days"]
+    expect tab.texts(css("tbody strong + small"))
+      == ["1 reading", "5 readings", "3 readings", "3 readings", "0 readings"]
+    expect tab.texts(css("tbody a + small")) == ["bo", "aino", "bo", "aino", "aino"]
+    expect tab.texts(css(".label-badge"))
+      == ["Unwatched", "Stalled", "Stalled", "Swinging", "Improving"]
+  })
+}
+
+test "a leader asks and withdraws from the list, and reads the defense there" {
+  play(() => {
+    (kaisa, aino, id) = lab_with_stall()
+    tab = kaisa.open_tab("/")
+    tab.click("Review")
+    tab.click("Ask about Ozone")
+    tab.click("Send the request")
+    expect tab.is_visible("Waiting")
+    tab.click("Withdraw the request about Ozone")
+    expect tab.is_visible("None") and aino.send(Server.requests.to_answer()).is_empty()
+
+    tab.click("Ask about Ozone")
+    tab.click("Send the request")
+    aino.send(Server.requests.defend(position(aino, id), "Two more days"))
+    expect becomes_true(5s, () => tab.is_visible("“Two more days”"))
+  })
+}
+
+test "a researcher isn't offered the list, or given it" {
+  play(() => {
+    tab = joined("aino").open_tab("/")
+    expect not tab.is_visible("Review")
+    tab.visit("/review")
+    expect tab.is_visible("This is only for group leaders.")
+  })
+}

@@ -12,6 +12,7 @@
 .is-stopped { --label: var(--muted-foreground) }
 .label-badge { border-color: transparent; color: var(--label); background: color-mix(in srgb, var(--label) 11%, var(--card)) }
 
+.shell nav .badge { border-radius: 1rem; font-weight: 600; color: var(--primary-foreground); background: var(--primary) }
 .run-cards { display: grid; grid-template-columns: repeat(auto-fill, minmax(min(20rem, 100%), 1fr)); gap: 1rem; padding: 0; list-style: none }
 .timeline { display: grid; gap: 0.9rem; margin: 0; padding: 0; list-style: none }
 .timeline li { margin: 0; padding-left: 0.75rem; border-left: 2px solid var(--border) }

@@ -12,7 +12,17 @@ import ./thread { Act, Thread }
 // Every member of the lab may read every run, but only its owner may change it.
 
 pub fn running(db: State, _user: User) -> List<(Text, Run)> {
-  db.runs.all_with_key(it => it.stage, Stage.running.name).to_list()
+  unfinished = db.runs.all_with_key(it => it.stage, Stage.running.name).to_list()
+  unfinished.filter(((_, saved)) => is_on_board(db, saved))
+}
+
+pub fn past(db: State, _user: User) -> List<(Text, Run)> {
+  db.runs.all().to_list().filter(((_, saved)) => not is_on_board(db, saved))
+}
+
+// Nobody can stop the runs of someone who has left, so they would head the leaders' list for ever.
+fn is_on_board(db: State, saved: Run) -> Bool {
+  saved.stage() is :running and not db.departures.has(saved.owner_id)
 }
 
 pub fn own_runs(db: State, user: User) -> List<(Text, Run)> {

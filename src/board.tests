@@ -28,7 +28,7 @@ test "the board shows each running calculation's label and figures" {
     expect tab.texts(css(".run-card h2")) == ["Ozone", "Ferrocene", "Caffeine", "Benzene", "Water"]
     expect tab.texts(css(".label-badge"))
       == ["Improving", "Swinging", "Stalled", "Unwatched", "Stalled"]
-    expect tab.texts(css(".forecast")) == ["At this pace, it needs about 2 days more."]
+    expect tab.texts(css(".forecast")) == ["About 2 days to go at this pace."]
 
     tab.click(css(".tally.is-stalled"))
     expect tab.texts(css(".run-card h2")) == ["Caffeine", "Water"]
@@ -65,8 +65,15 @@ test "a run's screen explains its label, and lists and exports its readings" {
     tab.click("Ozone")
     expect tab.address() == "/runs/{id}" and not tab.is_visible("Record")
     expect tab.is_visible("No reading for 3 days. It was swinging when last seen.")
-    expect tab.texts(css(".stats dd"))
-      == ["1×10⁻³", "step 600, 3 days ago", "2×10⁻⁴", "step 200", "1×10⁻⁸", "7 days", "4 readings"]
+    expect tab.texts(css(".stats dd")) == [
+      "1×10⁻³",
+      "step 600, 3 days ago",
+      "2×10⁻⁴",
+      "step 200",
+      "1×10⁻⁸",
+      "7 days",
+      "4 readings since",
+    ]
     expect column(tab, 2) == ["600", "500", "400", "300", "200", "100"]
     expect column(tab, 3) == ["1×10⁻³", "3×10⁻⁴", "9×10⁻⁴", "9×10⁻⁴", "2×10⁻⁴", "1×10⁻²"]
     expect column(tab, 4) == ["↑ Up", "↓ Down", "→ Level", "↑ Up", "↓ New low", "First"]

@@ -164,9 +164,9 @@ test "a researcher sees what a reading will do, and then records it" with test_t
     expect tab.texts(css(".run-card h2")) == ["Ozone"]
       and tab.is_visible("1 run needs today's reading")
     enter(tab, "400", "0,00009")
-    expect tab.is_visible("9×10⁻⁵ is a new low. The run will be labeled improving.")
+    expect tab.is_visible("9×10⁻⁵ sets a new low. The run will be improving.")
     enter(tab, "400", "0.25D-03")
-    expect tab.is_visible("2.5×10⁻⁴ is no new low. The run will be labeled swinging.")
+    expect tab.is_visible("2.5×10⁻⁴ sets no new low. The run will be swinging.")
     tab.click("Record")
     expect tab.texts(css(".label-badge")) == ["Swinging"] and tab.value("Error") == ""
     expect tab.is_visible("Today's reading is in") and tab.is_visible("Nothing more to enter today")

@@ -16,8 +16,10 @@ test "the leader's list begins with the run that has gone longest without a new 
     tab.reload()
     expect tab.texts(css("tbody a")) == ["Benzene", "Water", "Caffeine", "Ferrocene", "Ozone"]
     expect tab.texts(css("tbody strong")) == ["6 days", "5 days", "4 days", "3 days", "0 days"]
-    expect tab.texts(css("tbody strong + small"))
-      == ["1 reading", "5 readings", "3 readings", "3 readings", "0 readings"]
+    expect tab.texts(css("tbody strong + small")) == [
+      "1 reading since", "5 readings since", "3 readings since", "3 readings since",
+      "no readings since",
+    ]
     expect tab.texts(css("tbody a + small")) == ["bo", "aino", "bo", "aino", "aino"]
     expect tab.texts(css(".label-badge"))
       == ["Unwatched", "Stalled", "Stalled", "Swinging", "Improving"]
@@ -38,7 +40,7 @@ test "a leader asks and withdraws from the list, and reads the defense there" {
     tab.click("Ask about Ozone")
     tab.click("Send the request")
     aino.send(Server.requests.defend(position(aino, id), "Two more days"))
-    expect becomes_true(5s, () => tab.is_visible("“Two more days”"))
+    expect becomes_true(5s, () => tab.is_visible("now: “Two more days”"))
   })
 }
 

@@ -13,9 +13,11 @@ import ./thread { Thread }
 pub type UserName = Text
   where not it.is_blank() and it.char_count() <= 100, "Enter a name of up to 100 characters."
 
+// Every member may see all of these rows, apart from the private ones.
 pub type State {
   // By user id. Show these to others, and not email addresses.
   pub names: store.Table<Text, UserName> = store.Table(),
+  pub departures: store.Table<Text, Moment> = store.Table(),  // when each disabled user left
   pub runs: store.Table<Text, Run, store.InMemory, RunIndexes> = store.Table(),  // by id
   pub history: store.Table<(Text, Text), Event> = store.Table(),  // by run, oldest first
   pub threads: store.Table<Text, Private<Thread>> = store.Table(),  // by run
@@ -53,13 +55,16 @@ pub State is saved_state.Stored {
   // This runs after every change, whichever mutation, job or sign-up made it. If a rule is broken,
   // nothing is saved. Each `proved require` has `stet prove` show that no mutation breaks its rule.
   fn rules(before: State, after: State, edit tx: saved_state.Tx) {
-    State { names, runs, history, threads } = after
+    State { names, departures, runs, history, threads } = after
 
     only_own_name = names.all_changes(before.names, (member_id, _, _) => member_id == tx.user_id)
     tx.guard_rule(
       "only a leader can set someone else's name",
       only_own_name or roles.is_leader(tx.role),
     )
+
+    by_leader = departures.all_changes(before.departures, (_, _, _) => roles.is_leader(tx.role))
+    tx.guard_rule("only a leader can say that someone has left", by_leader)
 
     only_own_runs = runs.all_old_rows(before.runs, run => run.owner_id == tx.user_id)
       and runs.all_new_values(before.runs, run => run.owner_id, id => id == tx.user_id)

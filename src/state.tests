@@ -120,3 +120,8 @@ test "a waiting request can only be answered by the owner or withdrawn by a lead
   expect broken_rule(asked, author, 1, it => set_thread(edit it, [("bo", :asked), (author, act)]))
     is not none
 }
+
+test "only a leader can say that someone has left" {
+  expect is_allowed("kaisa", 1, current => current.departures.put("ann", Moment.epoch()))
+  expect not is_allowed("ann", current => current.departures.put("ann", Moment.epoch()))
+}

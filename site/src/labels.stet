@@ -1,6 +1,7 @@
 // How a run's label is shown and explained.
 import icons { Icon }
 import time
+import ../../share/readings { count_since_best }
 import ../../share/verdict { Label, trend }
 import ../../src/board { RunSummary }
 import ./pace { pace_of }
@@ -25,8 +26,8 @@ pub view Forecast(run: RunSummary) {
   if run.label is :improving and pace_of(run.readings, run.details.target) is some(pace) {
     <span class="forecast" class.warning={pace is :creeping}>
       match pace {
-        :days_left(count) => "At this pace, it needs about {days(count)} more."
-        :creeping => "At this pace, it needs over two months more."
+        :days_left(count) => "About {days(count)} to go at this pace."
+        :creeping => "Over 2 months to go at this pace."
       }
     </span>
   }
@@ -39,6 +40,14 @@ pub fn days_ago(count: Int) -> Text {
     0 => "today"
     1 => "yesterday"
     else => "{count} days ago"
+  }
+}
+
+pub fn readings_since_best(run: RunSummary) -> Text {
+  match count_since_best(run.readings) {
+    0 if run.readings.is_empty() => "no readings yet"
+    0 => "no readings since"
+    count => "{count.with_noun("reading", "readings")} since"
   }
 }
 

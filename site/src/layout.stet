@@ -33,31 +33,13 @@ pub view Shell(children: view()) in Layout {
   live name = await Server.account.my_name()
   live is_leader = await Server.account.is_leader()
   live to_answer = await Server.requests.to_answer()
-  live section = router.segments().first() else ""
 
   task live { await Server.follow_changes() }
 
   <div class="shell">
     <header>
       <a class="brand" href="/"><Icon name={icons.atom}/>"Is It Converging"</a>
-      <nav>
-        <a href="/" aria-current={if @section == "" { "page" }}>
-          <Icon name={icons.layout_grid}/>"Board"
-        </a>
-        <a href="/mine" aria-current={if @section == "mine" { "page" }}>
-          <Icon name={icons.notebook_pen}/>"My runs"
-          if not @to_answer.is_empty() {
-            <span class="badge danger">
-              "{@to_answer.size}"<span class="sr-only">" to answer"</span>
-            </span>
-          }
-        </a>
-        if @is_leader {
-          <a href="/review" aria-current={if @section == "review" { "page" }}>
-            <Icon name={icons.hourglass}/>"Review"
-          </a>
-        }
-      </nav>
+      <Sections is_leader={@is_leader} waiting_count={@to_answer.size}/>
       <div class="row">
         <menus.Menu class="ghost" aria-label="Account menu">
           view label() {
@@ -72,6 +54,30 @@ pub view Shell(children: view()) in Layout {
     </header>
     <main class="flow">children()</main>
   </div>
+}
+
+view Sections(is_leader: Bool, waiting_count: Int) {
+  live section = router.segments().first() else ""
+
+  <nav>
+    <a href="/" aria-current={if @section == "" { "page" }}>
+      <Icon name={icons.layout_grid}/>"Board"
+    </a>
+    <a href="/mine" aria-current={if @section == "mine" { "page" }}>
+      <Icon name={icons.notebook_pen}/>"My runs"
+      if waiting_count > 0 {
+        <span class="badge">"{waiting_count}"<span class="sr-only">" to answer"</span></span>
+      }
+    </a>
+    if is_leader {
+      <a href="/review" aria-current={if @section == "review" { "page" }}>
+        <Icon name={icons.hourglass}/>"Review"
+      </a>
+    }
+    <a href="/archive" aria-current={if @section == "archive" { "page" }}>
+      <Icon name={icons.archive}/>"Archive"
+    </a>
+  </nav>
 }
 
 // An input and its label. If what's typed is refused, Stet puts the reason after the label, inside

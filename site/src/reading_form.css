@@ -1,9 +1,9 @@
-.reading-form { gap: 0.4rem }
+.reading-form { gap: 0.2rem; margin: 0 }
 .figures { display: grid; grid-template-columns: minmax(0, 1fr) minmax(0, 1fr) auto; gap: 0.5rem; align-items: start }
 
 /* This lines the button up with the fields, even when one has a message under it. */
-.figures > button { margin-top: 1.7rem }
+.figures > button { margin-top: 1.6rem }
 
-output { font-size: 0.82rem; color: var(--primary-text) }
+output { min-height: 1lh; font-size: 0.82rem; color: var(--primary-text) }
 details { padding: 0; border: 0 }
 summary { padding-block: 0.2rem; font-size: 0.82rem; font-weight: normal; color: var(--muted-foreground) }

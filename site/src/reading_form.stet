@@ -60,5 +60,5 @@ fn preview(run: RunSummary, error: Figure) -> Text {
   readings = run.readings + [Reading { step: 0, error, day: run.today }]
   label = verdict.label(readings, run.details.target, run.today)
   low = if is_new_low(readings, run.readings.size) { "a new low" } else { "no new low" }
-  "{error.pretty()} is {low}. The run will be labeled {label.name}."
+  "{error.pretty()} sets {low}. The run will be {label.name}."
 }

@@ -2,13 +2,12 @@
 import fields
 import extra/data_table
 import widgets/relative_time { RelativeTime }
-import ../../share/readings { count_since_best }
 import ../../share/verdict { Label }
 import ../../src/requests { Case }
 import ../../src/review
 import ./chart { Sparkline }
 import ./conversation { LeaderButton }
-import ./labels { Forecast, LabelBadge, days }
+import ./labels { Forecast, LabelBadge, days, readings_since_best }
 import ./layout { Shell }
 import ./plot { Plot }
 
@@ -62,7 +61,7 @@ view Cell(case: Case, field: Str) {
       }
       "days" => {
         <strong>{days(@run.days_without_best)}</strong>
-        <small>{count_since_best(@run.readings).with_noun("reading", "readings")}</small>
+        <small>{readings_since_best(@run)}</small>
       }
       "trace" => <Sparkline plot={Plot(@run.readings, 0, none)} label={@run.label}/>
       "label" => {
@@ -82,8 +81,10 @@ view LatestWord(case: Case) {
       <small>"asked "<RelativeTime at={latest.at} is_past={true}/></small>
     }
     some(latest) if latest.act is :defended => {
-      <span class="status primary">"Defended "<RelativeTime at={latest.at} is_past={true}/></span>
-      <small class="excerpt">"“{latest.text.trim()}”"</small>
+      <span class="status primary">"Defended"</span>
+      <small class="excerpt">
+        <RelativeTime at={latest.at} is_past={true}/>": “{latest.text.trim()}”"
+      </small>
     }
     else => <span class="muted">
       if case.run.is_mine { "Your own run" } else { "None" }

@@ -1,14 +1,14 @@
 // All about one run.
 import locale
 import time
-import ../../share/readings { best, count_since_best }
+import ../../share/readings { best }
 import ../../share/verdict { window }
 import ../../src/board { RunSummary }
 import ../../src/requests
 import ./chart { Chart, ChartKey }
 import ./conversation { Conversation }
 import ./history { History }
-import ./labels { Forecast, LabelBadge, days, days_ago, reason }
+import ./labels { Forecast, LabelBadge, days, days_ago, readings_since_best, reason }
 import ./layout { Shell }
 import ./plot { Plot }
 import ./reading_form { ReadingForm }
@@ -74,7 +74,7 @@ view Figures(run: RunSummary) {
       <div>
         <dt>"No new best for"</dt>
         <dd>{days(run.days_without_best)}</dd>
-        <dd>{count_since_best(run.readings).with_noun("reading", "readings")}</dd>
+        <dd>{readings_since_best(run)}</dd>
       </div>
     }
   </dl>

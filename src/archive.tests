@@ -1,0 +1,43 @@
+import test_tabs
+import server/scenarios
+import ./account { joined, signed_in }
+import ./board { column }
+import ./main { play }
+import ./people { invited }
+import ./review
+import ./runs { run_with, seen_by }
+
+test "the archive says how each run ended, latest first" with scenarios, test_tabs {
+  play(() => {
+    (aino, (bo, bo_id)) = (joined("aino"), invited("bo"))
+    tab = aino.open_tab("/archive")
+    expect tab.is_visible("No run has ended yet.")
+
+    _ = (run_with(aino, "Ozone", "5 3e-9", ending: -2), run_with(aino, "Water", "5"))
+    aino.send(Server.runs.stop(seen_by(aino, run_with(aino, "Neon", "2 1 3", ending: -5))))
+    _ = run_with(bo, "Argon", "7", ending: -4)
+    signed_in("admin").send(Server.people.set_disabled(bo_id, true))
+    tab.reload()
+    expect column(tab, 1) == ["Neon", "Ozone", "Argon"]
+    expect column(tab, 3) == ["aino", "aino", "bo"]
+    expect column(tab, 4) == ["Stopped", "Converged", "Owner left"]
+    expect column(tab, 5) == ["1", "3×10⁻⁹", "7"]
+    expect column(tab, 6) == ["14", "12", "10"]
+    expect column(tab, 7) == ["2027-03-01", "2027-02-27", "2027-02-25"]
+  })
+}
+
+test "disabling someone takes their runs off the board, but doesn't stop them" with scenarios {
+  play(() => {
+    (admin, (bo, bo_id)) = (signed_in("admin"), invited("bo"))
+    id = run_with(bo, "Argon", "1 2 3 4")
+    admin.send(Server.people.set_disabled(bo_id, true))
+    expect admin.send(Server.board.running()).is_empty()
+      and admin.send(Server.review.queue()).is_empty()
+    expect admin.send(Server.board.one(id)).label == :stalled
+
+    admin.send(Server.people.set_disabled(bo_id, false))
+    expect admin.send(Server.board.running()).size == 1
+      and admin.send(Server.archive.list()).is_empty()
+  })
+}

@@ -1,11 +1,13 @@
 // A leader asks an owner to stop or defend a run, and the owner answers.
 import calls { Seen }
 import server/backend { Now, Tx, User }
+import server/jobs { Queue }
 import server/private_rows { Private }
 import ./access
 import ./account
 import ./board { RunSummary, Standing }
 import ./logbook
+import ./request_mail { RequestMails }
 import ./run { Remark, Run }
 import ./state { State }
 import ./thread { Act, Message, Thread }
@@ -57,6 +59,7 @@ pub fn case_for(db: State, user: User, id: Str, run: Run, now: Moment) -> Case? 
 
 export mutation ask(edit db: State, edit tx: Tx, seen: Seen<Position>, text: Remark = "") {
   say(edit db, tx, seen, :asked, text)
+  RequestMails {}.add(edit tx, seen.value.run.id, seen.value.run.id)
 }
 
 export mutation withdraw(edit db: State, edit tx: Tx, seen: Seen<Position>) {

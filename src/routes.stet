@@ -7,6 +7,7 @@ import ./archive
 import ./board
 import ./logbook
 import ./people
+import ./request_mail
 import ./requests
 import ./reset
 import ./review
@@ -34,6 +35,7 @@ pub fn add(edit router: backend.Router) {
   backend.add_sign_out(edit router, database)
   router.background(() => account_mail.send_codes(database))
   router.background(() => account_mail.send_links(database))
+  router.background(() => request_mail.send_queued())
 }
 
 // Says who sent each request.

@@ -72,7 +72,7 @@ pub view LeaderButton(case: Case) {
         <h2>"Stop or defend {@title}?"</h2>
         <p class="muted">
           "It's {case.run.label.name}, with no new best for {days(case.run.days_without_best)}. "
-          "The decision stays with {case.run.owner}."
+          "{case.run.owner} will get an email, and the decision stays with them."
         </p>
         <label>"Message (optional)" <textarea name="text"></textarea></label>
         <footer>

@@ -1,0 +1,40 @@
+// Tells an owner that a request is waiting, since the owner of an unwatched run isn't looking at
+// the board. The leader's words stay out of the mail.
+import smtp
+import server/jobs
+import server/mail
+import ./mail_settings { Mailer }
+import ./state { database }
+
+// Each job holds a run's id.
+pub data RequestMails {}
+
+pub RequestMails is jobs.Queue { name = "request_mails" }
+
+// Runs until the server stops. `account_mail.send_links` logs what's wrong with the settings.
+pub fn send_queued() {
+  (mailer, site_url) = (mail_settings.mailer(), mail_settings.site_url()) catch _ { return }
+  RequestMails {}.run_calls(database, :one_peer, job => send(mailer, site_url, job.value))
+}
+
+fn send(mailer: Mailer, site_url: Href, run_id: Str) {
+  run = database.state().runs.get(run_id) else return
+  owner = database.members().get(run.owner_id) else return
+  if owner.disabled or run.stage() is not :running { return }
+
+  address = smtp.Address.parse_international(owner.name) else return
+  link: Href = "{site_url}/runs/{run_id}"
+  message = smtp.Mail {
+    sender: smtp.Mailbox { name: "Is It Converging", address: mailer.sender },
+    to: [smtp.Mailbox { name: "", address }],
+    subject: "Please stop or defend a run",
+    text: """
+      A group leader has asked you to stop or defend {run.details.title}.
+      It stays on the board until you decide.
+
+      {link}
+      """,
+  }
+
+  jobs.require_sent(mail.try_send_smtp(mailer.relay, "", message))
+}

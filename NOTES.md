@@ -14,7 +14,7 @@ Who may see and do what:
 - A researcher sees every run in the lab, with its readings and its history, and changes only their own.
 - A group leader is also a researcher. They see which runs have gone longest without a new best, ask owners to stop or defend them, withdraw such requests, and invite and disable researchers.
 - An admin can do what a leader can, and gives out roles.
-- A request and its answer are seen only by the run's owner, the leaders and the admins.
+- A request and its answer are seen only by the run's owner, the leaders and the admins. What an owner writes when stopping a run is in its history, for all to read.
 
 Runs and readings:
 - Only the owner can mark a run stopped, whatever the leader has asked.

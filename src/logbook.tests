@@ -176,11 +176,13 @@ test "a researcher sees what a reading will do, and then records it" with test_t
 test "a step that doesn't rise is explained at its field, and the typing stays" with test_tabs {
   play(() => {
     aino = joined("aino")
-    id = run_with(aino, "Ozone", "5", ending: -2)
+    id = run_with(aino, "Ozone", "5", ending: -4)
     tab = aino.open_tab("/mine")
     enter(tab, "100", "4")
     tab.click("Add a note or an earlier date")
     tab.type("Note", "More damping")
+    tab.type("Date, if not today", "2027-02-26")
+    expect tab.is_visible("4 sets a new low. The run will be unwatched.")
     tab.type("Date, if not today", "2027-02-28")
     tab.click("Record")
     expect tab.texts(css(".field-error")) == ["Steps must rise. The reading before is at step 100."]

@@ -1,5 +1,5 @@
-.chart { height: 10.5rem; padding: 0.25rem 0 1.4rem 2.25rem; font-size: 0.72rem; color: var(--muted-foreground) }
-.chart.large { height: 19rem; padding-left: 4rem; font-size: 0.8rem }
+.chart { height: 10.5rem; padding: 0.25rem 0 1.4rem; font-size: 0.72rem; color: var(--muted-foreground) }
+.chart.large { height: 19rem; font-size: 0.8rem }
 .sparkline { width: 7rem; height: 2.25rem }
 .plot { position: relative; height: 100% }
 .plot > * { position: absolute }

@@ -5,7 +5,15 @@ import ../../share/verdict { Label, window }
 import ./plot { Plot, Point }
 
 pub view Chart(plot: Plot, label: Str, is_large: Bool = false) {
-  <div class="chart" role="img" aria-label={label} class.large={is_large}>
+  live longest_label = plot.error_ticks.map(tick => tick.label.char_count()).max() else 0
+
+  <div
+    class="chart"
+    role="img"
+    aria-label={label}
+    class.large={is_large}
+    style.padding-left="{@longest_label + 1}ch"
+  >
     <div class="plot">
       if plot.points.size > window {
         <div class="judged" style.left="{plot.points[plot.points.size - window].x - 2.5}%"></div>

@@ -1,4 +1,5 @@
 // The form for the day's figures.
+import time
 import widgets/toasts
 import ../../share/figure { Figure }
 import ../../share/readings { Reading, is_new_low }
@@ -9,6 +10,7 @@ import ./layout { Field }
 
 pub view ReadingForm(run: RunSummary) {
   var typed_error = ""
+  var typed_day = ""
   live step_hint = run.readings.last().map(latest => Text("over {latest.step}"))
 
   <form
@@ -18,7 +20,7 @@ pub view ReadingForm(run: RunSummary) {
     on.submit={
       await Server.logbook.record(run.id, form)
       form.reset()
-      @typed_error = ""
+      (@typed_error, @typed_day) = ("", "")
       toasts.show("Reading saved for {run.details.title}.", kind: :success)
     }
   >
@@ -42,13 +44,15 @@ pub view ReadingForm(run: RunSummary) {
       <button class="primary">"Record"</button>
     </div>
     <output>
-      if Figure.read(@typed_error) is some(error) { {preview(run, error)} }
+      if Figure.read(@typed_error) is some(error) {
+        {preview(run, error, time.Date.parse(@typed_day) else run.today)}
+      }
     </output>
     <details>
       <summary>"Add a note or an earlier date"</summary>
       <div class="stack">
         <Field label="Note" name="note" autocomplete="off"/>
-        <Field label="Date, if not today" name="day" type="date"/>
+        <Field label="Date, if not today" name="day" type="date" on.input={@typed_day = value}/>
       </div>
     </details>
   </form>
@@ -56,8 +60,8 @@ pub view ReadingForm(run: RunSummary) {
 
 // Says how the figure was understood and what it would do, so that a slip is seen before it's
 // saved.
-fn preview(run: RunSummary, error: Figure) -> Text {
-  readings = run.readings + [Reading { step: 0, error, day: run.today }]
+fn preview(run: RunSummary, error: Figure, day: time.Date) -> Text {
+  readings = run.readings + [Reading { step: 0, error, day }]
   label = verdict.label(readings, run.details.target, run.today)
   low = if is_new_low(readings, run.readings.size) { "a new low" } else { "no new low" }
   "{error.pretty()} sets {low}. The run will be {label.name}."

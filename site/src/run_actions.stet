@@ -60,6 +60,7 @@ pub view StopButton(run: RunSummary, label: Str = "Mark stopped") {
         <h2>"Stop {run.details.title}?"</h2>
         <p class="muted">"This takes it off the board. You still have to cancel the job itself."</p>
         <label>"What was learned (optional)" <textarea name="remark"></textarea></label>
+        <small class="muted">"The whole lab can read this."</small>
         <footer>
           <button type="button" on.click={@is_open = false}>"Cancel"</button>
           <button class="danger">"Stop the run"</button>

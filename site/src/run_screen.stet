@@ -39,10 +39,7 @@ view RunScreen(id: Text) at "/runs/{id}" in Shell {
   <div class="run-parts is-{@run.label.name}">
     <div class="stack">
       <Figures run={@run}/>
-      if not @run.readings.is_empty() {
-        <ChartCard run={@run}/>
-        <ReadingsTable run={@run}/>
-      }
+      if not @run.readings.is_empty() { <ChartCard run={@run}/> }
     </div>
     <div class="stack beside">
       if @run.is_mine and @run.label.is_running() {
@@ -56,6 +53,7 @@ view RunScreen(id: Text) at "/runs/{id}" in Shell {
       }
       if not @events.is_empty() { <History events={@events}/> }
     </div>
+    if not @run.readings.is_empty() { <div class="stack"><ReadingsTable run={@run}/></div> }
   </div>
 }
 

@@ -1,6 +1,6 @@
 import calls { Edit }
 import server/access_test { Customer }
-import server/scenarios { anonymous }
+import server/scenarios { TestClient, anonymous }
 import server/two_worlds
 import ./account { joined, signed_in }
 import ./board
@@ -34,6 +34,9 @@ test "only a leader can tell what a member's email address is" with scenarios {
       () => admin.post_call(Server.people.invite("Ann", "ann@example.com", :researcher)),
       () => admin.post_call(Server.people.invite("Ann", "amy@example.com", :researcher)),
     )
+
+    // The test can't make up this call by itself.
+    correct_first_reading(bo, run_with(bo, "Ozone", "5"))
   })
 }
 
@@ -62,8 +65,7 @@ fn set_up_users(name: Str) -> Customer {
   ((leader, _), (leaver, leaver_id)) =
     (invited("leader-{name}", :leader), invited("left-{name}", :leader))
   id = run_with(user, "Ozone", "5 4")
-  reading = copy user.send(Server.board.one(id)).readings[0]
-  _ = user.send(Server.logbook.correct(id, reading.step, Edit.of(reading, reading)))
+  correct_first_reading(user, id)
   leader.send(Server.requests.ask(position(leader, id)))
   leader.send(Server.requests.withdraw(position(leader, id)))
   leader.send(Server.requests.ask(position(leader, id)))
@@ -80,4 +82,9 @@ fn set_up_users(name: Str) -> Customer {
     refused: [(signed_out, "/_calls/account/my_name"), (leader, only_for_admins)],
     leavers: [(leaver, admin.new_call(Server.people.set_disabled(leaver_id, true)))],
   }
+}
+
+fn correct_first_reading(owner: TestClient, id: Str) {
+  reading = copy owner.send(Server.board.one(id)).readings[0]
+  _ = owner.send(Server.logbook.correct(id, reading.step, Edit.of(reading, reading)))
 }

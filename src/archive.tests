@@ -4,6 +4,7 @@ import ./account { joined, signed_in }
 import ./board { column }
 import ./main { play }
 import ./people { invited }
+import ./requests { case_of, position }
 import ./review
 import ./runs { run_with, seen_by }
 
@@ -34,7 +35,9 @@ test "disabling someone takes their runs off the board, but doesn't stop them" w
     admin.send(Server.people.set_disabled(bo_id, true))
     expect admin.send(Server.board.running()).is_empty()
       and admin.send(Server.review.queue()).is_empty()
-    expect admin.send(Server.board.one(id)).label == :stalled
+    expect admin.send(Server.board.one(id)).label == :stalled and not case_of(admin, id).may_ask
+    expect admin.send(Server.requests.ask(position(admin, id))) fails e
+      and e.message == "Its owner has left the lab."
 
     admin.send(Server.people.set_disabled(bo_id, false))
     expect admin.send(Server.board.running()).size == 1

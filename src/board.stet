@@ -13,6 +13,7 @@ import ./state { State }
 pub data RunSummary {
   key id: Text,
   owner: Text,
+  has_owner_left: Bool,
   is_mine: Bool,
   may_delete: Bool,
   details: Details,
@@ -66,6 +67,7 @@ pub fn summary(db: State, user: User, id: Str, run: Run, now: Moment) -> RunSumm
   RunSummary {
     id,
     owner: account.name_of(db, run.owner_id),
+    has_owner_left: db.departures.has(run.owner_id),
     is_mine: access.is_owner(user, run),
     may_delete: access.is_owner(user, run) and db.is_untouched(id, run),
     details: run.details,

@@ -51,36 +51,44 @@ pub fn case_for(db: State, user: User, id: Str, run: Run, now: Moment) -> Case? 
       text: it.text,
     }),
     position: Position { run: Standing(db, id, run), message_count: said.messages.size },
-    may_ask: is_running and said.allows(party, :asked),
+    may_ask: is_running and said.allows(party, :asked) and not db.departures.has(run.owner_id),
     may_withdraw: is_running and said.allows(party, :withdrew),
     may_answer: is_running and said.allows(party, :defended),
   }
 }
 
 export mutation ask(edit db: State, edit tx: Tx, seen: Seen<Position>, text: Remark = "") {
-  say(edit db, tx, seen, :asked, text)
-  RequestMails {}.add(edit tx, seen.value.run.id, seen.value.run.id)
+  say(edit db, edit tx, seen, :asked, text)
 }
 
 export mutation withdraw(edit db: State, edit tx: Tx, seen: Seen<Position>) {
-  say(edit db, tx, seen, :withdrew, "")
+  say(edit db, edit tx, seen, :withdrew, "")
 }
 
 export mutation defend(edit db: State, edit tx: Tx, seen: Seen<Position>, text: Defense) {
-  say(edit db, tx, seen, :defended, text)
+  say(edit db, edit tx, seen, :defended, text)
 }
 
-fn say(edit db: State, tx: Tx, seen: Seen<Position>, act: Act, text: Remark) {
+fn say(edit db: State, edit tx: Tx, seen: Seen<Position>, act: Act, text: Remark) {
   id = seen.value.run.id
   (run, said) = access.thread_to_add_to(db, tx, id, act)
   logbook.check_running(run)
-  if act is :asked and said.is_waiting() { fail calls.invalid("Its owner has already been asked.") }
-  if act is not :asked and not said.is_waiting() {
+  if act is :asked {
+    if said.is_waiting() { fail calls.invalid("Its owner has already been asked.") }
+    if db.departures.has(run.owner_id) { fail calls.invalid("Its owner has left the lab.") }
+  } else if not said.is_waiting() {
     fail calls.invalid("No request is waiting. It may have been answered or withdrawn.")
   }
 
   seen.check_unchanged(Position { run: Standing(db, id, run), message_count: said.messages.size })
   db.threads.put(id, Private(run.owner_id, with_message(said, tx, act, text)))
+
+  // If the mail has been held up until the request is over, it isn't sent.
+  if act is :asked {
+    RequestMails {}.add(edit tx, id, id)
+  } else {
+    RequestMails {}.remove_for(edit tx, id)
+  }
 }
 
 // Stopping a run answers the request that's waiting, if there is one.

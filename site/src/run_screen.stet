@@ -35,6 +35,7 @@ view RunScreen(id: Text) at "/runs/{id}" in Shell {
     <LabelBadge label={@run.label}/>
     <span>{reason(@run)}</span>
     <Forecast run={@run}/>
+    if @run.has_owner_left { <span class="warning">"Its owner has left the lab."</span> }
   </p>
   <div class="run-parts is-{@run.label.name}">
     <div class="stack">

@@ -35,8 +35,8 @@ test "only a leader can tell what a member's email address is" with scenarios {
       () => admin.post_call(Server.people.invite("Ann", "amy@example.com", :researcher)),
     )
 
-    // The test can't make up this call by itself.
-    correct_first_reading(bo, run_with(bo, "Ozone", "5"))
+    // The test can't make up these calls by itself.
+    correct_stop_and_resume(bo, run_with(bo, "Ozone", "5"))
   })
 }
 
@@ -65,13 +65,11 @@ fn set_up_users(name: Str) -> Customer {
   ((leader, _), (leaver, leaver_id)) =
     (invited("leader-{name}", :leader), invited("left-{name}", :leader))
   id = run_with(user, "Ozone", "5 4")
-  correct_first_reading(user, id)
+  correct_stop_and_resume(user, id)
   leader.send(Server.requests.ask(position(leader, id)))
   leader.send(Server.requests.withdraw(position(leader, id)))
   leader.send(Server.requests.ask(position(leader, id)))
   user.send(Server.requests.defend(position(user, id), "It will turn"))
-  user.send(Server.runs.stop(seen_by(user, id)))
-  user.send(Server.runs.resume(seen_by(user, id)))
   leader.send(Server.requests.ask(position(leader, id)))
   Customer {
     people: [user],
@@ -84,7 +82,9 @@ fn set_up_users(name: Str) -> Customer {
   }
 }
 
-fn correct_first_reading(owner: TestClient, id: Str) {
+fn correct_stop_and_resume(owner: TestClient, id: Str) {
   reading = copy owner.send(Server.board.one(id)).readings[0]
   _ = owner.send(Server.logbook.correct(id, reading.step, Edit.of(reading, reading)))
+  owner.send(Server.runs.stop(seen_by(owner, id)))
+  owner.send(Server.runs.resume(seen_by(owner, id)))
 }

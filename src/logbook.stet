@@ -1,4 +1,8 @@
 // What an owner does to a run's readings.
+
+// This has `stet prove` show that no edit here breaks the order that `Readings` demands.
+must only panic explicitly
+
 import calls { Edit, Seen }
 import time
 import server/backend { Tx }

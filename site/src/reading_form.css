@@ -1,8 +1,9 @@
 .reading-form { gap: 0.2rem; margin: 0 }
-.figures { display: grid; grid-template-columns: minmax(0, 1fr) minmax(0, 1fr) auto; gap: 0.5rem; align-items: start }
+.figures { display: grid; grid-template-columns: minmax(0, 1fr) minmax(0, 1fr) auto; gap: 0.5rem; align-items: end }
 
-/* This lines the button up with the fields, even when one has a message under it. */
-.figures > button { margin-top: 1.6rem }
+/* A field is too narrow for its message, so that goes under the whole row. */
+.figures > :global(div) { display: contents }
+.figures :global(.field-error) { grid-column: 1 / -1; order: 1 }
 
 output { min-height: 1lh; font-size: 0.82rem; color: var(--primary-text) }
 details { padding: 0; border: 0 }

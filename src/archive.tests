@@ -25,6 +25,8 @@ test "the archive says how each run ended, latest first" with scenarios, test_ta
     expect column(tab, 5) == ["1", "3×10⁻⁹", "7"]
     expect column(tab, 6) == ["14", "12", "10"]
     expect column(tab, 7) == ["2027-03-01", "2027-02-27", "2027-02-25"]
+    tab.click("Argon")
+    expect tab.is_visible("Its owner has left the lab.")
   })
 }
 

@@ -28,6 +28,12 @@ test "the board shows each running calculation's label and figures" {
     expect tab.texts(css(".run-card h2")) == ["Ozone", "Ferrocene", "Caffeine", "Benzene", "Water"]
     expect tab.texts(css(".label-badge"))
       == ["Improving", "Swinging", "Stalled", "Unwatched", "Stalled"]
+    expect [1, 2, 3, 4].map(n => tab.name_of(css(".run-card:nth-child({n}) .chart"))) == [
+      "It set a new low within its last three readings.",
+      "Its last three readings go up and down, with no new low.",
+      "Its last three readings set no new low.",
+      "No reading for 5 days. It was improving when last seen.",
+    ]
     expect tab.texts(css(".forecast")) == ["About 2 days to go at this pace."]
 
     tab.click(css(".tally.is-stalled"))
@@ -51,6 +57,8 @@ test "an open board follows other people's readings, and draws them" {
     expect tab.attribute(css(".dot.new-low"), "style") == "left: 5%; top: 50%;"
     expect tab.attribute(css(".target"), "style") == "top: 95%;"
     expect tab.attribute(css(".judged"), "style") == "left: 32.5%;"
+    expect tab.attribute(css(".error-tick", text: "10⁻³"), "style") == "top: 20%;"
+    expect tab.attribute(css(".step-tick", text: "200"), "style") == "left: 35%;"
     last_line = ["x1", "y1", "x2", "y2"].map(
       name => tab.attribute(css(".plot line:last-child"), name) else ""
     )
@@ -77,6 +85,9 @@ test "a run's screen explains its label, and lists and exports its readings" {
     expect column(tab, 2) == ["600", "500", "400", "300", "200", "100"]
     expect column(tab, 3) == ["1×10⁻³", "3×10⁻⁴", "9×10⁻⁴", "9×10⁻⁴", "2×10⁻⁴", "1×10⁻²"]
     expect column(tab, 4) == ["↑ Up", "↓ Down", "→ Level", "↑ Up", "↓ New low", "First"]
+
+    tab.click("Error figure")
+    expect column(tab, 3) == ["2×10⁻⁴", "3×10⁻⁴", "9×10⁻⁴", "9×10⁻⁴", "1×10⁻³", "1×10⁻²"]
 
     tab.click("Close-up")
     expect tab.texts(css(".step-tick")) == ["300", "400", "500", "600"]

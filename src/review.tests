@@ -20,6 +20,8 @@ test "the leader's list begins with the run that has gone longest without a new 
       "1 reading since", "5 readings since", "3 readings since", "3 readings since",
       "no readings since",
     ]
+    expect tab.count(css(".sparkline.is-improving line")) == 2
+    expect tab.attribute(css(".sparkline.is-improving line:first-child"), "y2") == "35"
     expect tab.texts(css("tbody a + small")) == ["bo", "aino", "bo", "aino", "aino"]
     expect tab.texts(css(".label-badge"))
       == ["Unwatched", "Stalled", "Stalled", "Swinging", "Improving"]
@@ -38,7 +40,10 @@ test "a leader asks and withdraws from the list, and reads the defense there" {
     expect tab.is_visible("None") and aino.send(Server.requests.to_answer()).is_empty()
 
     tab.click("Ask about Ozone")
+    tab.type("Message (optional)", "On second thoughts")
     tab.click("Send the request")
+    expect aino.open_tab("/mine").texts(css(".request p"))
+      == ["kaisa asked: stop or defend?", "“On second thoughts”"]
     aino.send(Server.requests.defend(position(aino, id), "Two more days"))
     expect becomes_true(5s, () => tab.is_visible("now: “Two more days”"))
   })

@@ -6,7 +6,7 @@ Each has been decided for now, as it says here.
 2. **How small a change counts?** Any. A run that creeps down by 0.01% a day is improving, as the brief's rule has it, and one that jitters as little is swinging. So an improving run also shows how long its pace would take to reach the target.
 3. **When is a run unwatched?** When it has no readings, or its latest is three or more days old. Weekends count. That label replaces the other three, since old figures say little about the run today.
 4. **Is "once a day" a limit?** No. A second reading on the same day is accepted, and counts as any other does.
-5. **Who stops the runs of someone who has left?** Nobody, since only the owner can. They leave the board while that account is disabled, but aren't marked stopped.
+5. **Who stops the runs of someone who has left?** Nobody, since only the owner can. They leave the board while that account is disabled, but aren't marked stopped, and can't be asked about.
 
 ## Rules that must always hold
 Who may see and do what:
@@ -29,7 +29,7 @@ Labels:
 - A reading sets a new low if it's lower than every earlier one. The first always does, and a tie never does.
 - A run is stalled when its last three readings set no new low, unless they alternate up and down, which makes it swinging. If one of them sets a new low, it's improving.
 - A run has converged when its latest error is below its target. Being equal isn't enough.
-- Keeping quiet about a run never moves it down the leader's list.
+- Keeping quiet about a run never stops its count of days without a new best.
 
 Requests:
 - Only a leader can ask or withdraw, and never about their own run, and only the owner can answer.

@@ -25,6 +25,13 @@ pub fn are_in_order(readings: [Reading]) -> Bool {
   true
 }
 
+// What a new low is. The labels, the page's marks and the leader's count are each proved against
+// this, so keep it apart from their code.
+pub spec fn sets_new_low(readings: [Reading], at: Int) -> Bool {
+  0 <= at < readings.size
+    and every i in 0..at { readings[at].error.value < readings[i].error.value }
+}
+
 // The position of the latest reading that set a new low.
 pub fn best_position(readings: [Reading]) -> Size? {
   claim (result is none) == readings.is_empty()
@@ -46,11 +53,19 @@ pub fn best_position(readings: [Reading]) -> Size? {
 pub fn best(readings: [Reading]) -> Reading? { readings[try best_position(readings)] }
 
 pub fn count_since_best(readings: [Reading]) -> Int {
+  claim if readings.is_empty() {
+    result == 0
+  } else {
+    sets_new_low(readings, readings.size - 1 - result)
+      and every i in readings.size - result..readings.size { not sets_new_low(readings, i) }
+  }
+
   readings.size - 1 - (best_position(readings) else return 0)
 }
 
 pub fn is_new_low(readings: [Reading], position: Size) -> Bool {
   require position < readings.size
+  claim result == sets_new_low(readings, position)
 
   readings[..position].all(earlier => readings[position].error.value < earlier.error.value)
 }

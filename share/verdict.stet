@@ -1,7 +1,7 @@
 // Which label a run's readings earn it.
 import time
 import ./figure { Figure }
-import ./readings { Reading, count_since_best, has_converged }
+import ./readings { Reading, count_since_best, has_converged, is_new_low, sets_new_low }
 
 pub table Label | title: Str {
   improving     | "Improving"
@@ -60,12 +60,16 @@ pub fn trend(readings: [Reading]) -> Label {
   if is_peak or is_dip { :swinging } else { :stalled }
 }
 
-// These two put the brief's words as plainly as possible, apart from the code that they check.
-spec fn sets_new_low(readings: [Reading], at: Int) -> Bool {
-  0 <= at < readings.size
-    and every i in 0..at { readings[at].error.value < readings[i].error.value }
+// The page marks new lows by `is_new_low`, which `trend` doesn't call. Still, a run is improving
+// just when one of its last three readings has that mark.
+pub proof fn marks_explain_the_trend(readings: [Reading]) {
+  require readings.size > 0
+
+  claim (trend(readings) == :improving)
+    == any i in max(0, readings.size - 3)..readings.size { is_new_low(readings, i) }
 }
 
+// This puts the brief's words as plainly as possible, apart from the code that it checks.
 spec fn ends_in_zigzag(readings: [Reading]) -> Bool {
   [.., a, b, c] = readings else return false
   (a.error.value < b.error.value and b.error.value > c.error.value)

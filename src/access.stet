@@ -11,6 +11,13 @@ import ./thread { Act, Thread }
 // ## Runs
 // Every member of the lab may read every run, but only its owner may change it.
 
+// The board and the leaders' list are proved against this, so keep it apart from `is_on_board`.
+pub spec fn belongs_on_board(db: State, id: Str) -> Bool {
+  db.runs.row(id) is some(saved)
+    and saved.stage() == :running
+    and db.departures.row(saved.owner_id) is none
+}
+
 pub fn running(db: State, _user: User) -> List<(Text, Run)> {
   unfinished = db.runs.all_with_key(it => it.stage, Stage.running.name).to_list()
   unfinished.filter(((_, saved)) => is_on_board(db, saved))

@@ -26,6 +26,14 @@ pub data PastRun {
 pub PastRun is fields.Fields
 
 export query list(user: User, db: State) -> List<PastRun> {
+  // No run is on both the board and this list, and none is missing from both.
+  claim succeeds and every past in result { not access.belongs_on_board(db, past.id) }
+  claim succeeds and every id: Text {
+    if db.runs.row(id) is not none and not access.belongs_on_board(db, id) {
+      any past in result { past.id == id }
+    }
+  }
+
   access.past(db, user).map(((id, run)) => PastRun {
     id,
     title: run.details.title,

@@ -24,6 +24,15 @@ pub data RunSummary {
   standing: Standing,
 }
 
+// Whether this shows the run that's saved under its id, as that stands `now`.
+pub spec fn RunSummary.is_true_to(self, db: State, now: Moment) -> Bool {
+  db.runs.row(@id) is some(run)
+    and @readings == run.readings
+    and @details == run.details
+    and @today == lab_time.day_of(now)
+    and @label == run.label(@today)
+}
+
 // What someone saw when they decided about a run. It changes with each reading, correction, stop or
 // new target, so a decision from a screen that's behind is refused.
 pub data Standing { id: Text, reading_count: Int, event_count: Int }
@@ -36,12 +45,25 @@ export query today(_user: User, now: Now) -> time.Date { lab_time.day_of(now) }
 
 // Gives them in the order that they were added.
 export query running(user: User, db: State, now: Now) -> List<RunSummary> {
+  claim succeeds and every shown in result { shown.is_true_to(db, now) }
+  claim succeeds and every shown in result {
+    shown.label.is_running() and access.belongs_on_board(db, shown.id)
+  }
+
+  claim succeeds and every id: Text {
+    if access.belongs_on_board(db, id) {
+      any shown in result { shown.id == id }
+    }
+  }
+
   access.running(db, user).map(((id, run)) => summary(db, user, id, run, now))
 }
 
 // The user's running calculations, and any that converged today. Otherwise a mistyped exponent
 // would make a run vanish from under their hands.
 export query mine(user: User, db: State, now: Now) -> List<RunSummary> {
+  claim succeeds and every shown in result { shown.is_true_to(db, now) }
+
   day = lab_time.day_of(now)
   current = access.own_runs(db, user).filter(((_, run)) => match run.stage() {
     :running => true
@@ -53,6 +75,9 @@ export query mine(user: User, db: State, now: Now) -> List<RunSummary> {
 }
 
 export query one(user: User, db: State, now: Now, id: Text) -> RunSummary {
+  claim succeeds == (db.runs.row(id) is not none)
+  claim if succeeds { result.id == id and result.is_true_to(db, now) }
+
   summary(db, user, id, access.run(db, user, id), now)
 }
 

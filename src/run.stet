@@ -62,6 +62,10 @@ pub fn Run.party(self, user_id: Str, rank: Int) -> Party {
 }
 
 pub fn Run.stage(self) -> Stage {
+  spec is_done = @readings.last() is some(latest) and latest.error.value < @details.target.value
+  claim (result == :stopped) == (@stopped_at is not none)
+  claim (result == :converged) == (@stopped_at is none and is_done)
+
   if @stopped_at is not none { return :stopped }
   if has_converged(@readings, @details.target) { :converged } else { :running }
 }
@@ -69,6 +73,11 @@ pub fn Run.stage(self) -> Stage {
 pub fn Run.label(self, today: time.Date) -> Label {
   // No figure, and no passing of time, can make a run look stopped or hide that it is.
   claim (result == :stopped) == (@stopped_at is not none)
+  claim if @stopped_at is none { result == verdict.label(@readings, @details.target, today) }
+
+  // The stage decides what's on the board, and the label which buttons the page offers.
+  claim (result == :converged) == (@stage() == :converged)
+  claim result.is_running() == (@stage() == :running)
 
   if @stopped_at is not none { return :stopped }
   verdict.label(@readings, @details.target, today)

@@ -19,6 +19,16 @@ pub spec fn belongs_on_board(db: State, id: Str) -> Bool {
 }
 
 pub fn running(db: State, _user: User) -> List<(Text, Run)> {
+  claim every (id, saved) in result {
+    belongs_on_board(db, id) and identical(db.runs.row(id), some(saved))
+  }
+
+  claim every id: Text {
+    if belongs_on_board(db, id) {
+      any (listed, _) in result { listed == id }
+    }
+  }
+
   unfinished = db.runs.all_with_key(it => it.stage, Stage.running.name).to_list()
   unfinished.filter(((_, saved)) => is_on_board(db, saved))
 }

@@ -31,6 +31,7 @@ pub spec fn RunSummary.is_true_to(self, db: State, now: Moment) -> Bool {
     and @details == run.details
     and @today == lab_time.day_of(now)
     and @label == run.label(@today)
+    and @days_without_best == run.days_without_best(@today)
 }
 
 // What someone saw when they decided about a run. It changes with each reading, correction, stop or
@@ -88,6 +89,9 @@ export query history(user: User, db: State, id: Text) -> List<HistoryEntry> {
 }
 
 pub fn summary(db: State, user: User, id: Str, run: Run, now: Moment) -> RunSummary {
+  claim result.id == id
+  claim if identical(db.runs.row(id), some(run)) { result.is_true_to(db, now) }
+
   day = lab_time.day_of(now)
   RunSummary {
     id,

@@ -8,6 +8,7 @@ import ./account
 import ./board { RunSummary, Standing }
 import ./logbook
 import ./request_mail { RequestMails }
+import ./roles { Role }
 import ./run { Remark, Run }
 import ./state { State }
 import ./thread { Act, Message, Thread }
@@ -40,6 +41,13 @@ export query to_answer(user: User, db: State, now: Now) -> List<Case> {
 }
 
 pub fn case_for(db: State, user: User, id: Str, run: Run, now: Moment) -> Case? {
+  claim (result is not none)
+    == (db.runs.row(id) is some(saved)
+      and (saved.owner_id == user.id or user.role >= Role.leader.rank()))
+  claim if result is some(case) and identical(db.runs.row(id), some(run)) {
+    case.run.id == id and case.run.is_true_to(db, now)
+  }
+
   said = try access.thread(db, user, id)
   (party, is_running) = (run.party(user.id, user.role), run.stage() is :running)
   Case {

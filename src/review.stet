@@ -2,9 +2,33 @@
 import server/backend { Now, User }
 import ./access
 import ./requests { Case, case_for }
+import ./roles { Role }
 import ./state { State }
 
 export query queue(user: User, db: State, now: Now) -> List<Case> {
+  claim succeeds == (user.role >= Role.leader.rank())
+
+  // It has just the runs on the board, with their true counts, and the highest count comes first.
+  claim if succeeds {
+    every case in result {
+      access.belongs_on_board(db, case.run.id) and case.run.is_true_to(db, now)
+    }
+  }
+
+  claim if succeeds {
+    every id: Text {
+      if access.belongs_on_board(db, id) {
+        any case in result { case.run.id == id }
+      }
+    }
+  }
+
+  claim if succeeds {
+    every i in 1..result.size {
+      result[i - 1].run.days_without_best >= result[i].run.days_without_best
+    }
+  }
+
   access.check_leader(user)
   longest_first(
     access.running(db, user).filter_map(((id, run)) => case_for(db, user, id, run, now))

@@ -2,7 +2,7 @@
 import time
 import server/store
 import ../share/figure { Figure }
-import ../share/readings { Reading, Readings, best, has_converged }
+import ../share/readings { Reading, Readings, best, has_converged, sets_new_low }
 import ../share/verdict { Label }
 import ./roles
 
@@ -83,8 +83,18 @@ pub fn Run.label(self, today: time.Date) -> Label {
   verdict.label(@readings, @details.target, today)
 }
 
-// A run with no readings counts from its start.
+// Counts from the last reading that set a new low, or from the start of a run that has none.
 pub fn Run.days_without_best(self, today: time.Date) -> Int {
+  claim if @readings.is_empty() {
+    result == time.days_between(@details.started, today)
+  } else {
+    any at in 0..@readings.size {
+      sets_new_low(@readings, at)
+        and every later in at + 1..@readings.size { not sets_new_low(@readings, later) }
+        and result == time.days_between(@readings[at].day, today)
+    }
+  }
+
   time.days_between(best(@readings)?.day else @details.started, today)
 }
 
@@ -92,6 +102,18 @@ pub fn Run.days_without_best(self, today: time.Date) -> Int {
 pub proof fn silence_counts(run: Run, today: time.Date, later: time.Date) {
   claim run.days_without_best(later) - run.days_without_best(today)
     == time.days_between(today, later)
+}
+
+// Nor can entering figures hide it. Only a reading that beats all the others restarts the count.
+pub proof fn only_progress_counts(run: Run, next: Run, added: Reading, today: time.Date) {
+  require next.readings == run.readings + [added]
+
+  claim next.days_without_best(today)
+    == if every earlier in run.readings { added.error.value < earlier.error.value } {
+      time.days_between(added.day, today)
+    } else {
+      run.days_without_best(today)
+    }
 }
 
 // Whether all that a run is judged by is as it was, apart from any new readings.

@@ -58,6 +58,17 @@ export mutation resume(edit db: State, edit tx: Tx, seen: Seen<Standing>) {
 
 // This is for a run that was added by mistake. Any other is stopped instead, so its record stays.
 export mutation delete(edit db: State, edit tx: Tx, id: Text) {
+  // The rule about records would hold if nothing were ever deleted, so this says when a run is.
+  claim succeeds
+    == ((old db).runs.row(id) is some(run)
+      and run.owner_id == tx.user_id
+      and run.readings.size == 0
+      and (old db).history.count_in(:under(id)) == 0
+      and (old db).threads.row(id) is none)
+  claim if succeeds {
+    db.runs.row(id) is none and db.runs.differs_only_at(old db.runs, id)
+  }
+
   if not db.is_untouched(id, access.own_run(db, tx, id)) {
     fail calls.invalid("This run has a record now, so it can be stopped but not deleted.")
   }

@@ -86,9 +86,12 @@ pub State is saved_state.Stored {
     kept_recorded = tx.keeps_rule("a change to a run's past shows in its history", are_recorded)
     proved require kept_recorded
 
+    // This mustn't call `is_untouched`, as `runs.delete` does, or one slip would change both.
     only_untouched_go = runs.all_changes(before.runs, (id, old_run, new_run) => {
       (some(deleted), none) = (old_run, new_run) else return true
-      before.is_untouched(id, deleted)
+      deleted.readings.size == 0
+        and before.history.count_under(id) == 0
+        and before.threads.get(id) is none
     })
 
     kept_records = tx.keeps_rule("a run that has a record isn't deleted", only_untouched_go)

@@ -94,6 +94,17 @@ test "a stopped run's readings and its history don't change" {
 
 test "a run that has a record isn't deleted" {
   expect not is_allowed("ann", current => current.runs.remove("1"))
+
+  var saved = State {}
+  saved.runs.insert("1", run_of("ann"))
+  match each("reading", "history", "request") {
+    "reading" => saved.runs.put("1", Run { ..run_of("ann"), readings: daily("5") })
+    "history" => add_event(edit saved, "first")
+    else => set_thread(edit saved, [("kaisa", :asked), ("kaisa", :withdrew)])
+  }
+
+  expect broken_rule(saved, "ann", 0, current => current.runs.remove("1"))
+    == "a run that has a record isn't deleted"
 }
 
 fn set_thread(edit current: State, said: [(Str, Act)]) {

@@ -7,7 +7,7 @@ import server/store
 import ./lab_time
 import ./roles { Role }
 import ./run { Change, Event, Run, RunIndexes }
-import ./thread { Thread }
+import ./thread { Act, Thread }
 
 // A form shows the message that follows each `where`.
 pub type UserName = Text
@@ -101,6 +101,26 @@ pub State is saved_state.Stored {
     kept_history = tx.keeps_rule("the history is never rewritten", history_is_fixed)
     proved require kept_history
 
+    // These two read the messages themselves, since the mutations go by `Thread.is_waiting`.
+    one_at_a_time = threads.all_changes(before.threads, (_, old_row, new_row) => {
+      last_act(old_row) != :asked or last_act(new_row) != :asked
+    })
+
+    kept_single = tx.keeps_rule("a request ends before the next is made", one_at_a_time)
+    proved require kept_single
+
+    stops_answer = runs.all_changes(before.runs, (id, old_run, new_run) => {
+      is_stopped(old_run) or not is_stopped(new_run) or last_act(threads.get(id)) != :asked
+    })
+
+    stopped_are_unasked = threads.all_changes(before.threads, (id, _, new_row) => {
+      last_act(new_row) != :asked or not is_stopped(runs.get(id))
+    })
+
+    kept_answered =
+      tx.keeps_rule("no request waits on a stopped run", stops_answer and stopped_are_unasked)
+    proved require kept_answered
+
     are_in_turn = threads.all_changes(before.threads, (id, old_row, new_row) => {
       (some(stored), some(run)) = (new_row, runs.get(id)) else return false
       later = stored.read(private_rows.read_as(run.owner_id)) else return false
@@ -126,4 +146,11 @@ pub State is saved_state.Stored {
       message: "One of this run's dates is in the future, or before its start.",
     )
   }
+}
+
+fn is_stopped(saved: Run?) -> Bool { saved is some(run) and run.stopped_at is not none }
+
+fn last_act(saved: Private<Thread>?) -> Act? {
+  stored = try saved
+  (try stored.read(private_rows.read_as(stored.owner))).messages.last()?.act
 }

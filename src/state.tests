@@ -2,7 +2,7 @@
 // would notice if a rule were weakened or removed.
 import ../share/readings { daily, day }
 import ./runs { details }
-import ./thread { Act, Message }
+import ./thread { Message }
 
 fn run_of(owner_id: Str) -> Run { Run { owner_id, details: details("Ozone") } }
 
@@ -130,6 +130,29 @@ test "a waiting request can only be answered by the owner or withdrawn by a lead
   expect broken_rule(asked, author, 1, it => it.threads.remove("1")) is not none
   expect broken_rule(asked, author, 1, it => set_thread(edit it, [("bo", :asked), (author, act)]))
     is not none
+}
+
+test "no request waits on a stopped run, whichever came first" {
+  var asked = sample(), stopped = sample()
+  set_thread(edit asked, [("kaisa", :asked)])
+  stop(edit stopped)
+  expect broken_rule(asked, "ann", 0, it => stop(edit it)) == "no request waits on a stopped run"
+  expect broken_rule(stopped, "kaisa", 1, it => set_thread(edit it, [("kaisa", :asked)]))
+    == "no request waits on a stopped run"
+
+  answering = broken_rule(asked, "ann", 0, it => {
+    stop(edit it)
+    set_thread(edit it, [("kaisa", :asked), ("ann", :stopped)])
+  })
+
+  expect answering is none
+}
+
+test "a request ends before the next is made" {
+  var asked = sample()
+  set_thread(edit asked, [("kaisa", :asked)])
+  expect broken_rule(asked, "bo", 1, it => set_thread(edit it, [("kaisa", :asked), ("bo", :asked)]))
+    == "a request ends before the next is made"
 }
 
 test "only a leader can say that someone has left" {

@@ -1,6 +1,9 @@
-import server/scenarios { checkpoint, last_as_reply, wait }
+import server/scenarios { checkpoint, last_as_reply, set_peer, wait }
+import ../share/figure { figure }
 import ./main { play }
 import ./requests { lab_with_stall, position }
+import ./runs { seen_by }
+import ./logbook
 
 test "the owner gets one mail for a request, with a link and without its words" with scenarios {
   play(() => {
@@ -18,5 +21,34 @@ test "the owner gets one mail for a request, with a link and without its words" 
     body = last_as_reply(mails).body
     expect body.contains("stop or defend Ozone") and body.contains("https://app.example/runs/{id}")
     expect not body.contains("Between us")
+  })
+}
+
+type Meanwhile = nothing | withdrawn | defended | converged | stopped | stopped_and_resumed
+
+test "a mail that's held up is sent later only if its request still waits" with scenarios {
+  play(() => {
+    (kaisa, aino, id) = lab_with_stall()
+    set_peer("smtp", :down)
+    kaisa.send(Server.requests.ask(position(kaisa, id)))
+    wait(1s)
+
+    meanwhile = Meanwhile.all[each(0..6)]
+    match meanwhile {
+      :nothing => {}
+      :withdrawn => kaisa.send(Server.requests.withdraw(position(kaisa, id)))
+      :defended => aino.send(Server.requests.defend(position(aino, id), "It will turn"))
+      :converged => aino.send(Server.logbook.record(id, 500, figure("1e-9")))
+      :stopped => aino.send(Server.runs.stop(seen_by(aino, id)))
+      :stopped_and_resumed => {
+        aino.send(Server.runs.stop(seen_by(aino, id)))
+        aino.send(Server.runs.resume(seen_by(aino, id)))
+      }
+    }
+
+    since = checkpoint()
+    set_peer("smtp", :ok)
+    wait(5m)
+    expect since.outgoing_calls("MAIL").size == if meanwhile is :nothing { 1 } else { 0 }
   })
 }

@@ -100,10 +100,11 @@ fn say(edit db: State, edit tx: Tx, seen: Seen<Position>, act: Act, text: Remark
 }
 
 // Stopping a run answers the request that's waiting, if there is one.
-pub fn answer_by_stopping(edit db: State, tx: Tx, id: Str, remark: Remark) {
+pub fn answer_by_stopping(edit db: State, edit tx: Tx, id: Str, remark: Remark) {
   (run, said) = access.thread_to_add_to(db, tx, id, :stopped)
   if said.is_waiting() {
     db.threads.put(id, Private(run.owner_id, with_message(said, tx, :stopped, remark)))
+    RequestMails {}.remove_for(edit tx, id)
   }
 }
 

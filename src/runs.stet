@@ -43,7 +43,7 @@ export mutation stop(edit db: State, edit tx: Tx, seen: Seen<Standing>, remark: 
   run.stopped_at = tx.now
   db.runs.put(id, run)
   db.add_event(edit tx, id, :stopped(remark))
-  requests.answer_by_stopping(edit db, tx, id, remark)
+  requests.answer_by_stopping(edit db, edit tx, id, remark)
 }
 
 export mutation resume(edit db: State, edit tx: Tx, seen: Seen<Standing>) {

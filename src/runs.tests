@@ -1,5 +1,5 @@
 import test_tabs { css }
-import server/scenarios { TestClient, anonymous }
+import server/scenarios { TestClient, anonymous, move_clock }
 import ../share/figure { figure }
 import ../share/readings { daily, day }
 import ./account { joined, signed_in }
@@ -51,6 +51,19 @@ test "a run can't start in the future, and a visitor can't add or see one" with 
       and e.message == "That day hasn't come yet."
     expect anonymous().send(Server.runs.start(details("Ozone"))) fails e and e.kind is :signed_out
     expect anonymous().send(Server.board.running()) fails e and e.kind is :signed_out
+  })
+}
+
+test "if the server's clock goes back a day, a run with later dates can't change" with scenarios {
+  play(() => {
+    aino = joined("aino")
+    id = run_with(aino, "Ozone", "5")
+    move_clock(-24h)
+    expect aino.send(Server.runs.stop(seen_by(aino, id))) fails e
+      and e.message == "One of this run's dates is in the future, or before its start."
+
+    move_clock(24h)
+    aino.send(Server.runs.stop(seen_by(aino, id)))
   })
 }
 

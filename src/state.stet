@@ -1,5 +1,6 @@
 // What the server saves, and the rules that it follows. Rows are held in memory, and each change is
 // synced to a log on disk before the reply is sent.
+import time
 import server/members
 import server/private_rows { Private }
 import server/saved_state
@@ -134,15 +135,19 @@ pub State is saved_state.Stored {
     proved require kept_turns
 
     today = lab_time.day_of(tx.now)
-    has_possible_days = runs.all_changes(before.runs, (_, _, changed) => {
-      run = changed else return true
-      started = run.details.started
-      started <= today and run.readings.all(reading => started <= reading.day <= today)
+    stay_possible = runs.all_changes(before.runs, (_, old_run, new_run) => {
+      has_possible_days(new_run, today) or not has_possible_days(old_run, today)
     })
 
+    kept_days = tx.keeps_rule("no change makes a run's dates impossible", stay_possible)
+    proved require kept_days
+
+    // That leaves a run whose dates are in the future because the server's clock has been set back.
+    are_possible =
+      runs.all_changes(before.runs, (_, _, new_run) => has_possible_days(new_run, today))
     tx.guard_rule(
       "a reading is dated between its run's start and today",
-      has_possible_days,
+      are_possible,
       message: "One of this run's dates is in the future, or before its start.",
     )
   }
@@ -153,4 +158,10 @@ fn is_stopped(saved: Run?) -> Bool { saved is some(run) and run.stopped_at is no
 fn last_act(saved: Private<Thread>?) -> Act? {
   stored = try saved
   (try stored.read(private_rows.read_as(stored.owner))).messages.last()?.act
+}
+
+fn has_possible_days(saved: Run?, today: time.Date) -> Bool {
+  run = saved else return true
+  started = run.details.started
+  started <= today and run.readings.all(reading => started <= reading.day <= today)
 }

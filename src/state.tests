@@ -58,6 +58,18 @@ test "a reading is dated between its run's start and today" {
   expect is_allowed("ann", current => current.runs.put("2", changed)) == is_possible
 }
 
+test "no change makes a run's dates impossible" {
+  (started, errors, ending): (Int, Str, Int) = each((1, "", 0), (-1, "5", 1), (0, "5 4", 0))
+  added = Run {
+    owner_id: "ann",
+    details: details("Neon", started),
+    readings: daily(errors, ending),
+  }
+
+  expect broken_rule(sample(), "ann", 0, current => current.runs.put("2", added))
+    == "no change makes a run's dates impossible"
+}
+
 test "only its owner can mark a run stopped" {
   expect is_allowed("ann", current => stop(edit current))
   expect not is_allowed(each("bo", ""), each(0, 1, 5), current => stop(edit current))

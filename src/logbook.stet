@@ -23,6 +23,13 @@ export mutation record(
   day: time.Date? = none,
   note: Note = "",
 ) {
+  claim if succeeds {
+    (old db).runs.row(id) is some(earlier)
+      and db.runs.row(id) is some(later)
+      and later.readings
+        == earlier.readings + [Reading { step, error, day: day else lab_time.day_of(tx.now), note }]
+  }
+
   var run = access.own_run(db, tx, id)
   today = lab_time.day_of(tx.now)
   run.readings = with_reading(run, Reading { step, error, day: day else today, note }, today)

@@ -36,6 +36,17 @@ export mutation update(edit db: State, edit tx: Tx, id: Text, change: Edit<Detai
 }
 
 export mutation stop(edit db: State, edit tx: Tx, seen: Seen<Standing>, remark: Remark = "") {
+  // Whatever a leader has asked, the owner can stop a running calculation that they've just seen.
+  claim succeeds
+    == ((old db).runs.row(seen.value.id) is some(run)
+      and run.owner_id == (old tx).user_id
+      and run.stage() == :running
+      and seen.value.reading_count == run.readings.size
+      and seen.value.event_count == (old db).history.count_in(:under(seen.value.id)))
+  claim if succeeds {
+    db.runs.row(seen.value.id) is some(run) and run.stopped_at == (old tx).now
+  }
+
   id = seen.value.id
   var run = access.own_run(db, tx, id)
   logbook.check_running(run)

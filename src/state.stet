@@ -102,6 +102,13 @@ pub State is saved_state.Stored {
     kept_history = tx.keeps_rule("the history is never rewritten", history_is_fixed)
     proved require kept_history
 
+    are_by_owner = history.all_changes(before.history, ((run_id, _), _, _) => {
+      runs.get(run_id)?.owner_id == tx.user_id
+    })
+
+    kept_authors = tx.keeps_rule("only its owner adds to a run's history", are_by_owner)
+    proved require kept_authors
+
     // These two read the messages themselves, since the mutations go by `Thread.is_waiting`.
     one_at_a_time = threads.all_changes(before.threads, (_, old_row, new_row) => {
       last_act(old_row) != :asked or last_act(new_row) != :asked

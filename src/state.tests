@@ -104,6 +104,21 @@ test "a stopped run's readings and its history don't change" {
   expect emptying == "a stopped run's readings don't change"
 }
 
+test "nobody else can make a run's history say that it was stopped" {
+  expect broken_rule(sample(), each("bo", ""), each(0, 1, 5), it => add_event(edit it, "first"))
+    == "only its owner adds to a run's history"
+}
+
+test "a run isn't resumed in secret" {
+  var stopped = sample()
+  stop(edit stopped)
+  resuming = broken_rule(stopped, "ann", 0, current => {
+    _ = current.runs.update("1", run => { run.stopped_at = none })
+  })
+
+  expect resuming == "a change to a run's past shows in its history"
+}
+
 test "a run that has a record isn't deleted" {
   expect not is_allowed("ann", current => current.runs.remove("1"))
 

@@ -37,7 +37,10 @@ export query about(user: User, db: State, now: Now, id: Text) -> Case? {
 
 export query to_answer(user: User, db: State, now: Now) -> List<Case> {
   mine = access.running(db, user).filter(((_, run)) => access.is_owner(user, run))
-  mine.filter_map(((id, run)) => case_for(db, user, id, run, now)).filter(it => it.may_answer)
+
+  // The proof in privacy.stet can follow `case_for` through a `map`, but not a `filter_map`.
+  cases = mine.map(((id, run)) => case_for(db, user, id, run, now))
+  cases.filter_map(it => it).filter(it => it.may_answer)
 }
 
 pub fn case_for(db: State, user: User, id: Str, run: Run, now: Moment) -> Case? {

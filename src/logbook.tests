@@ -1,3 +1,4 @@
+import sim
 import tasks
 import test_tabs { BrowserTab, css }
 import server/scenarios { TestClient, kill, start, wait }
@@ -70,17 +71,41 @@ test "a run turns unwatched at midnight in Finland, and a reading brings it back
   })
 }
 
-test "of several devices that send the same step at once, exactly one is heard" {
+// A scene is so long that `simulate` alone gives it only a dozen orders. Each seed adds more.
+test "of several devices that send the same step at once, exactly one is heard" (_seed: sim.Seed) {
   play(() => {
     aino = joined("aino")
     id = run_with(aino, "Ozone", "5")
-    simulate(only: [], () => {
-      replies =
-        tasks.map_index(4, i => aino.post_call(Server.logbook.record(id, 200, figure("{i + 1}"))))
-      expect replies.count(reply => reply.status() == 200) == 1
+    replies = simulate(only: [], () => {
+      tasks.map_index(4, i => aino.post_call(Server.logbook.record(id, 200, figure("{i + 1}"))))
     })
 
+    expect replies.count(reply => reply.status() == 200) == 1
+    expect replies.count(reply => reply.contains("The reading before is at step 200.")) == 3
     expect steps_of(aino, id) == [100, 200]
+    winner = replies.find_where(reply => reply.status() == 200) else panic("one was heard")
+    expect aino.send(Server.board.one(id)).readings[1].error == figure("{winner + 1}")
+  })
+}
+
+test "a stop that races a reading and a removal either beats both or is refused" (_seed: sim.Seed) {
+  play(() => {
+    aino = joined("aino")
+    id = run_with(aino, "Ozone", "5 4")
+    seen = aino.send(Server.board.one(id))
+    replies = simulate(only: [], () => tasks.map_index(3, i => match i {
+      0 => aino.post_call(Server.runs.stop(Seen.of(seen.standing)))
+      1 => aino.post_call(Server.logbook.record(id, 300, figure("3")))
+      else => aino.post_call(Server.logbook.remove(id, Seen.of(seen.readings[0])))
+    }))
+
+    statuses = replies.map(reply => reply.status())
+    if aino.send(Server.board.one(id)).label is :stopped {
+      expect statuses == [200, 400, 400] and steps_of(aino, id) == [100, 200]
+    } else {
+      expect statuses == [400, 200, 200] and steps_of(aino, id) == [200, 300]
+      expect replies[0].text_at("code") == "changed_elsewhere"
+    }
   })
 }
 

@@ -1,3 +1,4 @@
+import sim
 import tasks
 import test_tabs { css }
 import server/scenarios { TestClient, becomes_true, wait }
@@ -105,22 +106,30 @@ test "a run that converges needs no answer, unless that reading is taken back" {
   })
 }
 
-test "if two leaders ask as the owner stops, no request is doubled or left waiting" {
+// Each winner has an `expect` of its own, so that the summary says if no order reached it.
+test "if two leaders ask as the owner stops, no request is doubled or left waiting" (
+  _seed: sim.Seed,
+) {
   play(() => {
     ((kaisa, aino, id), admin) = (lab_with_stall(), signed_in("admin"))
     (asking, stopping) =
       (Server.requests.ask(position(kaisa, id)), Server.runs.stop(seen_by(aino, id)))
-    simulate(only: [], () => {
-      _ = tasks.map_index(3, i => match i {
-        0 => kaisa.post_call(asking)
-        1 => admin.post_call(asking)
-        else => aino.post_call(stopping)
-      })
-    })
+    replies = simulate(only: [], () => tasks.map_index(3, i => match i {
+      0 => kaisa.post_call(asking)
+      1 => admin.post_call(asking)
+      else => aino.post_call(stopping)
+    }))
 
-    acts = case_of(aino, id).messages.map(it => it.act)
+    statuses = replies.map(reply => reply.status())
+    said = case_of(aino, id).messages.map(it => (it.author, it.act))
     expect case_of(aino, id).run.label == :stopped
-    expect acts.is_empty() or acts == [:asked, :stopped]
+    if statuses[0] == 200 {
+      expect statuses == [200, 400, 200] and said == [("kaisa", :asked), ("aino", :stopped)]
+    } else if statuses[1] == 200 {
+      expect statuses == [400, 200, 200] and said == [("Admin", :asked), ("aino", :stopped)]
+    } else {
+      expect statuses == [400, 400, 200] and said.is_empty()
+    }
   })
 }
 

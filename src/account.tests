@@ -81,6 +81,13 @@ test "nobody joins without the code that was mailed to their address" with scena
   })
 }
 
+// The test above follows `anyone_may_join`, so it would pass if that were turned on.
+test "nobody joins the lab uninvited" with scenarios {
+  play(() => {
+    expect post_join("ann", none).contains("You need an invitation to join.")
+  })
+}
+
 test "a member changes the name that the lab sees" with scenarios, test_tabs {
   play(() => {
     admin = signed_in("admin")

@@ -1,6 +1,7 @@
 import server/scenarios { checkpoint, last_as_reply, set_peer, wait }
 import ../share/figure { figure }
 import ./main { play }
+import ./people { id_of }
 import ./requests { lab_with_stall, position }
 import ./runs { seen_by }
 import ./logbook
@@ -24,16 +25,16 @@ test "the owner gets one mail for a request, with a link and without its words" 
   })
 }
 
-type Meanwhile = nothing | withdrawn | defended | converged | stopped | stopped_and_resumed
+type Meanwhile = nothing | withdrawn | defended | converged | stopped | stopped_and_resumed | left
 
-test "a mail that's held up is sent later only if its request still waits" with scenarios {
+test "a mail that's held up is sent later only if it still needs an answer" with scenarios {
   play(() => {
     (kaisa, aino, id) = lab_with_stall()
     set_peer("smtp", :down)
     kaisa.send(Server.requests.ask(position(kaisa, id)))
     wait(1s)
 
-    meanwhile = Meanwhile.all[each(0..6)]
+    meanwhile = Meanwhile.all[each(0..Meanwhile.all.size)]
     match meanwhile {
       :nothing => {}
       :withdrawn => kaisa.send(Server.requests.withdraw(position(kaisa, id)))
@@ -44,6 +45,7 @@ test "a mail that's held up is sent later only if its request still waits" with 
         aino.send(Server.runs.stop(seen_by(aino, id)))
         aino.send(Server.runs.resume(seen_by(aino, id)))
       }
+      :left => kaisa.send(Server.people.set_disabled(id_of(kaisa, "aino"), true))
     }
 
     since = checkpoint()

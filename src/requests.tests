@@ -106,6 +106,29 @@ test "a run that converges needs no answer, unless that reading is taken back" {
   })
 }
 
+// Whether they're offered a way to ask, to withdraw and to answer.
+fn offers(member: TestClient, id: Str) -> (Bool, Bool, Bool) {
+  case = case_of(member, id)
+  (case.may_ask, case.may_withdraw, case.may_answer)
+}
+
+test "nobody is offered a way to ask, withdraw or answer once a run has ended" {
+  play(() => {
+    (kaisa, aino, id) = lab_with_stall()
+    is_asked = each(true, false)
+    if is_asked { kaisa.send(Server.requests.ask(position(kaisa, id))) }
+    expect offers(kaisa, id) == (not is_asked, is_asked, false)
+    expect offers(aino, id) == (false, false, is_asked)
+
+    match each("converged", "stopped") {
+      "converged" => aino.send(Server.logbook.record(id, 500, figure("1e-9")))
+      else => aino.send(Server.runs.stop(seen_by(aino, id)))
+    }
+
+    expect offers(kaisa, id) == (false, false, false) and offers(aino, id) == (false, false, false)
+  })
+}
+
 // Each winner has an `expect` of its own, so that the summary says if no order reached it.
 test "if two leaders ask as the owner stops, no request is doubled or left waiting" (
   _seed: sim.Seed,

@@ -7,6 +7,7 @@ import ./board
 import ./logbook
 import ./main { play }
 import ./people { invited }
+import ./archive
 
 pub fn details(title: Str, started: Int = -14) -> Details {
   Details { title, method: "", place: "", target: figure("1e-8"), started: day(started) }
@@ -113,6 +114,44 @@ test "a late stop doesn't undo a resume, or pass over a new reading" with scenar
     }
 
     expect aino.send(late_stop) fails e and e.code == "changed_elsewhere"
+  })
+}
+
+test "a late resume doesn't undo a second stop, or a late edit a newer one" with scenarios {
+  play(() => {
+    aino = joined("aino")
+    id = run_with(aino, "Ozone", "5")
+    aino.send(Server.runs.stop(seen_by(aino, id)))
+    late_resume = Server.runs.resume(seen_by(aino, id))
+    aino.send(Server.runs.resume(seen_by(aino, id)))
+    aino.send(Server.runs.stop(seen_by(aino, id)))
+    expect aino.send(late_resume) fails e and e.code == "changed_elsewhere"
+
+    _ = aino.send(Server.runs.update(id, Edit.of(details("Ozone"), details("Neon"))))
+    expect aino.send(Server.runs.update(id, Edit.of(details("Ozone"), details("Argon")))) fails e
+      and e.code == "changed_elsewhere"
+    shown = aino.send(Server.board.one(id))
+    expect (shown.label, shown.details.title) == (:stopped, "Neon")
+  })
+}
+
+test "a run's history has only its own entries" with scenarios {
+  play(() => {
+    aino = joined("aino")
+    ids = ["Ozone", "Neon", "Argon"].map(title => run_with(aino, title, ""))
+    for i, id in ids { aino.send(Server.runs.stop(seen_by(aino, id), "Reason {i}")) }
+    expect aino.send(Server.board.history(ids[1])).map(it => it.change) == [:stopped("Reason 1")]
+  })
+}
+
+test "just after midnight in Finland, a run starts and stops on the new day" with scenarios {
+  play(() => {
+    aino = joined("aino")
+    move_clock(13h)  // It's still Monday in UTC.
+    expect aino.send(Server.board.today()) == day(1)
+    id = aino.send(Server.runs.start(details("Ozone", started: 1)))
+    aino.send(Server.runs.stop(seen_by(aino, id)))
+    expect aino.send(Server.archive.list()).map(it => (it.last_day, it.days)) == [(day(1), 0)]
   })
 }
 

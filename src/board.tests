@@ -4,7 +4,8 @@ import ../share/figure { figure }
 import ./account { joined }
 import ./logbook
 import ./main { play }
-import ./runs { run_with }
+import ./run { Details }
+import ./runs { details, run_with, seen_by }
 
 with scenarios, test_tabs
 
@@ -43,6 +44,25 @@ test "the board shows each running calculation's label and figures" {
     expect tab.texts(css(".run-card dd")) == ["4×10⁻³", "1×10⁻³"]
     tab.type("Search", "xenon")
     expect tab.is_visible("No run matches.")
+  })
+}
+
+test "a search needs all of its words, and the tallies follow it" {
+  play(() => {
+    (aino, bo) = (joined("aino"), joined("bo"))
+    fill_lab(aino, bo)
+    _ = bo.send(Server.runs.start(Details { ..details("Neon"), method: "CCSD", place: "LUMI" }))
+    tab = aino.open_tab("/")
+    for search in ["neon", "ccsd", "lumi", "bo ccsd"] {
+      tab.type("Search", search)
+      expect tab.texts(css(".run-card h2")) == ["Neon"] and tab.is_visible("bo · CCSD")
+      expect tab.texts(css(".tally strong")) == ["0", "0", "0", "1"]
+    }
+
+    tab.click(css(".tally.is-stalled"))
+    expect tab.is_visible("No run matches.")
+    tab.click(css(".tally.is-stalled"))
+    expect tab.texts(css(".run-card h2")) == ["Neon"]
   })
 }
 
@@ -92,9 +112,69 @@ test "a run's screen explains its label, and lists and exports its readings" {
     tab.click("Close-up")
     expect tab.texts(css(".step-tick")) == ["300", "400", "500", "600"]
     expect tab.texts(css(".error-tick")) == ["3×10⁻⁴", "1×10⁻³"]
+    tab.click("Whole run")
+    expect tab.count(css(".plot .dot")) == 6
+      and tab.attribute(css(".target"), "style") == "top: 95%;"
 
     tab.click("Download CSV")
     expect tab.downloads()[0].text().contains("2027-02-22,200,2e-4,")
+  })
+}
+
+test "a run's screen gives each label its reason, and offers the owner what fits it" {
+  play(() => {
+    (errors, label, reason): (Str, Str, Str) = each(
+      ("", "Unwatched", "It has no readings yet."),
+      ("5", "Improving", "It has only its first reading so far."),
+      ("5 4", "Improving", "It set a new low within its last three readings."),
+      ("1 2 3 2", "Swinging", "Its last three readings go up and down, with no new low."),
+      ("1 2 3 4", "Stalled", "Its last three readings set no new low."),
+      ("5 1e-9", "Converged", "Its error is below the target."),
+      ("5 4", "Stopped", "Its owner has stopped it."),
+    )
+    aino = joined("aino")
+    id = run_with(aino, "Ozone", errors)
+    if label == "Stopped" { aino.send(Server.runs.stop(seen_by(aino, id))) }
+    tab = aino.open_tab("/runs/{id}")
+    expect tab.texts(css(".label-badge")) == [label] and tab.is_visible(reason)
+
+    is_running = label is not ("Converged" | "Stopped")
+    for part in ["Record", "Mark stopped", "No new best for"] {
+      expect tab.is_visible(part) == is_running
+    }
+
+    expect tab.is_visible("Resume") == (label == "Stopped")
+    expect tab.is_visible("Delete") == (errors == "")
+    expect tab.is_visible("Correct step 100") == (errors != "" and label != "Stopped")
+  })
+}
+
+test "a reading's date and note reach the chart, the table and the CSV" {
+  play(() => {
+    aino = joined("aino")
+    id = run_with(aino, "Ozone", "5", ending: -2)
+    aino.send(Server.logbook.record(id, 250, figure("4e-3"), note: "Lisää, kiitos"))
+    tab = aino.open_tab("/runs/{id}")
+    expect tab.is_visible("step 250, today") and tab.is_visible("aino · started Feb 15, 2027")
+    expect tab.attribute(css(".plot .dot:last-child"), "data-tip") == "4×10⁻³ at step 250, Mar 1"
+    expect column(tab, 1) == ["2027-03-01", "2027-02-27"]
+    expect column(tab, 5) == ["Lisää, kiitos", ""]
+
+    tab.click("Download CSV")
+    expect tab.downloads()[0].body.starts_with("\u{feff}")
+    expect tab.downloads()[0].text().lines()
+      == ["date,step,error,note", "2027-02-27,100,5e0,", `2027-03-01,250,4e-3,"Lisää, kiitos"`]
+  })
+}
+
+test "a long run's first reading is on the table's last page" {
+  play(() => {
+    aino = joined("aino")
+    id = run_with(aino, "Ozone", "5")
+    for step in 101..=125 { aino.send(Server.logbook.record(id, step, figure("5"))) }
+    tab = aino.open_tab("/runs/{id}")
+    tab.click("Next page")
+    expect column(tab, 2) == ["100"]
   })
 }
 

@@ -46,6 +46,27 @@ test "a run that one researcher adds is on everyone's board" with scenarios, tes
   })
 }
 
+test "what's typed about a new run shows on its screen, and then in the archive"
+    with scenarios, test_tabs {
+  play(() => {
+    tab = joined("aino").open_tab("/")
+    tab.click("New run")
+    tab.type("Name", "Ferrocene")
+    tab.type("Method (optional)", "CCSD")
+    tab.type("Running on (optional)", "LUMI")
+    tab.type("Target error", "1e-8")
+    tab.click("Add to the board")
+    tab.click("Ferrocene")
+    expect tab.is_visible("aino · CCSD · LUMI · started Mar 1, 2027")
+
+    tab.click("Mark stopped")
+    tab.click("Stop the run")
+    expect tab.texts(css(".history p")) == ["Stopped"]
+    tab.click("Archive")
+    expect board.column(tab, 2) == ["CCSD"]
+  })
+}
+
 test "a run can't start in the future, and a visitor can't add or see one" with scenarios {
   play(() => {
     expect joined("aino").send(Server.runs.start(details("Ozone", started: 1))) fails e

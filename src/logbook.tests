@@ -198,6 +198,35 @@ test "a researcher sees what a reading will do, and then records it" with test_t
   })
 }
 
+test "the preview knows a tie and the target, and starts afresh after a save" with test_tabs {
+  play(() => {
+    aino = joined("aino")
+    _ = run_with(aino, "Ozone", "5 4", ending: -5)
+    tab = aino.open_tab("/mine")
+    expect tab.attribute("Step count", "placeholder") == "over 200"
+    enter(tab, "300", "4")
+    tab.click("Add a note or an earlier date")
+    tab.type("Date, if not today", "2027-02-26")
+    if each(false, true) { tab.reload() }
+    expect tab.is_visible("4 sets no new low. The run will be unwatched.")
+    tab.click("Record")
+    expect not tab.screen().contains("The run will be")
+
+    enter(tab, "400", "1e-8")
+    expect tab.is_visible("1×10⁻⁸ sets a new low. The run will be improving.")
+    enter(tab, "400", "9.9e-9")
+    expect tab.is_visible("9.9×10⁻⁹ sets a new low. The run will be converged.")
+  })
+}
+
+test "only the runs with no reading today are counted as due" with test_tabs {
+  play(() => {
+    aino = joined("aino")
+    _ = (run_with(aino, "Ozone", "5"), run_with(aino, "Neon", "5", -1), run_with(aino, "Argon", ""))
+    expect aino.open_tab("/mine").is_visible("2 runs need today's reading")
+  })
+}
+
 test "a step that doesn't rise is explained at its field, and the typing stays" with test_tabs {
   play(() => {
     aino = joined("aino")
@@ -265,5 +294,25 @@ test "mending a mistyped exponent puts the run back, and shows in its history" w
       "Corrected 4×10⁻¹³ at step 400 (Mar 1, 2027) to 4×10⁻³ at step 410 (Mar 1, 2027)",
       "Removed 2×10⁻³ at step 200 (Feb 27, 2027)",
     ]
+  })
+}
+
+test "the history tells a changed figure from a changed note, and dates each" with test_tabs {
+  play(() => {
+    aino = joined("aino")
+    tab = aino.open_tab("/runs/{run_with(aino, "Ozone", "5")}")
+    for (field, text) in [("Note (optional)", "More damping"), ("Error at that step", "4")] {
+      tab.click("Correct step 100")
+      tab.type(field, text)
+      tab.click("Save")
+      wait(1m)
+    }
+
+    expect tab.texts(css(".history p")) == [
+      "Changed the note at step 100",
+      "Corrected 5 at step 100 (Mar 1, 2027) to 4 at step 100 (Mar 1, 2027)",
+    ]
+    times = tab.texts(css(".history small"))
+    expect times[0].contains("9:00") and times[1].contains("9:01")
   })
 }

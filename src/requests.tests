@@ -204,6 +204,30 @@ test "an owner enters the day's reading, and then answers by stopping" with test
   })
 }
 
+test "an owner with two requests answers one on its run's screen" with test_tabs {
+  play(() => {
+    (kaisa, aino, id) = lab_with_stall()
+    kaisa.send(Server.requests.ask(position(kaisa, run_with(aino, "Neon", ""))))
+    kaisa.send(Server.requests.ask(position(kaisa, id)))
+    kaisa.send(Server.requests.withdraw(position(kaisa, id)))
+    kaisa.send(Server.requests.ask(position(kaisa, id)))
+    tab = aino.open_tab("/mine")
+    expect tab.texts(css("nav .badge")) == ["2 to answer"]
+
+    tab.click(css(".request a", text: "Ozone"))
+    expect tab.address() == "/runs/{id}"
+    tab.click("Stop it")
+    tab.click("Stop the run")
+    expect tab.texts(css("nav .badge")) == ["1 to answer"]
+    expect tab.texts(css(".messages p")) == [
+      "kaisa asked: stop or defend?",
+      "kaisa withdrew the request",
+      "kaisa asked: stop or defend?",
+      "aino stopped the run",
+    ]
+  })
+}
+
 test "a leader who is writing a request is told if a new reading comes in" with test_tabs {
   play(() => {
     (kaisa, aino, id) = lab_with_stall()

@@ -1,10 +1,11 @@
 import test_tabs { css }
 import server/scenarios { becomes_true }
 import ./account { joined }
-import ./board { fill_lab }
+import ./board { column, fill_lab }
 import ./main { play }
 import ./people { invited }
 import ./requests { lab_with_stall, position }
+import ./runs { run_with }
 
 with scenarios, test_tabs
 
@@ -25,6 +26,10 @@ test "the leader's list begins with the run that has gone longest without a new 
     expect tab.texts(css("tbody a + small")) == ["bo", "aino", "bo", "aino", "aino"]
     expect tab.texts(css(".label-badge"))
       == ["Unwatched", "Stalled", "Stalled", "Swinging", "Improving"]
+
+    tab.click("Label")
+    expect tab.texts(css(".label-badge"))
+      == ["Improving", "Swinging", "Stalled", "Stalled", "Unwatched"]
   })
 }
 
@@ -34,6 +39,7 @@ test "a leader asks and withdraws from the list, and reads the defense there" {
     tab = kaisa.open_tab("/")
     tab.click("Review")
     tab.click("Ask about Ozone")
+    expect tab.has_text(css("dialog"), "It's stalled, with no new best for 3 days. aino will get")
     tab.click("Send the request")
     expect tab.is_visible("Waiting")
     tab.click("Withdraw the request about Ozone")
@@ -46,6 +52,32 @@ test "a leader asks and withdraws from the list, and reads the defense there" {
       == ["kaisa asked: stop or defend?", "“On second thoughts”"]
     aino.send(Server.requests.defend(position(aino, id), "Two more days"))
     expect becomes_true(5s, () => tab.is_visible("now: “Two more days”"))
+  })
+}
+
+test "the list counts an unread run from its start, and warns of one that's creeping" {
+  play(() => {
+    (kaisa, _) = invited("kaisa", :leader)
+    id = run_with(joined("aino"), "Ozone", "5 4.999")
+    _ = run_with(kaisa, "Neon", "")
+    tab = kaisa.open_tab("/review")
+    expect tab.texts(css("tbody strong")) == ["14 days", "0 days"]
+    expect tab.texts(css("tbody strong + small")) == ["no readings yet", "no readings since"]
+    expect tab.texts(css(".forecast.warning")) == ["Over 2 months to go at this pace."]
+    expect column(tab, 5) == ["Your own run", "None"] and not tab.is_visible("Ask about Neon")
+    tab.click("Ozone")
+    expect tab.address() == "/runs/{id}"
+  })
+}
+
+test "a list that's too long for one page goes on to the next" {
+  play(() => {
+    aino = joined("aino")
+    _ = run_with(aino, "Ozone", "5")
+    for i in 0..25 { _ = run_with(aino, "Scan {i}", "") }
+    tab = invited("kaisa", :leader).0.open_tab("/review")
+    tab.click("Next page")
+    expect tab.texts(css("tbody a")) == ["Ozone"]
   })
 }
 

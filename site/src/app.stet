@@ -2,6 +2,8 @@
 // import that file here.
 import calls { CallError }
 import site
+import widgets/dialog
+import ../../src/runs
 import ./layout { Layout }
 import ./account_screen
 import ./archive_screen
@@ -12,6 +14,9 @@ import ./reset_screens
 import ./review_screen
 import ./run_screen
 import ./sign_in { SignInForm }
+
+// Deleting a run can't be undone, so no screen does it without asking first.
+claim before Server.runs.delete(_) { dialog.confirm returned true }
 
 // The page's settings, which an ordinary app leaves as they are.
 const config = site.Config {}

@@ -18,7 +18,7 @@ Who may see and do what:
 
 Runs and readings:
 - Only the owner can mark a run stopped, whatever the leader has asked.
-- Only the owner can change a run or its readings, and a run never changes hands.
+- Only the owner can change a run or its readings, or add to its history, and a run never changes hands.
 - Step counts rise with each reading, and dates never go back.
 - No reading is dated in the future, or before its run started.
 - A run can be deleted only if it has never had a reading, a request or an entry in its history.
@@ -33,10 +33,11 @@ Labels:
 
 Requests:
 - Only a leader can ask or withdraw, and never about their own run, and only the owner can answer.
-- A run has at most one request waiting, and what has been said is never changed.
+- A run has at most one request waiting, and a stopped run has none. What has been said is never changed.
 
 ## Other rules that a user would notice
 - A day is a calendar day in Finland, wherever the reader is.
+- If the server's clock is set back, a run that then has a date in the future can't be changed until that day, except to mend the date.
 - An error or a target is from 1e-30 to 1e30, so never zero or negative. It may be written as 0.000032, 3.2e-5, 0.32D-04 or 3.2×10^-5. A comma is always a decimal mark.
 - A reading is today's unless it's given an earlier date. A run takes up to 1,000 readings, and none once it has converged.
 - Days without a new best are counted up to today, from the best reading's date, or from the start of a run that has none.
@@ -44,4 +45,4 @@ Requests:
 - An owner can resume a run that they've stopped. One that has converged can't be stopped.
 - An owner can correct or remove any reading, even after the run has converged, which may put it back on the board.
 - A leader can ask about any running calculation, whatever its label, and can ask again after an answer. A defense needs a reason, and stopping the run is an answer too. A request needs no answer while the run has converged.
-- A request is also mailed to the owner, as a link without the leader's words. Answers and withdrawals aren't mailed, and a mail that's held up is dropped once its request needs no answer.
+- A request is also mailed to the owner, as a link without the leader's words. Answers and withdrawals aren't mailed, and a mail that's held up is only sent if its request still needs an answer.

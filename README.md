@@ -22,19 +22,25 @@ Start reading at share/verdict.stet, which decides the labels. src/state.stet ha
 
 ## What's proved, and what's only tested
 
-| Proved | Only tested |
+| Proved | Where that stops, and tests take over |
 |-|-|
-| Only its owner can change, stop, resume or delete a run, and it never changes hands | That an owner's changes are saved as they asked |
-| Recording, correcting or removing a reading leaves the steps rising and the dates in order | The words of each refusal |
-| The check on a new reading accepts it just when the run is still going and has room, its step rises, and its date is possible | Reading a typed figure, and working out today's date in Finland |
-| Any series of readings gets the label that NOTES.md gives it, and only a run that was marked stopped is labeled so | That each screen shows that label for that run |
-| A stopped run's readings don't change, and a run with a record isn't deleted | |
+| Each run that the server sends for the board, My runs, the leader's list or the run's own screen has its saved readings, and the label that NOTES.md gives it | Working out today's date in Finland, and that each screen shows what it was sent |
+| The board and the leader's list have just the runs that aren't stopped or converged, and whose owner hasn't left. The archive has just the others | That no run is listed twice, that disabling someone counts as leaving, which runs are in My runs, and the archive's columns |
+| The page's test for a new low is the one that the labels go by. Figures count as improving just when one of the last three passes it | That the preview, the chart and the table apply it to the right reading |
+| Days without a new best count from the last reading that set a new low, or from the start of a run that has none. Neither silence nor a reading that sets no new low holds that count back. The server gives the list just to leaders and admins, with the highest count first | The order on the page |
+| Only its owner can change, stop, resume or delete a run, or add to its history, and it never changes hands. An owner can stop a running calculation whatever has been asked, unless its readings or history have changed since they looked | That signing in finds the right person, and that edits, corrections, removals and resuming are saved as they were asked for |
+| Recording, correcting or removing a reading leaves the steps rising and the dates in order. No change puts a date in the future, or a reading before its run's start | The words of each refusal |
+| The check on a new reading accepts it just when the run is still going and has room, its step rises, and its date is possible. One that's accepted is saved as it was sent | Reading a typed figure |
+| A stopped run's readings don't change. An owner can delete a run just when it has no reading, request or history, and the page only does so after a yes in a dialog | When the Delete button is offered |
 | Changing an earlier reading, a target or a start, stopping and resuming each add to the run's history, which is never rewritten | What the entry says |
-| The server sorts the leader's list by days without a new best and drops nothing, and each silent day adds one to that count | Which runs are on the list, the day that each count starts from, and the order on the page |
-| Only a leader asks or withdraws, only the owner answers, and nothing that was said is changed | That only one request waits at a time, and that stopping answers it |
-| The two functions that hand out a run's requests do so only for its owner, a leader or an admin | That a colleague can't tell from any reply that one was made |
+| Only a leader asks or withdraws, only the owner answers, and nothing that was said is changed. One request waits at a time, and none on a stopped run | That a fair request, withdrawal or defense is accepted, and who is offered which button |
+| None of the eight queries about runs gives a colleague a different answer because of what was said about someone else's run. Nor does trying to ask about, withdraw, defend, stop or delete that run | That no other reply gives it away. A new query is only covered once it's added to src/privacy.stet |
 
-That no reading is dated in the future, or before its run's start, is checked on every change. Accounts, mail, the archive, the charts, the pace and the rest of the page are only tested. The tests include stale screens, simultaneous calls, lost replies, crashes and restarts.
+The rules in src/state.stet are proved of each change, and not of rows that were already saved or come from a backup. The proofs take Stet's store and its page runtime on trust.
+
+Three rules aren't proved, but are checked on every change: only a leader can set someone else's name, only a leader can mark someone as having left, and a run can't be changed while its dates are in the future because the server's clock was set back. The last can refuse a stop or a reading that the table allows.
+
+Accounts, invitations, mail, the charts, the pace and the rest of the page are only tested. The tests include stale screens, lost replies, crashes and restarts, and with `--thorough` they run each of three races over 200 times. Nothing checks what a colleague could learn from timing, such as when their open page refreshes.
 
 ## Stet's parts
 The page uses Stet's look, data_table, dialog, menus, toasts, tooltips, relative_time, avatar and icons. There's no part for charts, so they're drawn here. Three that might fit were left out:

@@ -34,7 +34,7 @@ Start reading at share/verdict.stet, which decides the labels. src/state.stet ha
 | A stopped run's readings don't change. An owner can delete a run just when it has no reading, request or history, and the page only does so after a yes in a dialog | When the Delete button is offered |
 | Changing an earlier reading, a target or a start, stopping and resuming each add to the run's history, which is never rewritten | What the entry says |
 | Only a leader asks or withdraws, only the owner answers, and nothing that was said is changed. One request waits at a time, and none on a stopped run | That a fair request, withdrawal or defense is accepted, and who is offered which button |
-| None of the eight queries about runs gives a colleague a different answer because of what was said about someone else's run. Nor does trying to ask about, withdraw, defend, stop or delete that run | That no other reply gives it away. A new query is only covered once it's added to src/privacy.stet |
+| None of the eight queries about runs gives a colleague a different answer because of what was said about someone else's run. Nor does trying to ask about, withdraw, defend, stop or delete that run | That no other reply gives it away. The proof only covers a new query once that's added to src/privacy.stet |
 
 The rules in src/state.stet are proved of each change, and not of rows that were already saved or come from a backup. The proofs take Stet's store and its page runtime on trust.
 

@@ -1,7 +1,7 @@
 import sim
 import tasks
 import test_tabs { BrowserTab, css }
-import server/scenarios { TestClient, kill, start, wait }
+import server/scenarios { TestClient, kill, move_clock, start, wait }
 import ../share/figure { figure }
 import ../share/readings { day }
 import ./account { joined, signed_in }
@@ -164,6 +164,20 @@ test "a reading isn't changed by someone else, from a screen that's behind, or a
 
     aino.send(Server.runs.stop(seen_by(aino, id)))
     expect aino.send(removing) fails e and e.message == "Resume this run to change its readings."
+  })
+}
+
+test "two readings that were dated by a fast clock can be mended once it's put right" {
+  play(() => {
+    aino = joined("aino")
+    id = run_with(aino, "Ozone", "5 4")
+    move_clock(-48h)
+    for reading in aino.send(Server.board.one(id)).readings {
+      mending = Edit.of(reading, Reading { ..reading, day: day(-2) })
+      _ = aino.send(Server.logbook.correct(id, reading.step, mending))
+    }
+
+    expect aino.send(Server.board.one(id)).readings.map(it => it.day) == [day(-2), day(-2)]
   })
 }
 

@@ -8,7 +8,7 @@ import ./account { joined, signed_in }
 import ./board
 import ./main { play }
 import ./people { invited }
-import ./runs { run_with, seen_by }
+import ./runs { details, run_with, seen_by }
 
 with scenarios
 
@@ -181,9 +181,37 @@ test "two readings that were dated by a fast clock can be mended once it's put r
   })
 }
 
+// The run started on day -14, and its readings are from days -2 to 0.
+test "however far the clock goes back, an owner can stop a run, mend it and go on" {
+  play(() => {
+    aino = joined("aino")
+    id = run_with(aino, "Ozone", "5 4 3")
+    (today, is_removing) = (each(-1, -3, -400), each(false, true))
+    move_clock(24h * today)
+    aino.send(Server.runs.stop(seen_by(aino, id)))
+    aino.send(Server.runs.resume(seen_by(aino, id)))
+
+    moving_start = Edit.of(details("Ozone"), details("Ozone", started: today - 14))
+    _ = aino.send(Server.runs.update(id, moving_start))
+    for reading in aino.send(Server.board.one(id)).readings {
+      if reading.day <= day(today) { continue }
+      if is_removing {
+        aino.send(Server.logbook.remove(id, Seen.of(reading)))
+      } else {
+        mending = Edit.of(reading, Reading { ..reading, day: day(today) })
+        _ = aino.send(Server.logbook.correct(id, reading.step, mending))
+      }
+    }
+
+    aino.send(Server.logbook.record(id, 400, figure("2")))
+    shown = aino.send(Server.board.one(id))
+    expect (shown.readings.last()?.day, shown.days_without_best) == (day(today), 0)
+  })
+}
+
 test "a run that's full says so" {
   readings = List.filled_by(1_000, i => Reading { step: i, error: figure("1"), day: day(0) })
-  full = Run { owner_id: "aino", details: runs.details("Ozone"), readings }
+  full = Run { owner_id: "aino", details: details("Ozone"), readings }
   expect with_reading(full, Reading { ..readings[0], step: 5_000 }, day(0)) fails e
     and e.message.contains("at most 1,000 readings")
 }

@@ -152,11 +152,9 @@ pub State is saved_state.Stored {
     // That leaves a run whose dates are in the future because the server's clock has been set back.
     are_possible =
       runs.all_changes(before.runs, (_, _, new_run) => has_possible_days(new_run, today))
-    tx.guard_rule(
-      "a reading is dated between its run's start and today",
-      are_possible,
-      message: "One of this run's dates is in the future, or before its start.",
-    )
+    kept_possible =
+      tx.keeps_rule("a reading is dated between its run's start and today", are_possible)
+    proved require kept_possible
   }
 }
 

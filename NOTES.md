@@ -20,7 +20,7 @@ Runs and readings:
 - Only the owner can mark a run stopped, whatever the leader has asked.
 - Only the owner can change a run or its readings, or add to its history, and a run never changes hands.
 - Step counts rise with each reading, and dates never go back.
-- No reading is dated in the future, or before its run started.
+- No reading is given a date in the future, or one before its run started.
 - A run can be deleted only if it has never had a reading, a request or an entry in its history.
 - A stopped run's readings don't change.
 - Nobody changes an earlier reading, moves a target or a start, or stops or resumes a run, without that showing in its history. The history is never rewritten.
@@ -37,7 +37,7 @@ Requests:
 
 ## Other rules that a user would notice
 - A day is a calendar day in Finland, wherever the reader is.
-- If the server's clock is set back, a run that then has a date in the future can't be changed until that day, except to mend the date.
+- If the server's clock is set back, a run may be left with dates in the future. Its owner can still stop it, and can mend those dates, earliest first. Until then it takes no new reading, and may show a negative count of days.
 - An error or a target is from 1e-30 to 1e30, so never zero or negative. It may be written as 0.000032, 3.2e-5, 0.32D-04 or 3.2×10^-5. A comma is always a decimal mark.
 - A reading is today's unless it's given an earlier date. A run takes up to 1,000 readings, and none once it has converged.
 - Days without a new best are counted up to today, from the best reading's date, or from the start of a run that has none.

@@ -29,7 +29,7 @@ Start reading at share/verdict.stet, which decides the labels. src/state.stet ha
 | The page's test for a new low is the one that the labels go by. Figures count as improving just when one of the last three passes it | That the preview, the chart and the table apply it to the right reading |
 | Days without a new best count from the last reading that set a new low, or from the start of a run that has none. Neither silence nor a reading that sets no new low holds that count back. The server gives the list just to leaders and admins, with the highest count first | The order on the page |
 | Only its owner can change, stop, resume or delete a run, or add to its history, and it never changes hands. An owner can stop a running calculation whatever has been asked, unless its readings or history have changed since they looked | That signing in finds the right person, and that edits, corrections, removals and resuming are saved as they were asked for |
-| Recording, correcting or removing a reading leaves the steps rising and the dates in order. No change puts a date in the future, or a reading before its run's start | The words of each refusal |
+| Recording, correcting or removing a reading leaves the steps rising and the dates in order. No change puts a date in the future, or a reading before its run's start | The words of each refusal, and that dates can be mended after the server's clock is set back |
 | The check on a new reading accepts it just when the run is still going and has room, its step rises, and its date is possible. One that's accepted is saved as it was sent | Reading a typed figure |
 | A stopped run's readings don't change. An owner can delete a run just when it has no reading, request or history, and the page only does so after a yes in a dialog | When the Delete button is offered |
 | Changing an earlier reading, a target or a start, stopping and resuming each add to the run's history, which is never rewritten | What the entry says |
@@ -38,7 +38,7 @@ Start reading at share/verdict.stet, which decides the labels. src/state.stet ha
 
 The rules in src/state.stet are proved of each change, and not of rows that were already saved or come from a backup. The proofs take Stet's store and its page runtime on trust.
 
-Three rules aren't proved, but are checked on every change: only a leader can set someone else's name, only a leader can mark someone as having left, and a run can't be changed while its dates are in the future because the server's clock was set back. The last can refuse a stop or a reading that the table allows.
+Two rules aren't proved, but are checked on every change: only a leader can set someone else's name, and only a leader can mark someone as having left.
 
 Accounts, invitations, mail, the charts, the pace and the rest of the page are only tested. The tests include stale screens, lost replies, crashes and restarts, and with `--thorough` they run each of three races over 200 times. Nothing checks what a colleague could learn from timing, such as when their open page refreshes.
 

@@ -184,10 +184,10 @@ test "two readings that were dated by a fast clock can be mended once it's put r
 // The run started on day -14, and its readings are from days -2 to 0.
 test "however far the clock goes back, an owner can stop a run, mend it and go on" {
   play(() => {
-    aino = joined("aino")
-    id = run_with(aino, "Ozone", "5 4 3")
+    id = run_with(joined("aino"), "Ozone", "5 4 3")
     (today, is_removing) = (each(-1, -3, -400), each(false, true))
     move_clock(24h * today)
+    aino = signed_in("aino")  // A long jump ends her session.
     aino.send(Server.runs.stop(seen_by(aino, id)))
     aino.send(Server.runs.resume(seen_by(aino, id)))
 

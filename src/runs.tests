@@ -76,19 +76,6 @@ test "a run can't start in the future, and a visitor can't add or see one" with 
   })
 }
 
-test "if the server's clock goes back a day, a run with later dates can't change" with scenarios {
-  play(() => {
-    aino = joined("aino")
-    id = run_with(aino, "Ozone", "5")
-    move_clock(-24h)
-    expect aino.send(Server.runs.stop(seen_by(aino, id))) fails e
-      and e.message == "One of this run's dates is in the future, or before its start."
-
-    move_clock(24h)
-    aino.send(Server.runs.stop(seen_by(aino, id)))
-  })
-}
-
 test "an owner stops a run and resumes it, and the lab can see both" with scenarios, test_tabs {
   play(() => {
     (aino, bo) = (joined("aino"), joined("bo"))

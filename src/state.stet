@@ -5,6 +5,7 @@ import server/members
 import server/private_rows { Private }
 import server/saved_state
 import server/store
+import ../share/readings { Reading }
 import ./lab_time
 import ./roles { Role }
 import ./run { Change, Event, Run, RunIndexes }
@@ -141,20 +142,16 @@ pub State is saved_state.Stored {
     kept_turns = tx.keeps_rule("a leader asks, the owner answers, and it stays said", are_in_turn)
     proved require kept_turns
 
+    // A saved date is in the future if the server's clock has since been set back. So this judges
+    // only the dates that a change writes, or the others would keep the owner from mending any.
     today = lab_time.day_of(tx.now)
     stay_possible = runs.all_changes(before.runs, (_, old_run, new_run) => {
-      has_possible_days(new_run, today) or not has_possible_days(old_run, today)
+      adds_no_future_day(old_run, new_run, today)
+        and (starts_first(new_run) or not starts_first(old_run))
     })
 
     kept_days = tx.keeps_rule("no change makes a run's dates impossible", stay_possible)
     proved require kept_days
-
-    // That leaves a run whose dates are in the future because the server's clock has been set back.
-    are_possible =
-      runs.all_changes(before.runs, (_, _, new_run) => has_possible_days(new_run, today))
-    kept_possible =
-      tx.keeps_rule("a reading is dated between its run's start and today", are_possible)
-    proved require kept_possible
   }
 }
 
@@ -165,8 +162,19 @@ fn last_act(saved: Private<Thread>?) -> Act? {
   (try stored.read(private_rows.read_as(stored.owner))).messages.last()?.act
 }
 
-fn has_possible_days(saved: Run?, today: time.Date) -> Bool {
+fn adds_no_future_day(old_run: Run?, new_run: Run?, today: time.Date) -> Bool {
+  later = new_run else return true
+  (later.details.started <= today or later.details.started == old_run?.details.started)
+    and later.readings.all(reading => reading.day <= today or has_date_of(old_run, reading))
+}
+
+fn has_date_of(saved: Run?, reading: Reading) -> Bool {
+  saved is some(run) and run.readings.any(it => it.step == reading.step and it.day == reading.day)
+}
+
+// The dates of `Readings` never go back, so the first is the earliest.
+fn starts_first(saved: Run?) -> Bool {
   run = saved else return true
-  started = run.details.started
-  started <= today and run.readings.all(reading => started <= reading.day <= today)
+  first = run.readings.first() else return true
+  run.details.started <= first.day
 }

@@ -70,6 +70,31 @@ test "no change makes a run's dates impossible" {
     == "no change makes a run's dates impossible"
 }
 
+test "a date that's already in the future may stay, but doesn't let in another" {
+  var saved = State {}
+  saved.runs.insert("1", Run { ..run_of("ann"), readings: daily("5 4", ending: 2) })
+  change = each("mend", "postpone", "add", "start later", "start after a reading")
+  broken = broken_rule(saved, "ann", 0, current => {
+    var run = current.runs.get("1") else panic("it was saved")
+    match change {
+      "mend" => run.readings[0].day = day(0)
+      "postpone" => run.readings[1].day = day(3)
+      "add" => run.readings.push(Reading { ..run.readings[1], step: 300 })
+      "start later" => run.details.started = day(1)
+      else => {
+        run.readings[0].day = day(-1)
+        run.details.started = day(0)
+      }
+    }
+
+    current.runs.put("1", run)
+    add_event(edit current, "first")
+  })
+
+  expect broken
+    == if change == "mend" { none } else { some("no change makes a run's dates impossible") }
+}
+
 test "only its owner can mark a run stopped" {
   expect is_allowed("ann", current => stop(edit current))
   expect not is_allowed(each("bo", ""), each(0, 1, 5), current => stop(edit current))

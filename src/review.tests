@@ -5,7 +5,7 @@ import ./board { column, fill_lab }
 import ./main { play }
 import ./people { invited }
 import ./requests { lab_with_stall, position }
-import ./runs { run_with }
+import ./runs { run_with, seen_by }
 
 with scenarios, test_tabs
 
@@ -78,6 +78,18 @@ test "a list that's too long for one page goes on to the next" {
     tab = invited("kaisa", :leader).0.open_tab("/review")
     tab.click("Next page")
     expect tab.texts(css("tbody a")) == ["Ozone"]
+  })
+}
+
+test "a list that's shown ten at a time keeps its pages when it shrinks to 25" {
+  play(() => {
+    aino = joined("aino")
+    ids = List.filled_by(26, i => run_with(aino, "Scan {i}", ""))
+    tab = invited("kaisa", :leader).0.open_tab("/review")
+    tab.type("Rows per page", "10")
+    aino.send(Server.runs.stop(seen_by(aino, ids[0])))
+    expect becomes_true(5s, () => not tab.is_visible("Scan 0"))
+    expect tab.count(css("tbody a")) == 10 and tab.is_visible("Next page")
   })
 }
 

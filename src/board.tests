@@ -1,9 +1,11 @@
+import calls { Seen }
 import test_tabs { BrowserTab, css }
-import server/scenarios { TestClient, becomes_true }
+import server/scenarios { TestClient, becomes_true, wait }
 import ../share/figure { figure }
 import ./account { joined }
 import ./logbook
 import ./main { play }
+import ./people { invited }
 import ./run { Details }
 import ./runs { details, run_with, seen_by }
 
@@ -175,6 +177,39 @@ test "a long run's first reading is on the table's last page" {
     tab = aino.open_tab("/runs/{id}")
     tab.click("Next page")
     expect column(tab, 2) == ["100"]
+  })
+}
+
+type PagedTable = readings | review | archive
+
+test "every row of a table can be reached as the table shrinks, whatever the size of its pages" {
+  set_time_limit(2m)
+  play(() => {
+    (aino, (kaisa, _)) = (joined("aino"), invited("kaisa", :leader))
+    ids = List.filled_by(26, i => run_with(aino, "Scan {i}", "5"))
+    for step in 101..=125 { aino.send(Server.logbook.record(ids[0], step, figure("5"))) }
+    kind = PagedTable.all[each(0..PagedTable.all.size)]
+    if kind is :archive {
+      for id in ids { aino.send(Server.runs.stop(seen_by(aino, id))) }
+    }
+
+    tab = kaisa.open_tab(if kind is :readings { "/runs/{ids[0]}" } else { "/{kind.name}" })
+    tab.type("Rows per page", each("10", "25", "100"))
+    first = copy aino.send(Server.board.one(ids[0])).readings[0]
+    match kind {
+      :readings => aino.send(Server.logbook.remove(ids[0], Seen.of(first)))
+      :review => aino.send(Server.runs.stop(seen_by(aino, ids[0])))
+      :archive => aino.send(Server.runs.resume(seen_by(aino, ids[0])))
+    }
+
+    wait(3s)
+    var reached = Set.of(tab.texts(css("tbody tr")))
+    while tab.is_visible("Next page") and not tab.is_disabled("Next page") {
+      tab.click("Next page")
+      for row in tab.texts(css("tbody tr")) { reached.add(row) }
+    }
+
+    expect reached.size == 25
   })
 }
 

@@ -8,6 +8,7 @@ import extra/data_table
 import ../../share/figure { Figure }
 import ../../share/readings { Reading, is_new_low }
 import ../../src/board { RunSummary }
+import ./paging { Paging }
 import ./reading_editor { ReadingEditor }
 
 table Move | title: Str {
@@ -57,7 +58,7 @@ pub view ReadingsTable(run: RunSummary) {
       }
     }
   </data_table.Table>
-  if @rows.size > 25 { <data_table.Footer table={@table}/> }
+  <Paging table={@table}/>
   if run.readings.first_where(it => it.step == @edited_step) is some(reading) {
     <ReadingEditor run_id={run.id} reading={reading} on.close={@edited_step = none}/>
   }

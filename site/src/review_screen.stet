@@ -9,6 +9,7 @@ import ./chart { Sparkline }
 import ./conversation { LeaderButton }
 import ./labels { Forecast, LabelBadge, days, readings_since_best }
 import ./layout { Shell }
+import ./paging { Paging }
 import ./plot { Plot }
 
 // What the table sorts by. Its cells are drawn from the case that has the same id.
@@ -47,7 +48,7 @@ view ReviewScreen() at "/review" in Shell {
       }
     }
   </data_table.Table>
-  if @rows.size > 25 { <data_table.Footer table={@table}/> }
+  <Paging table={@table}/>
 }
 
 view Cell(case: Case, field: Str) {

@@ -358,3 +358,18 @@ test "the history tells a changed figure from a changed note, and dates each" wi
     expect times[0].contains("9:00") and times[1].contains("9:01")
   })
 }
+
+test "a note that's rewritten along with its figure can still be read" with test_tabs {
+  play(() => {
+    aino = joined("aino")
+    id = run_with(aino, "Ozone", "")
+    aino.send(Server.logbook.record(id, 100, figure("5"), note: "Looks stuck"))
+    tab = aino.open_tab("/runs/{id}")
+    tab.click("Correct step 100")
+    expect tab.is_visible("The run's history will show what it was before.")
+    tab.type("Error at that step", "4")
+    tab.type("Note (optional)", "Going well")
+    tab.click("Save")
+    expect tab.has_text(css(".history"), "Looks stuck")
+  })
+}

@@ -1,0 +1,35 @@
+import messages
+import ../../share/figure { figure }
+import ../../share/readings { day }
+
+with Intl = messages.English {}
+
+fn sample() -> Reading {
+  Reading { step: 111, error: figure("2.5"), day: day(0), note: "Looks stuck" }
+}
+
+// Each part of a reading, as the history would print it. A new field has to be added here.
+fn parts(reading: Reading) -> List<Text> {
+  Reading { step, error, day: read_on, note } = reading
+  ["{step}", error.pretty(), locale.date(read_on), note]
+}
+
+test "whatever a correction changes, the history shows both the old and the new" {
+  old_reading = sample()
+  new_reading = Reading {
+    step: each(old_reading.step, 999),
+    error: each(old_reading.error, figure("7.5")),
+    day: each(old_reading.day, day(-3)),
+    note: each("Looks stuck", "Going well", ""),
+  }
+
+  (from, to) = each((old_reading, new_reading), (new_reading, old_reading))
+  (entry, before, after) = (describe(:corrected(from, to)), parts(from), parts(to))
+  for i, part in before {
+    if part != after[i] { expect entry.contains(part) and entry.contains(after[i]) }
+  }
+}
+
+test "the history shows all of a removed reading" {
+  for part in parts(sample()) { expect describe(:removed(sample())).contains(part) }
+}

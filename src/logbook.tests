@@ -351,7 +351,7 @@ test "the history tells a changed figure from a changed note, and dates each" wi
     }
 
     expect tab.texts(css(".history p")) == [
-      "Changed the note at step 100",
+      "Changed the note at step 100 from nothing to “More damping”",
       "Corrected 5 at step 100 (Mar 1, 2027) to 4 at step 100 (Mar 1, 2027)",
     ]
     times = tab.texts(css(".history small"))

@@ -22,12 +22,29 @@ fn describe(change: Change) -> Text {
   match change {
     :stopped(remark) => if remark.is_blank() { "Stopped" } else { "Stopped: {remark}" }
     :resumed => "Resumed"
-    :corrected(from, to) if figures(from) == figures(to) => "Changed the note at step {to.step}"
-    :corrected(from, to) => "Corrected {figures(from)} to {figures(to)}"
-    :removed(reading) => "Removed {figures(reading)}"
+    :corrected(from, to) => describe_correction(from, to)
+    :removed(reading) if reading.note.is_blank() => "Removed {figures(reading)}"
+    :removed(reading) => "Removed {figures(reading)}, whose note was {quoted(reading.note)}"
     :target_moved(from, to) => "Moved the target from {from.pretty()} to {to.pretty()}"
     :start_moved(from, to) => "Moved the start from {locale.date(from)} to {locale.date(to)}"
   }
+}
+
+fn describe_correction(from: Reading, to: Reading) -> Text {
+  var lines = List<Text>()
+  if (from.step, from.error, from.day) != (to.step, to.error, to.day) {
+    lines.push("Corrected {figures(from)} to {figures(to)}")
+  }
+
+  if from.note != to.note {
+    lines.push("Changed the note at step {to.step} from {quoted(from.note)} to {quoted(to.note)}")
+  }
+
+  lines.join("\n")
+}
+
+fn quoted(note: Str) -> Text {
+  if note.is_blank() { "nothing" } else { "“{note}”" }
 }
 
 fn figures(reading: Reading) -> Text {

@@ -54,3 +54,17 @@ test "a mail that's held up is sent later only if it still needs an answer" with
     expect since.outgoing_calls("MAIL").size == if meanwhile is :nothing { 1 } else { 0 }
   })
 }
+
+test "an owner is still mailed after the relay has been down for a long weekend" with scenarios {
+  play(() => {
+    (kaisa, _, id) = lab_with_stall()
+    set_peer("smtp", :down)
+    kaisa.send(Server.requests.ask(position(kaisa, id)))
+    wait(96h)
+
+    since = checkpoint()
+    set_peer("smtp", :ok)
+    wait(1h)
+    expect since.outgoing_calls("MAIL aino@example.com").size == 1
+  })
+}

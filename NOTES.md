@@ -45,4 +45,4 @@ Requests:
 - An owner can resume a run that they've stopped. One that has converged can't be stopped.
 - An owner can correct or remove any reading, even after the run has converged, which may put it back on the board. The history shows what it was before, including its note.
 - A leader can ask about any running calculation, whatever its label, and can ask again after an answer. A defense needs a reason, and stopping the run is an answer too. A request needs no answer while the run has converged.
-- A request is also mailed to the owner, as a link without the leader's words. Answers and withdrawals aren't mailed, and a mail that's held up is only sent if its request still needs an answer.
+- A request is also mailed to the owner, as a link without the leader's words. Answers and withdrawals aren't mailed, and a mail that's held up or refused is tried again for just as long as its request needs an answer.

@@ -14,7 +14,14 @@ pub RequestMails is jobs.Queue { name = "request_mails" }
 // Runs until the server stops. `account_mail.send_links` logs what's wrong with the settings.
 pub fn send_queued() {
   (mailer, site_url) = (mail_settings.mailer(), mail_settings.site_url()) catch _ { return }
-  RequestMails {}.run_calls(database, :one_peer, job => send(mailer, site_url, job.value))
+
+  // The leader has been told that the owner will get it, so it's tried until the request is over.
+  RequestMails {}.run_calls(
+    database,
+    :one_peer,
+    job => send(mailer, site_url, job.value),
+    options: jobs.Options { give_up: :not_ever },
+  )
 }
 
 fn send(mailer: Mailer, site_url: Href, run_id: Str) {

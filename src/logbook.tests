@@ -373,3 +373,17 @@ test "a note that's rewritten along with its figure can still be read" with test
     expect tab.has_text(css(".history"), "Looks stuck")
   })
 }
+
+test "a correction that was left open doesn't come back over a new reading" with test_tabs {
+  play(() => {
+    aino = joined("aino")
+    id = run_with(aino, "Ozone", "5 4")
+    tab = aino.open_tab("/runs/{id}")
+    tab.click("Correct step 200")
+    aino.send(Server.logbook.remove(id, Seen.of(aino.send(Server.board.one(id)).readings[1])))
+    wait(3s)
+    enter(tab, "200", "3")
+    tab.click("Record")
+    expect steps_of(aino, id) == [100, 200] and tab.count(css("dialog")) == 0
+  })
+}

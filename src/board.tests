@@ -1,11 +1,13 @@
-import calls { Seen }
+import calls { Edit, Seen }
 import test_tabs { BrowserTab, css }
 import server/scenarios { TestClient, becomes_true, wait }
 import ../share/figure { figure }
+import ../share/readings { Reading }
 import ./account { joined }
 import ./logbook
 import ./main { play }
 import ./people { invited }
+import ./requests { lab_with_stall, position }
 import ./run { Details }
 import ./runs { details, run_with, seen_by }
 
@@ -210,6 +212,46 @@ test "every row of a table can be reached as the table shrinks, whatever the siz
     }
 
     expect reached.size == 25
+  })
+}
+
+// Each of these takes away what a dialog is about, and can be undone.
+type Interruption = removal | new_step | stop | withdrawal
+
+test "a dialog that closes because its subject has gone stays closed when that's back" {
+  play(() => {
+    (kaisa, aino, id) = lab_with_stall()
+    kaisa.send(Server.requests.ask(position(kaisa, id)))
+    (button, interruption): (Str, Interruption) = each(
+      ("Correct step 400", :removal),
+      ("Correct step 400", :new_step),
+      ("Mark stopped", :stop),
+      ("Defend it", :withdrawal),
+      ("Stop it", :withdrawal),
+    )
+    tab = aino.open_tab("/runs/{id}")
+    tab.click(button)
+    expect tab.count(css("dialog")) == 1
+
+    last = copy aino.send(Server.board.one(id)).readings[3]
+    moved = Reading { ..last, step: 450 }
+    match interruption {
+      :removal => aino.send(Server.logbook.remove(id, Seen.of(last)))
+      :new_step => _ = aino.send(Server.logbook.correct(id, 400, Edit.of(last, moved)))
+      :stop => aino.send(Server.runs.stop(seen_by(aino, id)))
+      :withdrawal => kaisa.send(Server.requests.withdraw(position(kaisa, id)))
+    }
+
+    expect becomes_true(5s, () => tab.count(css("dialog")) == 0)
+    match interruption {
+      :removal => aino.send(Server.logbook.record(id, 400, last.error))
+      :new_step => _ = aino.send(Server.logbook.correct(id, 450, Edit.of(moved, last)))
+      :stop => aino.send(Server.runs.resume(seen_by(aino, id)))
+      :withdrawal => kaisa.send(Server.requests.ask(position(kaisa, id)))
+    }
+
+    expect becomes_true(5s, () => tab.is_visible(button))
+    expect tab.count(css("dialog")) == 0
   })
 }
 

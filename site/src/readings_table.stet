@@ -29,6 +29,14 @@ pub view ReadingsTable(run: RunSummary) {
   live columns = columns_for(is_editable: run.is_mine and run.label is not :stopped)
   live table = data_table.table(@rows, row => "{row.step}", @columns, default_sort: "-step")
   var edited_step: Int? = none
+  live edited = run.readings.first_where(it => it.step == @edited_step)
+
+  // If the reading is removed elsewhere, its editor mustn't open again for the next at that step.
+  task forget_step {
+    restart on @edited
+
+    if @edited is none { @edited_step = none }
+  }
 
   <div class="row">
     <h2>"Readings"</h2>
@@ -59,7 +67,7 @@ pub view ReadingsTable(run: RunSummary) {
     }
   </data_table.Table>
   <Paging table={@table}/>
-  if run.readings.first_where(it => it.step == @edited_step) is some(reading) {
+  if @edited is some(reading) {
     <ReadingEditor run_id={run.id} reading={reading} on.close={@edited_step = none}/>
   }
 }

@@ -7,6 +7,8 @@ Each has been decided for now, as it says here.
 3. **When is a run unwatched?** When it has no readings, or its latest is three or more days old. Weekends count. That label replaces the other three, since old figures say little about the run today.
 4. **Is "once a day" a limit?** No. A second reading on the same day is accepted, and counts as any other does.
 5. **Who stops the runs of someone who has left?** Nobody, since only the owner can. They leave the board while that account is disabled, but aren't marked stopped, and can't be asked about.
+6. **Can an owner end a request by loosening the target?** Yes. The run then counts as converged, so it leaves the leader's list and needs no answer. Its history shows the new target, but the leader isn't told. The request could instead wait until it's answered.
+7. **How long does a converged run stay in My runs?** For the day that its latest reading is dated. So a mistyped exponent that's entered with an earlier date sends the run straight to the archive, where it can still be corrected. Keeping it for the day of entry would mean saving that day too.
 
 ## Rules that must always hold
 Who may see and do what:

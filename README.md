@@ -7,7 +7,7 @@ A chemistry lab's board for week-long calculations. Once a day, researchers ente
 - **Review** shows a group leader which runs have gone longest without a new best. They ask an owner to stop or defend one, and the owner decides.
 - **Archive** has the runs that have ended. Each run also has its own screen, with its readings, corrections and history.
 
-NOTES.md has the rules, and begins with five questions that the brief left open.
+NOTES.md has the rules, and begins with seven questions that the brief left open.
 
 ## Starting it
 
@@ -36,7 +36,7 @@ Start reading at share/verdict.stet, which decides the labels. src/state.stet ha
 | Only a leader asks or withdraws, only the owner answers, and nothing that was said is changed. One request waits at a time, and none on a stopped run | That a fair request, withdrawal or defense is accepted, and who is offered which button |
 | None of the eight queries about runs gives a colleague a different answer because of what was said about someone else's run. Nor does trying to ask about, withdraw, defend, stop or delete that run | That no other reply gives it away. The proof only covers a new query once that's added to src/privacy.stet |
 
-The rules in src/state.stet are proved of each change, and not of rows that were already saved or come from a backup. The proofs take Stet's store and its page runtime on trust.
+The proofs go by each role's rank in src/roles.stet, so that a researcher doesn't count as a leader is only tested. The rules in src/state.stet are proved of each change, and not of rows that were already saved or come from a backup. The proofs take Stet's store and its page runtime on trust.
 
 Two rules aren't proved, but are checked on every change: only a leader can set someone else's name, and only a leader can mark someone as having left.
 
@@ -56,4 +56,4 @@ For a hosting service, run `stet release --verify --target x86_64-linux-gnu` and
 - STET_BEHIND_PROXY=https says that a proxy in front of it handles TLS. With no proxy, as on a local network, set it to `none`. Passwords and cookies then travel unencrypted.
 - DATA is the folder that it saves in, which has to be on a disk that lasts. After the first start, set DATA_THERE=1, so that it won't start empty if that disk is missing. Back it up with `out/backup --from FOLDER --to NEW_FOLDER`, and never with cp.
 - ADMIN_EMAIL and ADMIN_PASSWORD add an admin. Use an address that's yours, since its mail can reset the password. If no admin can sign in, a new address adds another.
-- SMTP is the mail relay's HOST:PORT, and SMTP_LOGIN is user:password@HOST if it needs a login. MAIL_FROM is the sender's address, and SITE_URL is where a mail's links lead.
+- SMTP is the mail relay's HOST:PORT, and SMTP_LOGIN is user:password@HOST if it needs a login. MAIL_FROM is the sender's address, and SITE_URL is where a mail's links lead. Nobody can be invited until mail is set up.

@@ -60,8 +60,8 @@ export query running(user: User, db: State, now: Now) -> List<RunSummary> {
   access.running(db, user).map(((id, run)) => summary(db, user, id, run, now))
 }
 
-// The user's running calculations, and any that converged today. Otherwise a mistyped exponent
-// would make a run vanish from under their hands.
+// The user's running calculations, and any that converged by a reading that's dated today.
+// Otherwise a mistyped exponent in the daily round would make a run vanish from under their hands.
 export query mine(user: User, db: State, now: Now) -> List<RunSummary> {
   claim succeeds and every shown in result { shown.is_true_to(db, now) }
 

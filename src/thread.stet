@@ -11,7 +11,7 @@ pub data Thread { messages: List<Message> = [] }
 pub fn Thread.is_waiting(self) -> Bool { @messages.last()?.act == :asked }
 
 pub fn Thread.allows(self, party: Party, act: Act) -> Bool {
-  // Nobody can answer for the owner, and an owner can't be rid of a request without answering.
+  // Nobody can answer for the owner, and an owner can't withdraw a request.
   claim if result {
     party == if act is :defended | :stopped { :owner } else { :leader }
   }

@@ -1,14 +1,7 @@
 # Notes
 
 ## Open questions for the owner
-Each has been decided for now, as it says here.
-1. **What counts as "alternate up and down"?** Only the last three readings are compared, so the middle one has to be above both of the others, or below both. 1, 2, 3, 2 is swinging. Equal neighbors don't alternate, so 1, 2, 2, 3 is stalled.
-2. **How small a change counts?** Any. A run that creeps down by 0.01% a day is improving, as the brief's rule has it, and one that jitters as little is swinging. So an improving run also shows how long its pace would take to reach the target.
-3. **When is a run unwatched?** When it has no readings, or its latest is three or more days old. Weekends count. That label replaces the other three, since old figures say little about the run today.
-4. **Is "once a day" a limit?** No. A second reading on the same day is accepted, and counts as any other does.
-5. **Who stops the runs of someone who has left?** Nobody, since only the owner can. They leave the board while that account is disabled, but aren't marked stopped, and can't be asked about.
-6. **Can an owner end a request by loosening the target?** Yes. The run then counts as converged, so it leaves the leader's list and needs no answer. Its history shows the new target, but the leader isn't told. The request could instead wait until it's answered.
-7. **How long does a converged run stay in My runs?** For the day that its latest reading is dated. So a mistyped exponent that's entered with an earlier date sends the run straight to the archive, where it can still be corrected. Keeping it for the day of entry would mean saving that day too.
+None.
 
 ## Rules that must always hold
 Who may see and do what:
@@ -21,30 +14,49 @@ Who may see and do what:
 Runs and readings:
 - Only the owner can mark a run stopped, whatever the leader has asked.
 - Only the owner can change a run or its readings, or add to its history, and a run never changes hands.
-- Step counts rise with each reading, and dates never go back.
+- A reading may be marked as the first after a restart, which is either continued or a new attempt. A run's first reading has no mark.
+- A marked reading's step count is at least 1. Any other's is above the one before. Dates never go back.
+- A reading's total is its count plus the last count before each restart so far. Totals rise with each reading, and none passes a trillion.
+- A correction or a removal never reaches another reading than the one that was chosen, however alike they are, and even from a stale screen.
 - No reading is given a date in the future, or one before its run started.
 - A run can be deleted only if it has never had a reading, a request or an entry in its history.
 - A stopped run's readings don't change.
-- Nobody changes an earlier reading, moves a target or a start, or stops or resumes a run, without that showing in its history. The history is never rewritten.
+- Nobody records a restart, changes an earlier reading or its mark, moves a target or a start, or stops or resumes a run, without that showing in its history. The history is never rewritten.
 
 Labels:
-- A reading sets a new low if it's lower than every earlier one. The first always does, and a tie never does.
-- A run is stalled when its last three readings set no new low, unless they alternate up and down, which makes it swinging. If one of them sets a new low, it's improving.
+- A run begins as attempt 1, and only a new attempt starts another.
+- A reading sets a new low if it's lower than every earlier one of its attempt, and a new best if it's lower than every earlier one of the run. An attempt's first always sets a new low, and a tie sets neither.
+- A run is stalled when the last three readings of its current attempt set no new low, unless they alternate up and down, which makes it swinging. If one of them sets a new low, it's improving.
+- Three readings alternate when the middle one is above both of the others, or below both. So 1, 2, 3, 2 is swinging, and 1, 2, 2, 3 is stalled.
+- Any change counts, however small. A run that creeps down by 0.01% a day is improving, and one that jitters as little is swinging.
+- A run is unwatched when it has no readings, or its latest is three or more days old. Weekends count. That label replaces improving, swinging and stalled.
 - A run has converged when its latest error is below its target. Being equal isn't enough.
 - Keeping quiet about a run never stops its count of days without a new best.
+- Marks never alter a run's best, or its days without a new best.
+- A run without restarts is one attempt, so its new lows are its new bests, and it's judged by all of its readings.
 
 Requests:
 - Only a leader can ask or withdraw, and never about their own run, and only the owner can answer.
 - A run has at most one request waiting, and a stopped run has none. What has been said is never changed.
+- A restart doesn't answer a request.
 
 ## Other rules that a user would notice
 - A day is a calendar day in Finland, wherever the reader is.
 - If the server's clock is set back, a run may be left with dates in the future. Its owner can still stop it, and can mend those dates, earliest first. Until then it takes no new reading, and may show a negative count of days.
 - An error or a target is from 1e-30 to 1e30, so never zero or negative. It may be written as 0.000032, 3.2e-5, 0.32D-04 or 3.2×10^-5. A comma is always a decimal mark.
 - A reading is today's unless it's given an earlier date. A run takes up to 1,000 readings, and none once it has converged.
+- A second reading on the same day is accepted, and counts as any other does.
 - Days without a new best are counted up to today, from the best reading's date, or from the start of a run that has none.
-- An improving run's pace is how fast its best error fell over its last three readings. The days that it needs count from its latest reading.
+- An improving run's pace is how fast its current attempt's lowest error fell over that attempt's last three readings. The days that it needs count from its latest reading.
+- The close-up and the shaded last three go by the current attempt alone. As with a new run, nothing is shaded until it has four readings, and the table calls its first reading "First".
+- Charts run along totals. A restart is drawn at its marked reading, and no line joins one attempt to the next.
+- Review says what an unwatched run with readings was when last seen, and how many attempts were begun after the best reading. An attempt that began with the best reading isn't one of those.
 - An owner can resume a run that they've stopped. One that has converged can't be stopped.
 - An owner can correct or remove any reading, even after the run has converged, which may put it back on the board. The history shows what it was before, including its note.
+- A correction can add, change or clear a mark, if the rules for counts and totals still hold afterwards.
+- A removed reading's mark passes to the next reading, if there is one. If that has its own, a new attempt wins over continued. A reading that becomes the run's first loses its mark.
+- A converged run stays in My runs for the day that its latest reading is dated. So a mistyped exponent with an earlier date sends it straight to the archive, where it can still be corrected.
+- Nobody can stop the runs of someone who has left. They leave the board while that account is disabled, but aren't marked stopped, and can't be asked about.
 - A leader can ask about any running calculation, whatever its label, and can ask again after an answer. A defense needs a reason, and stopping the run is an answer too. A request needs no answer while the run has converged.
+- So an owner can end a request by loosening the target. The history shows the new target, but the leader isn't told.
 - A request is also mailed to the owner, as a link without the leader's words. Answers and withdrawals aren't mailed, and a mail that's held up or refused is tried again for just as long as its request needs an answer.

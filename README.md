@@ -7,7 +7,7 @@ A chemistry lab's board for week-long calculations. Once a day, researchers ente
 - **Review** shows a group leader which runs have gone longest without a new best. They ask an owner to stop or defend one, and the owner decides.
 - **Archive** has the runs that have ended. Each run also has its own screen, with its readings, corrections and history.
 
-NOTES.md has the rules, and begins with seven questions that the brief left open.
+NOTES.md has the rules.
 
 ## Starting it
 

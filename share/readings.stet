@@ -1,11 +1,26 @@
 // The figures that a researcher jots down, oldest first.
 import time
+import server/store
 import ./figure { Figure }
 
 pub type Step = Int where 0 <= it <= 1_000_000_000_000, "Enter a step count from 0 to a trillion."
 pub type Note = Text where it.char_count() <= 200, "Keep the note to 200 characters."
 
-pub data Reading { step: Step, error: Figure, day: time.Date, note: Note = "" }
+// Two readings can be alike in all else, so each has an id that no other in its run ever gets.
+pub data Reading { key id: Text, step: Step, error: Figure, day: time.Date, note: Note = "" }
+
+pub Reading is store.Row {
+  version = 2
+
+  // Until there were restarts, no two of a run's readings had the same step.
+  fn upgrade(take old: ReadingV1) -> Reading {
+    Reading { id: "{old.step}", step: old.step, error: old.error, day: old.day, note: old.note }
+  }
+}
+
+data ReadingV1 { step: Step, error: Figure, day: time.Date, note: Note = "" }
+
+pub ReadingV1 is store.Row
 
 // That's years of daily readings. A run's are saved and sent together, so there has to be a limit.
 pub const max_readings = 1_000

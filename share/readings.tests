@@ -9,6 +9,7 @@ pub fn day(number: Int) -> time.Date {
 pub fn daily(errors: Str, ending: Int = 0) -> List<Reading> {
   figures = errors.words().list().map(word => figure(word))
   List.filled_by(figures.size, i => Reading {
+    id: "{i}",
     step: 100 * (i + 1),
     error: figures[i],
     day: day(ending - figures.size + 1 + i),

@@ -84,7 +84,7 @@ fn set_up_users(name: Str) -> Customer {
 
 fn correct_stop_and_resume(owner: TestClient, id: Str) {
   reading = copy owner.send(Server.board.one(id)).readings[0]
-  _ = owner.send(Server.logbook.correct(id, reading.step, Edit.of(reading, reading)))
+  _ = owner.send(Server.logbook.correct(id, reading.id, Edit.of(reading, reading)))
   owner.send(Server.runs.stop(seen_by(owner, id)))
   owner.send(Server.runs.resume(seen_by(owner, id)))
 }

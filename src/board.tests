@@ -237,7 +237,7 @@ test "a dialog that closes because its subject has gone stays closed when that's
     moved = Reading { ..last, step: 450 }
     match interruption {
       :removal => aino.send(Server.logbook.remove(id, Seen.of(last)))
-      :new_step => _ = aino.send(Server.logbook.correct(id, 400, Edit.of(last, moved)))
+      :new_step => _ = aino.send(Server.logbook.correct(id, last.id, Edit.of(last, moved)))
       :stop => aino.send(Server.runs.stop(seen_by(aino, id)))
       :withdrawal => kaisa.send(Server.requests.withdraw(position(kaisa, id)))
     }
@@ -245,7 +245,7 @@ test "a dialog that closes because its subject has gone stays closed when that's
     expect becomes_true(5s, () => tab.count(css("dialog")) == 0)
     match interruption {
       :removal => aino.send(Server.logbook.record(id, 400, last.error))
-      :new_step => _ = aino.send(Server.logbook.correct(id, 450, Edit.of(moved, last)))
+      :new_step => _ = aino.send(Server.logbook.correct(id, last.id, Edit.of(moved, last)))
       :stop => aino.send(Server.runs.resume(seen_by(aino, id)))
       :withdrawal => kaisa.send(Server.requests.ask(position(kaisa, id)))
     }

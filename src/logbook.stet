@@ -26,28 +26,30 @@ export mutation record(
   claim if succeeds {
     (old db).runs.row(id) is some(earlier)
       and db.runs.row(id) is some(later)
-      and later.readings
-        == earlier.readings + [Reading { step, error, day: day else lab_time.day_of(tx.now), note }]
+      and later.readings.last() is some(added)
+      and later.readings == earlier.readings + [added]
+      and added
+        == Reading { id: added.id, step, error, day: day else lab_time.day_of(tx.now), note }
   }
 
   var run = access.own_run(db, tx, id)
   today = lab_time.day_of(tx.now)
-  run.readings = with_reading(run, Reading { step, error, day: day else today, note }, today)
+  reading = Reading { id: tx.new_id(), step, error, day: day else today, note }
+  run.readings = with_reading(run, reading, today)
   db.runs.put(id, run)
 }
 
-// A reading is known by its step, which no other in the run has.
 export mutation correct(
   edit db: State,
   edit tx: Tx,
   id: Text,
-  at_step: Step,
+  reading_id: Text,
   change: Edit<Reading>,
 ) -> Reading {
   var run = access.own_run(db, tx, id)
-  position = position_to_change(run, at_step)
+  position = position_to_change(run, reading_id)
   saved = copy run.readings[position]
-  corrected = change.over(saved)
+  corrected = Reading { ..change.over(saved), id: saved.id }
   if corrected == saved { return saved }
 
   (earlier, later) = (run.readings[..position], run.readings[position + 1..])
@@ -62,19 +64,19 @@ export mutation correct(
 
 export mutation remove(edit db: State, edit tx: Tx, id: Text, seen: Seen<Reading>) {
   var run = access.own_run(db, tx, id)
-  removed = run.readings.remove(position_to_change(run, seen.value.step))
+  removed = run.readings.remove(position_to_change(run, seen.value.id))
   seen.check_unchanged(removed)
   db.runs.put(id, run)
   db.add_event(edit tx, id, :removed(removed))
 }
 
 // A converged run's readings can still change, since a slip may be why it seems to have converged.
-fn position_to_change(run: Run, step: Step) -> Size {
+fn position_to_change(run: Run, reading_id: Str) -> Size {
   if run.stopped_at is not none {
     fail calls.invalid("Resume this run to change its readings.")
   }
 
-  run.readings.find_where(reading => reading.step == step)
+  run.readings.find_where(reading => reading.id == reading_id)
     else fail calls.invalid("That reading has been changed or removed since you saw it.")
 }
 

@@ -135,10 +135,11 @@ test "a correction has to fit between its neighbors" {
     ]
     for (step, number, message) in mistakes {
       change = Edit.of(middle, Reading { ..middle, step, day: day(number) })
-      expect aino.send(Server.logbook.correct(id, 200, change)) fails e and e.message == message
+      expect aino.send(Server.logbook.correct(id, middle.id, change)) fails e
+        and e.message == message
     }
 
-    _ = aino.send(Server.logbook.correct(id, 200, Edit.of(middle, middle)))
+    _ = aino.send(Server.logbook.correct(id, middle.id, Edit.of(middle, middle)))
     expect aino.send(Server.board.history(id)).is_empty()
   })
 }
@@ -150,11 +151,11 @@ test "a reading isn't changed by someone else, from a screen that's behind, or a
     seen = copy aino.send(Server.board.one(id)).readings[0]
     removing = Server.logbook.remove(id, Seen.of(seen))
     correcting =
-      Server.logbook.correct(id, 100, Edit.of(seen, Reading { ..seen, error: figure("6") }))
+      Server.logbook.correct(id, seen.id, Edit.of(seen, Reading { ..seen, error: figure("6") }))
     expect admin.send(removing) fails e and e.kind is :forbidden
     expect admin.send(correcting) fails e and e.kind is :forbidden
 
-    _ = aino.send(Server.logbook.correct(id, 100, Edit.of(seen, Reading {
+    _ = aino.send(Server.logbook.correct(id, seen.id, Edit.of(seen, Reading {
       ..seen,
       error: figure("7"),
     })))
@@ -167,6 +168,24 @@ test "a reading isn't changed by someone else, from a screen that's behind, or a
   })
 }
 
+test "a late change doesn't reach a reading that only looks like the one that was seen" {
+  play(() => {
+    aino = joined("aino")
+    id = run_with(aino, "Ozone", "5")
+    seen = copy aino.send(Server.board.one(id)).readings[0]
+    aino.send(Server.logbook.remove(id, Seen.of(seen)))
+    aino.send(Server.logbook.record(id, seen.step, seen.error))
+    gone = "That reading has been changed or removed since you saw it."
+    expect aino.send(Server.logbook.remove(id, Seen.of(seen))) fails e and e.message == gone
+    change = Edit.of(seen, Reading { ..seen, step: 150 })
+    expect aino.send(Server.logbook.correct(id, seen.id, change)) fails e and e.message == gone
+
+    // Nor can a correction give the new reading the old one's id.
+    twin = copy aino.send(Server.board.one(id)).readings[0]
+    expect aino.send(Server.logbook.correct(id, twin.id, Edit.of(twin, seen))) == twin
+  })
+}
+
 test "two readings that were dated by a fast clock can be mended once it's put right" {
   play(() => {
     aino = joined("aino")
@@ -174,7 +193,7 @@ test "two readings that were dated by a fast clock can be mended once it's put r
     move_clock(-48h)
     for reading in aino.send(Server.board.one(id)).readings {
       mending = Edit.of(reading, Reading { ..reading, day: day(-2) })
-      _ = aino.send(Server.logbook.correct(id, reading.step, mending))
+      _ = aino.send(Server.logbook.correct(id, reading.id, mending))
     }
 
     expect aino.send(Server.board.one(id)).readings.map(it => it.day) == [day(-2), day(-2)]
@@ -199,7 +218,7 @@ test "however far the clock goes back, an owner can stop a run, mend it and go o
         aino.send(Server.logbook.remove(id, Seen.of(reading)))
       } else {
         mending = Edit.of(reading, Reading { ..reading, day: day(today) })
-        _ = aino.send(Server.logbook.correct(id, reading.step, mending))
+        _ = aino.send(Server.logbook.correct(id, reading.id, mending))
       }
     }
 
@@ -210,7 +229,8 @@ test "however far the clock goes back, an owner can stop a run, mend it and go o
 }
 
 test "a run that's full says so" {
-  readings = List.filled_by(1_000, i => Reading { step: i, error: figure("1"), day: day(0) })
+  readings =
+    List.filled_by(1_000, i => Reading { id: "{i}", step: i, error: figure("1"), day: day(0) })
   full = Run { owner_id: "aino", details: details("Ozone"), readings }
   expect with_reading(full, Reading { ..readings[0], step: 5_000 }, day(0)) fails e
     and e.message.contains("at most 1,000 readings")
@@ -284,8 +304,9 @@ test "a step that doesn't rise is explained at its field, and the typing stays" 
     expect tab.texts(css(".field-error")) == ["Steps must rise. The reading before is at step 100."]
     tab.type("Step count", "101")
     tab.click("Record")
-    expect aino.send(Server.board.one(id)).readings.last()
-      == Reading { step: 101, error: figure("4"), day: day(-1), note: "More damping" }
+    saved = copy aino.send(Server.board.one(id)).readings[1]
+    expect saved
+      == Reading { id: saved.id, step: 101, error: figure("4"), day: day(-1), note: "More damping" }
     expect tab.is_visible("Today's reading is due")
   })
 }

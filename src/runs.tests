@@ -200,7 +200,7 @@ test "only its owner can edit or delete a run, and one with a record stays"
 
     tab.click("Neon")
     expect not tab.is_visible("Delete")
-    aino.send(Server.logbook.remove(real, Seen.of(daily("5")[0])))
+    aino.send(Server.logbook.remove(real, Seen.of(aino.send(Server.board.one(real)).readings[0])))
     expect aino.send(Server.runs.delete(real)) fails e and e.message.contains("has a record now")
   })
 }

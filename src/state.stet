@@ -169,7 +169,10 @@ fn adds_no_future_day(old_run: Run?, new_run: Run?, today: time.Date) -> Bool {
 }
 
 fn has_date_of(saved: Run?, reading: Reading) -> Bool {
-  saved is some(run) and run.readings.any(it => it.step == reading.step and it.day == reading.day)
+  saved is some(run)
+    and run.readings.any(
+      it => it.id == reading.id and it.step == reading.step and it.day == reading.day
+    )
 }
 
 // The dates of `Readings` never go back, so the first is the earliest.

@@ -28,7 +28,7 @@ pub view Chart(plot: Plot, label: Str, is_large: Bool = false) {
         <div class="target" style.top="{y}%"><span>"target"</span></div>
       }
       <Trace points={plot.points}/>
-      for point in plot.points key point.reading.step { <Dot point={point}/> }
+      for point in plot.points key point.reading.id { <Dot point={point}/> }
     </div>
   </div>
 }

@@ -5,18 +5,19 @@ import ../../share/readings { day }
 with Intl = messages.English {}
 
 fn sample() -> Reading {
-  Reading { step: 111, error: figure("2.5"), day: day(0), note: "Looks stuck" }
+  Reading { id: "1", step: 111, error: figure("2.5"), day: day(0), note: "Looks stuck" }
 }
 
 // Each part of a reading, as the history would print it. A new field has to be added here.
 fn parts(reading: Reading) -> List<Text> {
-  Reading { step, error, day: read_on, note } = reading
+  Reading { id: _, step, error, day: read_on, note } = reading
   ["{step}", error.pretty(), locale.date(read_on), note]
 }
 
 test "whatever a correction changes, the history shows both the old and the new" {
   old_reading = sample()
   new_reading = Reading {
+    id: old_reading.id,
     step: each(old_reading.step, 999),
     error: each(old_reading.error, figure("7.5")),
     day: each(old_reading.day, day(-3)),

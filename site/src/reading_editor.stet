@@ -13,9 +13,9 @@ pub view ReadingEditor(run_id: Str, reading: Reading, on.close) {
   <dialog.Dialog aria-label="Correct a reading" on.close={on.close()}>
     <form
       edits={edit @draft}
-      key={reading.step}
+      key={reading.id}
       on.submit={
-        await Server.logbook.correct(run_id, reading.step, form)
+        await Server.logbook.correct(run_id, reading.id, form)
         await on.close()
       }
     >

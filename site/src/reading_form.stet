@@ -61,7 +61,7 @@ pub view ReadingForm(run: RunSummary) {
 // Says how the figure was understood and what it would do, so that a slip is seen before it's
 // saved.
 fn preview(run: RunSummary, error: Figure, day: time.Date) -> Text {
-  readings = run.readings + [Reading { step: 0, error, day }]
+  readings = run.readings + [Reading { id: "", step: 0, error, day }]
   label = verdict.label(readings, run.details.target, run.today)
   low = if is_new_low(readings, run.readings.size) { "a new low" } else { "no new low" }
   "{error.pretty()} sets {low}. The run will be {label.name}."

@@ -20,22 +20,31 @@ table Move | title: Str {
 }
 
 // The column of errors sorts by `magnitude`, since a Figure would sort as its text does.
-data Row { step: Int, day: time.Date, error: Figure, magnitude: F64, move: Move, note: Text }
+data Row {
+  id: Text,
+  step: Int,
+  day: time.Date,
+  error: Figure,
+  magnitude: F64,
+  move: Move,
+  note: Text,
+}
 
 pub Row is fields.Fields
 
 pub view ReadingsTable(run: RunSummary) {
   live rows = List.filled_by(run.readings.size, position => row_at(run.readings, position))
   live columns = columns_for(is_editable: run.is_mine and run.label is not :stopped)
-  live table = data_table.table(@rows, row => "{row.step}", @columns, default_sort: "-step")
-  var edited_step: Int? = none
-  live edited = run.readings.first_where(it => it.step == @edited_step)
+  live table = data_table.table(@rows, row => row.id, @columns, default_sort: "-step")
+  var chosen: Row? = none
+  live edited = run.readings.first_where(it => it.id == @chosen?.id and it.step == @chosen?.step)
 
-  // If the reading is removed elsewhere, its editor mustn't open again for the next at that step.
-  task forget_step {
+  // If the reading's step is changed elsewhere, its editor closes, and mustn't open again by
+  // itself.
+  task forget_choice {
     restart on @edited
 
-    if @edited is none { @edited_step = none }
+    if @edited is none { @chosen = none }
   }
 
   <div class="row">
@@ -57,7 +66,7 @@ pub view ReadingsTable(run: RunSummary) {
           <button
             class="ghost icon small"
             aria-label="Correct step {row.step}"
-            on.click={@edited_step = row.step}
+            on.click={@chosen = row}
           >
             <Icon name={icons.pencil}/>
           </button>
@@ -68,7 +77,7 @@ pub view ReadingsTable(run: RunSummary) {
   </data_table.Table>
   <Paging table={@table}/>
   if @edited is some(reading) {
-    <ReadingEditor run_id={run.id} reading={reading} on.close={@edited_step = none}/>
+    <ReadingEditor run_id={run.id} reading={reading} on.close={@chosen = none}/>
   }
 }
 
@@ -85,8 +94,8 @@ fn columns_for(is_editable: Bool) -> List<data_table.Column> {
 }
 
 fn row_at(readings: [Reading], position: Size) -> Row {
-  Reading { step, day, error, note } = readings[position]
-  Row { step, day, error, magnitude: error.value, move: move_at(readings, position), note }
+  Reading { id, step, day, error, note } = readings[position]
+  Row { id, step, day, error, magnitude: error.value, move: move_at(readings, position), note }
 }
 
 fn move_at(readings: [Reading], position: Size) -> Move {

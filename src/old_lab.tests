@@ -1,0 +1,56 @@
+// old_lab/data is the folder that a scene left on the last version without restarts. It ran
+// `fill_lab`, and then made the requests and the changes that are read back here.
+import calls { Edit, Seen }
+import test_tabs { css }
+import server/scenarios { TestClient }
+import ../share/readings { Reading }
+import ./account { signed_in }
+import ./archive
+import ./board { column }
+import ./logbook
+import ./main { play_on }
+import ./requests
+
+with scenarios, test_tabs
+
+const saved_files = embed "old_lab/"
+
+test "a lab that was saved before restarts has the same labels, days, histories and requests" {
+  play_on(saved_files, () => {
+    tab = signed_in("kaisa").open_tab("/review")
+    expect tab.texts(css("tbody a")) == ["Benzene", "Water", "Caffeine", "Ferrocene", "Ozone"]
+    expect tab.texts(css("tbody strong")) == ["6 days", "5 days", "4 days", "3 days", "0 days"]
+    expect tab.texts(css(".label-badge"))
+      == ["Unwatched", "Stalled", "Stalled", "Swinging", "Improving"]
+    expect tab.texts(css("tbody .status")) == ["Defended", "Waiting"]
+
+    tab.click("Water")
+    expect tab.texts(css(".history p")) == [
+      "Removed 2 at step 200 (Feb 25, 2027)",
+      "Corrected 2 at step 600 (Mar 1, 2027) to 2 at step 650 (Mar 1, 2027) "
+        + "Changed the note at step 650 from nothing to “Lisää”",
+    ]
+
+    tab.click("Archive")
+    expect column(tab, 1) == ["Helium", "Neon"] and column(tab, 4) == ["Converged", "Stopped"]
+    expect signed_in("aino").open_tab("/mine").texts(css(".request p"))
+      == ["kaisa asked: stop or defend?", "“Is it stuck?”"]
+  })
+}
+
+// A client numbers its calls the same way in every scene, so the saved lab has used its usual keys.
+fn with_key(member: TestClient, name: Str) -> TestClient {
+  member.with_header("idempotency-key", name)
+}
+
+test "each of its readings can be told from the others" {
+  play_on(saved_files, () => {
+    aino = signed_in("aino")
+    ozone = copy aino.send(Server.board.mine())[0]
+    with_key(aino, "removal").send(Server.logbook.remove(ozone.id, Seen.of(ozone.readings[1])))
+    (last, moved) = (ozone.readings[2], Reading { ..ozone.readings[2], step: 200 })
+    _ = with_key(aino, "correction")
+      .send(Server.logbook.correct(ozone.id, last.id, Edit.of(last, moved)))
+    expect aino.send(Server.board.one(ozone.id)).readings == [ozone.readings[0], moved]
+  })
+}

@@ -6,8 +6,21 @@ import ./figure { Figure }
 pub type Step = Int where 0 <= it <= 1_000_000_000_000, "Enter a step count from 0 to a trillion."
 pub type Note = Text where it.char_count() <= 200, "Keep the note to 200 characters."
 
+// Why a job's counter began again.
+pub table Restart | words: Str    | title: Str {
+  continued       | "continued"   | "Continued"
+  new_attempt     | "new attempt" | "New attempt"
+}
+
 // Two readings can be alike in all else, so each has an id that no other in its run ever gets.
-pub data Reading { key id: Text, step: Step, error: Figure, day: time.Date, note: Note = "" }
+pub data Reading {
+  key id: Text,
+  step: Step,  // The job's own count.
+  error: Figure,
+  day: time.Date,
+  note: Note = "",
+  restart: Restart? = none,  // This marks the first reading after one.
+}
 
 pub Reading is store.Row {
   version = 2
@@ -25,20 +38,57 @@ pub ReadingV1 is store.Row
 // That's years of daily readings. A run's are saved and sent together, so there has to be a limit.
 pub const max_readings = 1_000
 
-pub type Readings = List<Reading> where it.size <= max_readings and are_in_order(it)
+pub type Readings = List<Reading>
+  where it.size <= max_readings and are_in_order(it) and totals_fit(it)
 
 pub fn are_in_order(readings: [Reading]) -> Bool {
-  claim result == every i in 1..readings.size {
-    readings[i - 1].step < readings[i].step and readings[i - 1].day <= readings[i].day
-  }
+  claim result
+    == (readings.first()?.restart is none and every i in 1..readings.size {
+      readings[i - 1].day <= readings[i].day
+        and if readings[i].restart is none {
+          readings[i - 1].step < readings[i].step
+        } else {
+          readings[i].step >= 1
+        }
+    })
 
+  if readings.first()?.restart is not none { return false }
   for i in 1..readings.size {
     (earlier, later) = (readings[i - 1], readings[i])
-    if later.step <= earlier.step or later.day < earlier.day { return false }
+    counted_from = if later.restart is none { earlier.step } else { 0 }
+    if later.step <= counted_from or later.day < earlier.day { return false }
   }
 
   true
 }
+
+// ## Totals
+
+const max_total = 1_000_000_000_000
+
+// Each reading's count, plus the last count before each restart so far.
+pub fn totals(readings: [Reading]) -> List<Int> {
+  var found = List<Int>(), carried = 0
+  for i, reading in readings {
+    if i > 0 and reading.restart is not none { carried += readings[i - 1].step }
+    found.push(carried + reading.step)
+  }
+
+  found
+}
+
+// This stops at the first that's too large, so no sum can overflow.
+pub fn totals_fit(readings: [Reading]) -> Bool {
+  var carried = 0
+  for i in 1..readings.size {
+    if readings[i].restart is not none { carried += readings[i - 1].step }
+    if carried + readings[i].step > max_total { return false }
+  }
+
+  true
+}
+
+// ## Lows and bests
 
 // What a new low is. The labels, the page's marks and the leader's count are each proved against
 // this, so keep it apart from their code.

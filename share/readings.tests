@@ -5,16 +5,24 @@ pub fn day(number: Int) -> time.Date {
   time.Date { year: 2027, month: 3, day: 1 }.plus_days(number) else panic("that's too far off")
 }
 
-// One reading a day for each of `errors`, such as "5 4 1e-3", at steps 100, 200 and so on.
+// One reading a day for each of `errors`, such as "5 4 1e-3", at steps 100, 200 and so on. A word
+// can give its own count, as in "50:1e-3", and a mark before that, as in "new_attempt:50:1e-3".
 pub fn daily(errors: Str, ending: Int = 0) -> List<Reading> {
-  figures = errors.words().list().map(word => figure(word))
-  List.filled_by(figures.size, i => Reading {
-    id: "{i}",
-    step: 100 * (i + 1),
-    error: figures[i],
-    day: day(ending - figures.size + 1 + i),
+  words = errors.words().list()
+  List.filled_by(words.size, i => {
+    parts = words[i].split(':').list().reversed()
+    Reading {
+      id: "{i}",
+      step: parts.get(1).map(it => it.to_int() else panic("not a count")) else (100 * (i + 1)),
+      error: figure(parts[0]),
+      day: day(ending - words.size + 1 + i),
+      restart: parts.get(2).map(it => Restart.from_name(it) else panic("not a mark")),
+    }
   })
 }
+
+pub const run_a = "1e-3 1e-5 2e-5 3e-5 new_attempt:100:1e-1 200:1e-2 300:1e-3 400:1e-4"
+pub const run_b = "1e-3 1e-5 2e-5 continued:50:3e-5 150:2e-5"
 
 test "the best reading is the first to reach the lowest error" {
   readings = daily("5 2 3 2 4")
@@ -34,4 +42,17 @@ test "readings can't be held with a step that doesn't rise, or a day that goes b
   }
 
   expect Readings.of(readings) is none
+}
+
+test "a total adds the last count before each restart, of either kind" {
+  expect totals(daily(run_a)) == [100, 200, 300, 400, 500, 600, 700, 800]
+  expect totals(daily(run_b)) == [100, 200, 300, 350, 450]
+  expect totals(daily("0:5 continued:1:5 new_attempt:1:5 continued:9:5")) == [0, 1, 2, 11]
+  expect totals([]).is_empty()
+}
+
+test "readings can't be held with a mark on the first, a marked 0 or too large a total" {
+  expect Readings.of(daily("999999999999:5 continued:1:4")) is not none
+  errors = each("continued:100:5", "5 new_attempt:0:4", "999999999999:5 continued:1:4 2:3")
+  expect Readings.of(daily(errors)) is none
 }

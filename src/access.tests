@@ -64,7 +64,7 @@ fn set_up_users(name: Str) -> Customer {
   expect signed_out.post("/_calls/sign_out", "").status() == 204
   ((leader, _), (leaver, leaver_id)) =
     (invited("leader-{name}", :leader), invited("left-{name}", :leader))
-  id = run_with(user, "Ozone", "5 4")
+  id = run_with(user, "Ozone", "5 continued:50:4")
   correct_stop_and_resume(user, id)
   leader.send(Server.requests.ask(position(leader, id)))
   leader.send(Server.requests.withdraw(position(leader, id)))
@@ -83,7 +83,7 @@ fn set_up_users(name: Str) -> Customer {
 }
 
 fn correct_stop_and_resume(owner: TestClient, id: Str) {
-  reading = copy owner.send(Server.board.one(id)).readings[0]
+  reading = copy (owner.send(Server.board.one(id)).readings.last() else panic("it has none"))
   _ = owner.send(Server.logbook.correct(id, reading.id, Edit.of(reading, reading)))
   owner.send(Server.runs.stop(seen_by(owner, id)))
   owner.send(Server.runs.resume(seen_by(owner, id)))

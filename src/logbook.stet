@@ -7,7 +7,7 @@ import calls { Edit, Seen }
 import time
 import server/backend { Tx }
 import ../share/figure { Figure }
-import ../share/readings { Note, Reading, Readings, Step, max_readings }
+import ../share/readings { Note, Reading, Readings, Restart, Step, max_readings, totals_fit }
 import ./access
 import ./lab_time
 import ./run { Run }
@@ -22,21 +22,29 @@ export mutation record(
   error: Figure,
   day: time.Date? = none,
   note: Note = "",
+  restart: Restart? = none,
 ) {
   claim if succeeds {
     (old db).runs.row(id) is some(earlier)
       and db.runs.row(id) is some(later)
       and later.readings.last() is some(added)
       and later.readings == earlier.readings + [added]
-      and added
-        == Reading { id: added.id, step, error, day: day else lab_time.day_of(tx.now), note }
+      and added == Reading {
+        id: added.id,
+        step,
+        error,
+        day: day else lab_time.day_of(tx.now),
+        note,
+        restart,
+      }
   }
 
   var run = access.own_run(db, tx, id)
   today = lab_time.day_of(tx.now)
-  reading = Reading { id: tx.new_id(), step, error, day: day else today, note }
+  reading = Reading { id: tx.new_id(), step, error, day: day else today, note, restart }
   run.readings = with_reading(run, reading, today)
   db.runs.put(id, run)
+  if restart is not none { db.add_event(edit tx, id, :restarted(reading)) }
 }
 
 export mutation correct(
@@ -54,9 +62,12 @@ export mutation correct(
 
   (earlier, later) = (run.readings[..position], run.readings[position + 1..])
   check_day(run, corrected.day, lab_time.day_of(tx.now))
-  if earlier.last() is some(previous) { check_follows(corrected, previous) }
+  check_follows(corrected, earlier)
   if later.first() is some(next) { check_precedes(corrected, next) }
-  run.readings[position] = corrected
+  var changed: List<Reading> = run.readings
+  changed[position] = corrected
+  check_totals(changed)
+  run.readings = changed
   db.runs.put(id, run)
   db.add_event(edit tx, id, :corrected(saved, corrected))
   corrected
@@ -64,10 +75,38 @@ export mutation correct(
 
 export mutation remove(edit db: State, edit tx: Tx, id: Text, seen: Seen<Reading>) {
   var run = access.own_run(db, tx, id)
-  removed = run.readings.remove(position_to_change(run, seen.value.id))
-  seen.check_unchanged(removed)
+  position = position_to_change(run, seen.value.id)
+  earlier = copy run.readings
+  seen.check_unchanged(earlier[position])
+  run.readings = without_reading(earlier, position)
   db.runs.put(id, run)
-  db.add_event(edit tx, id, :removed(removed))
+  db.add_event(edit tx, id, :removed(earlier[position]))
+  if earlier.get(position + 1) is some(next) and next != run.readings[position] {
+    db.add_event(edit tx, id, :corrected(next, run.readings[position]))
+  }
+}
+
+fn without_reading(readings: Readings, position: Size) -> Readings {
+  require position < readings.size
+
+  var rest: List<Reading> = readings
+  removed = rest.remove(position)
+  if position < rest.size {
+    rest[position].restart = if position == 0 {
+      none
+    } else {
+      merged(removed.restart, rest[position].restart)
+    }
+  }
+
+  rest
+}
+
+// The one mark that stands for a removed reading's and the next one's.
+table merged(passed_on: Restart?, own: Restart?) -> Restart? {
+  none | _                  => own
+  _    | some(:new_attempt) => own
+  _    | _                  => passed_on
 }
 
 // A converged run's readings can still change, since a slip may be why it seems to have converged.
@@ -87,7 +126,11 @@ fn with_reading(run: Run, reading: Reading, today: time.Date) -> Readings {
       and run.readings.size < 1_000
       and run.details.started <= reading.day <= today
       and if run.readings.last() is some(latest) {
-        latest.step < reading.step and latest.day <= reading.day
+        latest.day <= reading.day
+          and if reading.restart is none { latest.step < reading.step } else { reading.step >= 1 }
+          and totals_fit(run.readings + [reading])
+      } else {
+        reading.restart is none
       })
 
   claim if succeeds { result == run.readings + [reading] }
@@ -98,8 +141,10 @@ fn with_reading(run: Run, reading: Reading, today: time.Date) -> Readings {
   }
 
   check_day(run, reading.day, today)
-  if run.readings.last() is some(previous) { check_follows(reading, previous) }
-  run.readings + [reading]
+  check_follows(reading, run.readings)
+  longer = run.readings + [reading]
+  check_totals(longer)
+  longer
 }
 
 pub fn check_running(run: Run) {
@@ -120,10 +165,19 @@ fn check_day(run: Run, day: time.Date, today: time.Date) {
   }
 }
 
-fn check_follows(reading: Reading, previous: Reading) {
-  if reading.step <= previous.step {
+fn check_follows(reading: Reading, earlier: [Reading]) {
+  previous = earlier.last() else {
+    if reading.restart is none { return }
+    fail calls.invalid("A run's first reading can't be marked as a restart.", field: "restart")
+  }
+
+  if reading.restart is not none and reading.step < 1 {
+    fail calls.invalid("After a restart, the step count must be at least 1.", field: "step")
+  }
+
+  if reading.restart is none and reading.step <= previous.step {
     fail calls.invalid(
-      "Steps must rise. The reading before is at step {previous.step}.",
+      "Steps must rise, unless you mark a restart. The reading before is at step {previous.step}.",
       field: "step",
     )
   }
@@ -137,11 +191,20 @@ fn check_follows(reading: Reading, previous: Reading) {
 }
 
 fn check_precedes(reading: Reading, next: Reading) {
-  if reading.step >= next.step {
-    fail calls.invalid("Steps must rise. The reading after is at step {next.step}.", field: "step")
+  if next.restart is none and reading.step >= next.step {
+    fail calls.invalid(
+      "Steps must rise. The reading after is at step {next.step}, and isn't marked as a restart.",
+      field: "step",
+    )
   }
 
   if reading.day > next.day {
     fail calls.invalid("Dates can't go back. The reading after is from {next.day}.", field: "day")
+  }
+}
+
+fn check_totals(readings: [Reading]) {
+  if not totals_fit(readings) {
+    fail calls.invalid("That would take the run's total past a trillion steps.", field: "step")
   }
 }

@@ -21,8 +21,8 @@ test "a reading is refused unless its step rises and its day is possible" {
     aino = joined("aino")
     id = run_with(aino, "Ozone", "5 4", ending: -1)
     mistakes: [(Step, Int, Str)] = [
-      (200, 0, "Steps must rise. The reading before is at step 200."),
-      (150, 0, "Steps must rise. The reading before is at step 200."),
+      (200, 0, "Steps must rise, unless you mark a restart. The reading before is at step 200."),
+      (150, 0, "Steps must rise, unless you mark a restart. The reading before is at step 200."),
       (201, 1, "That day hasn't come yet."),
       (201, -2, "Dates can't go back. The reading before is from 2027-02-28."),
       (201, -15, "The run only started on 2027-02-15."),
@@ -128,8 +128,12 @@ test "a correction has to fit between its neighbors" {
     id = run_with(aino, "Ozone", "5 4 3", ending: -1)
     middle = copy aino.send(Server.board.one(id)).readings[1]
     mistakes: [(Step, Int, Str)] = [
-      (100, -2, "Steps must rise. The reading before is at step 100."),
-      (300, -2, "Steps must rise. The reading after is at step 300."),
+      (100, -2, "Steps must rise, unless you mark a restart. The reading before is at step 100."),
+      (
+        300,
+        -2,
+        "Steps must rise. The reading after is at step 300, and isn't marked as a restart.",
+      ),
       (200, -4, "Dates can't go back. The reading before is from 2027-02-26."),
       (200, 0, "Dates can't go back. The reading after is from 2027-02-28."),
     ]
@@ -301,7 +305,8 @@ test "a step that doesn't rise is explained at its field, and the typing stays" 
     expect tab.is_visible("4 sets a new low. The run will be unwatched.")
     tab.type("Date, if not today", "2027-02-28")
     tab.click("Record")
-    expect tab.texts(css(".field-error")) == ["Steps must rise. The reading before is at step 100."]
+    expect tab.texts(css(".field-error"))
+      == ["Steps must rise, unless you mark a restart. The reading before is at step 100."]
     tab.type("Step count", "101")
     tab.click("Record")
     saved = copy aino.send(Server.board.one(id)).readings[1]

@@ -5,11 +5,9 @@ import test_tabs { css }
 import server/scenarios { TestClient }
 import ../share/readings { Reading }
 import ./account { signed_in }
-import ./archive
 import ./board { column }
 import ./logbook
 import ./main { play_on }
-import ./requests
 
 with scenarios, test_tabs
 

@@ -39,6 +39,7 @@ pub type Change =
   | removed(Reading)
   | target_moved(from: Figure, to: Figure)
   | start_moved(from: time.Date, to: time.Date)
+  | restarted(Reading)
 
 pub type Stage = running | converged | stopped
 
@@ -116,11 +117,12 @@ pub proof fn only_progress_counts(run: Run, next: Run, added: Reading, today: ti
     }
 }
 
-// Whether all that a run is judged by is as it was, apart from any new readings.
+// Whether all that a run is judged by is as it was, apart from new readings that have no mark.
 pub fn Run.only_adds_to(self, earlier: Run) -> Bool {
   @stopped_at == earlier.stopped_at
     and @details.target == earlier.details.target
     and @details.started == earlier.details.started
     and @readings.size >= earlier.readings.size
     and @readings[..earlier.readings.size] == earlier.readings
+    and @readings[earlier.readings.size..].all(added => added.restart is none)
 }

@@ -17,7 +17,9 @@ pub fn details(title: Str, started: Int = -14) -> Details {
 pub fn run_with(owner: TestClient, title: Str, errors: Str, ending: Int = 0) -> Text {
   id = owner.send(Server.runs.start(details(title)))
   for reading in daily(errors, ending) {
-    owner.send(Server.logbook.record(id, reading.step, reading.error, reading.day))
+    owner.send(
+      Server.logbook.record(id, reading.step, reading.error, reading.day, restart: reading.restart)
+    )
   }
 
   id

@@ -1,6 +1,6 @@
 // These tests break each rule in `State.rules` on purpose. The mutations never do, so nothing else
 // would notice if a rule were weakened or removed.
-import ../share/readings { daily, day }
+import ../share/readings { Restart, daily, day }
 import ./runs { details }
 import ./thread { Message }
 
@@ -73,13 +73,14 @@ test "no change makes a run's dates impossible" {
 test "a date that's already in the future may stay, but doesn't let in another" {
   var saved = State {}
   saved.runs.insert("1", Run { ..run_of("ann"), readings: daily("5 4", ending: 2) })
-  change = each("mend", "postpone", "add", "start later", "start after a reading")
+  change = each("mend", "postpone", "add", "add a twin", "start later", "start after a reading")
   broken = broken_rule(saved, "ann", 0, current => {
     var run = current.runs.get("1") else panic("it was saved")
     match change {
       "mend" => run.readings[0].day = day(0)
       "postpone" => run.readings[1].day = day(3)
       "add" => run.readings.push(Reading { ..run.readings[1], step: 300 })
+      "add a twin" => run.readings.push(Reading { ..run.readings[1], id: "2", restart: :continued })
       "start later" => run.details.started = day(1)
       else => {
         run.readings[0].day = day(-1)
@@ -110,6 +111,19 @@ test "a change to a run's past shows in its history" {
       "correct" => run.readings = daily("6 4")
       else => run.readings = []
     })
+
+    if is_recorded { add_event(edit current, "first") }
+  })
+}
+
+test "a restart isn't recorded in secret" {
+  (restart, is_recorded) = (Restart.all[each(0..2)], each(true, false))
+  expect is_recorded == is_allowed("ann", current => {
+    _ = current.runs.update("1", run => run.readings.push(Reading {
+      ..run.readings[1],
+      id: "2",
+      restart,
+    }))
 
     if is_recorded { add_event(edit current, "first") }
   })

@@ -1,6 +1,6 @@
-// What the owner has done to a run, apart from adding readings.
+// What the owner has done to a run, apart from adding readings that have no mark.
 import locale
-import ../../share/readings { Reading }
+import ../../share/readings { Reading, Restart }
 import ../../src/board { HistoryEntry }
 import ../../src/run { Change }
 
@@ -23,8 +23,8 @@ fn describe(change: Change) -> Text {
     :stopped(remark) => if remark.is_blank() { "Stopped" } else { "Stopped: {remark}" }
     :resumed => "Resumed"
     :corrected(from, to) => describe_correction(from, to)
-    :removed(reading) if reading.note.is_blank() => "Removed {figures(reading)}"
-    :removed(reading) => "Removed {figures(reading)}, whose note was {quoted(reading.note)}"
+    :removed(reading) => "Removed {figures(reading)}{marked(reading)}{noted(reading)}"
+    :restarted(reading) => "Restarted, with {figures(reading)}{marked(reading)}{noted(reading)}"
     :target_moved(from, to) => "Moved the target from {from.pretty()} to {to.pretty()}"
     :start_moved(from, to) => "Moved the start from {locale.date(from)} to {locale.date(to)}"
   }
@@ -40,7 +40,22 @@ fn describe_correction(from: Reading, to: Reading) -> Text {
     lines.push("Changed the note at step {to.step} from {quoted(from.note)} to {quoted(to.note)}")
   }
 
+  if from.restart != to.restart {
+    marks: Text = "from {mark(from.restart)} to {mark(to.restart)}"
+    lines.push("Changed the restart mark {marks} on {figures(to)}{noted(to)}")
+  }
+
   lines.join("\n")
+}
+
+fn mark(restart: Restart?) -> Text { quoted(restart?.words else "") }
+
+fn marked(reading: Reading) -> Text {
+  if reading.restart is none { "" } else { ", marked {mark(reading.restart)}" }
+}
+
+fn noted(reading: Reading) -> Text {
+  if reading.note.is_blank() { "" } else { ", whose note was {quoted(reading.note)}" }
 }
 
 fn quoted(note: Str) -> Text {

@@ -94,7 +94,7 @@ fn columns_for(is_editable: Bool) -> List<data_table.Column> {
 }
 
 fn row_at(readings: [Reading], position: Size) -> Row {
-  Reading { id, step, day, error, note } = readings[position]
+  Reading { id, step, day, error, note, .. } = readings[position]
   Row { id, step, day, error, magnitude: error.value, move: move_at(readings, position), note }
 }
 

@@ -88,16 +88,43 @@ pub fn totals_fit(readings: [Reading]) -> Bool {
   true
 }
 
+// ## Attempts
+
+pub fn attempt_number(readings: [Reading]) -> Int { 1 + count_new_attempts(readings) }
+
+fn count_new_attempts(readings: [Reading]) -> Int {
+  readings.count(it => it.restart == :new_attempt)
+}
+
+// The position of the current attempt's first reading.
+pub fn attempt_start(readings: [Reading]) -> Size {
+  readings.find_last_where(it => it.restart == :new_attempt) else 0
+}
+
+pub fn current_attempt(readings: [Reading]) -> [Reading] { readings[attempt_start(readings)..] }
+
+// An attempt that began with the best reading isn't counted.
+pub fn attempts_since_best(readings: [Reading]) -> Int {
+  count_new_attempts(readings[(best_position(readings) else return 0) + 1..])
+}
+
 // ## Lows and bests
 
-// What a new low is. The labels, the page's marks and the leader's count are each proved against
-// this, so keep it apart from their code.
+// What a new low and a new best are. The labels, the page's marks and the leader's count are each
+// proved against these, so keep them apart from their code.
 pub spec fn sets_new_low(readings: [Reading], at: Int) -> Bool {
+  0 <= at < readings.size and every i in 0..at {
+    readings[at].error.value < readings[i].error.value
+      or any later in i + 1..=at { readings[later].restart == :new_attempt }
+  }
+}
+
+pub spec fn sets_new_best(readings: [Reading], at: Int) -> Bool {
   0 <= at < readings.size
     and every i in 0..at { readings[at].error.value < readings[i].error.value }
 }
 
-// The position of the latest reading that set a new low.
+// The position of the latest reading that set a new best.
 pub fn best_position(readings: [Reading]) -> Size? {
   claim (result is none) == readings.is_empty()
   claim if result is some(at) {
@@ -121,8 +148,8 @@ pub fn count_since_best(readings: [Reading]) -> Int {
   claim if readings.is_empty() {
     result == 0
   } else {
-    sets_new_low(readings, readings.size - 1 - result)
-      and every i in readings.size - result..readings.size { not sets_new_low(readings, i) }
+    sets_new_best(readings, readings.size - 1 - result)
+      and every i in readings.size - result..readings.size { not sets_new_best(readings, i) }
   }
 
   readings.size - 1 - (best_position(readings) else return 0)
@@ -132,7 +159,13 @@ pub fn is_new_low(readings: [Reading], position: Size) -> Bool {
   require position < readings.size
   claim result == sets_new_low(readings, position)
 
-  readings[..position].all(earlier => readings[position].error.value < earlier.error.value)
+  // Going backward, the answer comes as soon as a reading is as low or the attempt is left.
+  for i in reverse 0..position {
+    if readings[i + 1].restart == :new_attempt { return true }
+    if readings[i].error.value <= readings[position].error.value { return false }
+  }
+
+  true
 }
 
 pub fn has_converged(readings: [Reading], target: Figure) -> Bool {

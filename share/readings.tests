@@ -56,3 +56,21 @@ test "readings can't be held with a mark on the first, a marked 0 or too large a
   errors = each("continued:100:5", "5 new_attempt:0:4", "999999999999:5 continued:1:4 2:3")
   expect Readings.of(daily(errors)) is none
 }
+
+test "only a new attempt has new lows of its own, and the best is still the whole run's" {
+  (a, b) = (daily(run_a), daily(run_b))
+  expect [0, 1, 2, 3, 4, 5, 6, 7].filter(i => is_new_low(a, i)) == [0, 1, 4, 5, 6, 7]
+  expect [0, 1, 2, 3, 4].filter(i => is_new_low(b, i)) == [0, 1]
+  expect (best_position(a), count_since_best(a)) == (1, 6)
+}
+
+test "attempts are counted from 1, and since the best reading" {
+  (errors, number, since_best): (Str, Int, Int) = each(
+    ("", 1, 0),
+    (run_a, 2, 1),
+    (run_b, 1, 0),
+    ("5 new_attempt:1:4", 2, 0),
+    ("5 new_attempt:1:4 new_attempt:1:4 continued:1:6 new_attempt:1:7", 4, 2),
+  )
+  expect (attempt_number(daily(errors)), attempts_since_best(daily(errors))) == (number, since_best)
+}

@@ -1,7 +1,10 @@
 // Which label a run's readings earn it.
 import time
 import ./figure { Figure }
-import ./readings { Reading, count_since_best, has_converged, is_new_low, sets_new_low }
+import ./readings {
+  Reading, count_since_best, current_attempt, has_converged, is_new_low, sets_new_best,
+  sets_new_low,
+}
 
 pub table Label | title: Str {
   improving     | "Improving"
@@ -34,7 +37,7 @@ pub fn label(readings: [Reading], target: Figure, today: time.Date) -> Label {
   trend(readings)
 }
 
-// What the figures say, however old they are.
+// What the current attempt's figures say, however old they are.
 pub fn trend(readings: [Reading]) -> Label {
   spec count = readings.size
   spec is_stuck = count >= 3 and every i in count - 3..count { not sets_new_low(readings, i) }
@@ -43,15 +46,17 @@ pub fn trend(readings: [Reading]) -> Label {
   claim (result == :stalled) == (is_stuck and not ends_in_zigzag(readings))
 
   // Nobody is told to give up on a run that has just had its best reading.
-  claim if count > 0 and sets_new_low(readings, count - 1) { result == :improving }
+  claim if count > 0 and sets_new_best(readings, count - 1) { result == :improving }
 
-  // A run whose error keeps climbing, or doesn't move, is never passed off as anything better.
-  claim if count >= 4
-      and every i in count - 3..count { readings[i - 1].error.value <= readings[i].error.value } {
+  // A run whose error keeps climbing, or doesn't move, is never passed off as anything better,
+  // unless it has really begun afresh.
+  claim if count >= 4 and every i in count - 3..count {
+    readings[i - 1].error.value <= readings[i].error.value and readings[i].restart != :new_attempt
+  } {
     result == :stalled
   }
 
-  if count_since_best(readings) < window { return :improving }
+  if count_since_best(current_attempt(readings)) < window { return :improving }
   first = readings[readings.size - 3].error.value
   middle = readings[readings.size - 2].error.value
   last = readings[readings.size - 1].error.value

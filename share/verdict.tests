@@ -1,5 +1,5 @@
 import ./figure { figure }
-import ./readings { daily, day }
+import ./readings { daily, day, run_a, run_b }
 
 fn label_of(errors: Str, days_old: Int = 0) -> Label {
   label(daily(errors, ending: -days_old), figure("1e-8"), day(0))
@@ -27,4 +27,17 @@ test "a run is unwatched before its first reading, and from the third day after 
 test "a run has converged only while its latest error is below the target" {
   expect label_of("5 9.9e-9", days_old: each(0, 30)) == :converged
   expect label_of(each("5 1e-8", "1e-9 5")) == :improving
+}
+
+test "a new attempt is judged by itself, and a continued one along with what came before" {
+  expect label_of(run_a) == :improving and label_of(run_b) == :swinging
+  expect label_of("1e-4 new_attempt:10:1e-2 20:2e-2 30:3e-2") == :improving
+  expect label_of("1e-4 new_attempt:10:1e-2 20:2e-2 30:3e-2 40:4e-2") == :stalled
+  expect label_of("1 new_attempt:10:5 20:7 continued:5:6 9:7") == :swinging
+  expect label_of("1 2 3 continued:10:4") == :stalled
+}
+
+test "a restart doesn't change when a run has converged or is unwatched" {
+  expect label_of("1 2 3 4 new_attempt:10:5e-9") == :converged
+  expect label_of(run_a, days_old: 3) == :unwatched
 }

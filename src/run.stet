@@ -2,7 +2,7 @@
 import time
 import server/store
 import ../share/figure { Figure }
-import ../share/readings { Reading, Readings, best, has_converged, sets_new_low }
+import ../share/readings { Reading, Readings, best, has_converged, sets_new_best }
 import ../share/verdict { Label }
 import ./roles
 
@@ -84,14 +84,14 @@ pub fn Run.label(self, today: time.Date) -> Label {
   verdict.label(@readings, @details.target, today)
 }
 
-// Counts from the last reading that set a new low, or from the start of a run that has none.
+// Counts from the last reading that set a new best, or from the start of a run that has none.
 pub fn Run.days_without_best(self, today: time.Date) -> Int {
   claim if @readings.is_empty() {
     result == time.days_between(@details.started, today)
   } else {
     any at in 0..@readings.size {
-      sets_new_low(@readings, at)
-        and every later in at + 1..@readings.size { not sets_new_low(@readings, later) }
+      sets_new_best(@readings, at)
+        and every later in at + 1..@readings.size { not sets_new_best(@readings, later) }
         and result == time.days_between(@readings[at].day, today)
     }
   }

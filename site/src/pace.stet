@@ -2,7 +2,7 @@
 // what tells one that's creeping from one that will finish.
 import time
 import ../../share/figure { Figure }
-import ../../share/readings { Reading, best }
+import ../../share/readings { Reading, best, current_attempt }
 import ../../share/verdict { window }
 
 // Further off than this, a number of days would only look more exact than it is.
@@ -10,9 +10,11 @@ const most_days_foreseen = 60
 
 pub type Pace = days_left(Int) | creeping
 
-// Supposes that the best error goes on falling by the same factor each day, as it has over the last
-// three readings. Returns none if those gained nothing or took under a day, or the target is met.
-pub fn pace_of(readings: [Reading], target: Figure) -> Pace? {
+// Supposes that the current attempt's lowest error goes on falling by the same factor each day, as
+// it has over its last three readings. Returns none if those gained nothing or took under a day, or
+// the target is met.
+pub fn pace_of(whole_run: [Reading], target: Figure) -> Pace? {
+  readings = current_attempt(whole_run)
   latest = try readings.last()
   start = max(0, readings.size - window - 1)
   days = time.days_between(readings[start].day, latest.day)

@@ -1,5 +1,5 @@
 import ../../share/figure { figure }
-import ../../share/readings { daily, day }
+import ../../share/readings { daily, day, run_a }
 
 fn pace_with(errors: Str) -> Pace? { pace_of(daily(errors), figure("1e-8")) }
 
@@ -24,4 +24,12 @@ test "days with no reading count too" {
 test "there's no pace without a gain, or once the target is met" {
   expect pace_with(each("", "5", "5 6", "5 4 4 4 4", "5 1e-9")) is none
   expect pace_with("5 1e-8") == :days_left(1)
+}
+
+test "a new attempt has its own pace, and a continued one keeps what it had" {
+  expect pace_with(run_a) == :days_left(4)
+  expect pace_with("1e-7 new_attempt:10:1e-2 20:1e-3") == :days_left(5)
+  expect pace_with("1e-2 continued:10:1e-3") == :days_left(5)
+  expect pace_with(each("1e-2 new_attempt:10:1e-3", "1e-4 new_attempt:10:1e-2 20:2e-2 30:3e-2"))
+    is none
 }

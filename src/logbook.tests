@@ -242,7 +242,7 @@ test "a run that's full says so" {
 
 // ## Through the page
 
-fn enter(tab: BrowserTab, step: Str, error: Str) {
+pub fn enter(tab: BrowserTab, step: Str, error: Str) {
   tab.type("Step count", step)
   tab.type("Error", error)
 }
@@ -255,7 +255,7 @@ test "a researcher sees what a reading will do, and then records it" with test_t
     expect tab.texts(css(".run-card h2")) == ["Ozone"]
       and tab.is_visible("1 run needs today's reading")
     enter(tab, "400", "0,00009")
-    expect tab.is_visible("9×10⁻⁵ sets a new low. The run will be improving.")
+    expect tab.is_visible("9×10⁻⁵ sets a new best. The run will be improving.")
     enter(tab, "400", "0.25D-03")
     expect tab.is_visible("2.5×10⁻⁴ sets no new low. The run will be swinging.")
     tab.click("Record")
@@ -279,9 +279,9 @@ test "the preview knows a tie and the target, and starts afresh after a save" wi
     expect not tab.screen().contains("The run will be")
 
     enter(tab, "400", "1e-8")
-    expect tab.is_visible("1×10⁻⁸ sets a new low. The run will be improving.")
+    expect tab.is_visible("1×10⁻⁸ sets a new best. The run will be improving.")
     enter(tab, "400", "9.9e-9")
-    expect tab.is_visible("9.9×10⁻⁹ sets a new low. The run will be converged.")
+    expect tab.is_visible("9.9×10⁻⁹ sets a new best. The run will be converged.")
   })
 }
 
@@ -302,7 +302,7 @@ test "a step that doesn't rise is explained at its field, and the typing stays" 
     tab.click("Add a note or an earlier date")
     tab.type("Note", "More damping")
     tab.type("Date, if not today", "2027-02-26")
-    expect tab.is_visible("4 sets a new low. The run will be unwatched.")
+    expect tab.is_visible("4 sets a new best. The run will be unwatched.")
     tab.type("Date, if not today", "2027-02-28")
     tab.click("Record")
     expect tab.texts(css(".field-error"))

@@ -1,13 +1,16 @@
 // A run is followed through its restarts, from recording one to mending it.
 import calls { Edit, Seen }
-import server/scenarios { TestClient }
+import test_tabs { css }
+import server/scenarios { TestClient, becomes_true, kill, start, wait }
 import ../share/figure { figure }
 import ../share/readings { Reading, Restart, run_a, run_b, totals }
 import ./account { joined, signed_in }
 import ./board
-import ./logbook
+import ./logbook { enter }
 import ./main { play }
 import ./people { invited }
+import ./requests { case_of, position }
+import ./review
 import ./runs { run_with, seen_by }
 
 with scenarios
@@ -28,15 +31,15 @@ fn outline(member: TestClient, id: Str) -> Text {
     .join(" ")
 }
 
-fn correct(owner: TestClient, id: Str, position: Size, make_edit: fn(edit Reading)) {
-  saved = copy readings_of(owner, id)[position]
+fn correct(owner: TestClient, id: Str, at: Size, make_edit: fn(edit Reading)) {
+  saved = copy readings_of(owner, id)[at]
   var corrected = copy saved
   make_edit(edit corrected)
   _ = owner.send(Server.logbook.correct(id, saved.id, Edit.of(saved, corrected)))
 }
 
-fn remove(owner: TestClient, id: Str, position: Size) {
-  owner.send(Server.logbook.remove(id, Seen.of(readings_of(owner, id)[position])))
+fn remove(owner: TestClient, id: Str, at: Size) {
+  owner.send(Server.logbook.remove(id, Seen.of(readings_of(owner, id)[at])))
 }
 
 const too_large = "That would take the run's total past a trillion steps."
@@ -130,7 +133,7 @@ test "a correction adds, changes or clears a mark, if the counts allow it" {
 test "a removed reading's mark passes on, and the history has each mark that changed" {
   play(() => {
     twice = "1e-3 new_attempt:50:1e-2 continued:20:2e-3"
-    (errors, position, left, changes_next): (Str, Size, Str, Bool) = each(
+    (errors, at, left, changes_next): (Str, Size, Str, Bool) = each(
       (run_a, 4, "100 200 300 400 new_attempt:600 700 800", true),
       (run_a, 3, "100 200 300 new_attempt:400 500 600 700", false),
       (twice, 1, "100 new_attempt:120", true),
@@ -143,13 +146,13 @@ test "a removed reading's mark passes on, and the history has each mark that cha
     aino = joined("aino")
     id = run_with(aino, "Ozone", errors)
     (before, entry_count) = (readings_of(aino, id), aino.send(Server.board.history(id)).size)
-    remove(aino, id, position)
+    remove(aino, id, at)
     expect outline(aino, id) == left
 
     added = aino.send(Server.board.history(id))[entry_count..].map(it => it.change)
-    expect added[0] == :removed(before[position]) and added.size == if changes_next { 2 } else { 1 }
+    expect added[0] == :removed(before[at]) and added.size == if changes_next { 2 } else { 1 }
     if changes_next {
-      expect added[1] == :corrected(before[position + 1], readings_of(aino, id)[position])
+      expect added[1] == :corrected(before[at + 1], readings_of(aino, id)[at])
     }
   })
 }
@@ -172,5 +175,113 @@ test "a stale screen doesn't reach a twin that has taken a reading's place and t
     moved = Reading { ..seen[2], step: 7 }
     _ = aino.send(Server.logbook.correct(id, moved.id, Edit.of(seen[2], moved)))
     expect readings_of(aino, id) == [seen[0], moved, seen[3]]
+  })
+}
+
+// ## Through the page
+
+test "the preview follows the chosen mark, which clears once it's saved" with test_tabs {
+  play(() => {
+    aino = joined("aino")
+    id = run_with(aino, "Ozone", "1e-5 2e-5 3e-5 4e-5", ending: -1)
+    tab = aino.open_tab(if each(true, false) { "/mine" } else { "/runs/{id}" })
+    enter(tab, "10", "1e-1")
+    tab.click("Record")
+    expect tab.has_text(css(".field-error"), "unless you mark a restart")
+
+    tab.type("Restart", "Continued where it left off")
+    expect tab.is_visible("1×10⁻¹ sets no new low. The run will be stalled.")
+    tab.type("Restart", "New attempt")
+    expect tab.attribute("Step count", "placeholder") == "1 or more"
+    enter(tab, "10", "5e-9")
+    expect tab.is_visible("5×10⁻⁹ sets a new best. The run will be converged.")
+    enter(tab, "10", "1e-1")
+    if each(false, true) { tab.reload() }
+    expect tab.is_visible(
+      "1×10⁻¹ sets a new low for this attempt, but no new best. The run will be improving."
+    )
+    tab.click("Record")
+    expect tab.value("Restart") == "" and tab.attribute("Step count", "placeholder") == "over 10"
+
+    enter(tab, "20", "2e-1")
+    expect tab.is_visible("2×10⁻¹ sets no new low. The run will be improving.")
+    tab.click("Record")
+    expect outline(aino, id) == "100 200 300 400 new_attempt:410 420"
+  })
+}
+
+test "a first reading isn't offered a mark" with test_tabs {
+  play(() => {
+    aino = joined("aino")
+    id = run_with(aino, "Ozone", "")
+    tab = aino.open_tab("/mine")
+    expect tab.count(css("select")) == 0
+    enter(tab, "10", "5")
+    tab.click("Record")
+    expect outline(aino, id) == "10" and tab.value("Restart") == ""
+  })
+}
+
+test "a restart is recorded once, whatever the network does" with test_tabs {
+  play(() => {
+    aino = joined("aino")
+    id = run_with(aino, "Ozone", "5")
+    tab = aino.open_tab("/mine")
+    enter(tab, "50", "4")
+    tab.type("Restart", "Continued where it left off")
+    tab.set_network(each(:lost_request(1), :lost_reply(1), :repeat(5s)))
+    tab.click("Record")
+    wait(45s)
+    expect outline(aino, id) == "100 continued:150"
+      and aino.send(Server.board.history(id)).size == 1
+  })
+}
+
+test "the lab sees a restart and its note, but it doesn't answer a request" with test_tabs {
+  play(() => {
+    (aino, bo, (kaisa, _)) = (joined("aino"), joined("bo"), invited("kaisa", :leader))
+    _ = (run_with(bo, "Neon", "1 2 3"), run_with(bo, "Argon", "1 2 3 4 5"))
+    id = run_with(aino, "Ozone", "1e-5 2e-5 3e-5 4e-5")
+    kaisa.send(Server.requests.ask(position(kaisa, id)))
+    tab = aino.open_tab("/mine")
+    enter(tab, "10", "1e-1")
+    tab.type("Restart", "New attempt")
+    tab.click("Add a note or an earlier date")
+    tab.type("Note", "level shift 0.3")
+    tab.click("Record")
+    expect tab.texts(css(".label-badge")) == ["Improving"] and tab.is_visible("Defend it")
+
+    expect bo.open_tab("/runs/{id}").texts(css(".history p")) == [
+      "Restarted, with 1×10⁻¹ at step 10 (Mar 1, 2027), marked “new attempt”, "
+        + "whose note was “level shift 0.3”",
+    ]
+    expect case_of(kaisa, id).messages.map(it => it.act) == [:asked]
+    expect kaisa.send(Server.review.queue())
+        .map(it => (it.run.details.title, it.run.days_without_best))
+      == [("Argon", 4), ("Ozone", 3), ("Neon", 2)]
+  })
+}
+
+test "an owner corrects a mark, and the label and the history follow" with test_tabs {
+  play(() => {
+    aino = joined("aino")
+    tab = aino.open_tab("/runs/{run_with(aino, "B", run_b)}")
+    expect tab.texts(css(".label-badge")) == ["Swinging"] and tab.is_visible("3 days")
+    tab.click("Correct step 50")
+    expect tab.value("Restart mark") == "continued"
+    tab.type("Restart mark", "No restart")
+    tab.click("Save")
+    expect tab.has_text(css(".field-error"), "The reading before is at step 300.")
+    tab.type("Restart mark", "New attempt")
+    tab.click("Save")
+    expect tab.texts(css(".label-badge")) == ["Improving"] and tab.is_visible("3 days")
+
+    tab.click("Correct step 50")
+    tab.click("Remove reading")
+    expect tab.texts(css(".history p"))[1..] == [
+      "Changed the restart mark from “continued” to “new attempt” on 3×10⁻⁵ at step 50 (Feb 28, 2027)",
+      "Removed 3×10⁻⁵ at step 50 (Feb 28, 2027), marked “new attempt”",
+      "Changed the restart mark from nothing to “new attempt” on 2×10⁻⁵ at step 150 (Mar 1, 2027)",
+    ]
   })
 }

@@ -5,6 +5,7 @@ import widgets/dialog
 import ../../share/readings { Reading }
 import ../../src/logbook
 import ./layout { Field }
+import ./reading_form { RestartOptions }
 
 pub view ReadingEditor(run_id: Str, reading: Reading, on.close) {
   live decision = calls.deciding_on(reading)
@@ -24,6 +25,9 @@ pub view ReadingEditor(run_id: Str, reading: Reading, on.close) {
       <div class="field-pair">
         <Field label="Step" inputmode="numeric" value={edit @draft.step} required/>
         <Field label="Error at that step" value={edit @draft.error} required autofocus/>
+      </div>
+      <div>
+        <label>"Restart mark" <select value={edit @draft.restart}><RestartOptions/></select></label>
       </div>
       <Field label="Read on" type="date" value={edit @draft.day} required/>
       <Field label="Note (optional)" value={edit @draft.note}/>

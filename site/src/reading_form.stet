@@ -2,7 +2,7 @@
 import time
 import widgets/toasts
 import ../../share/figure { Figure }
-import ../../share/readings { Reading, is_new_low }
+import ../../share/readings { Reading, Restart, best_position, is_new_low }
 import ../../share/verdict
 import ../../src/board { RunSummary }
 import ../../src/logbook
@@ -11,7 +11,10 @@ import ./layout { Field }
 pub view ReadingForm(run: RunSummary) {
   var typed_error = ""
   var typed_day = ""
-  live step_hint = run.readings.last().map(latest => Text("over {latest.step}"))
+  var restart: Restart? = none
+  live step_hint = run.readings.last().map(latest => {
+    if @restart is none { Text("over {latest.step}") } else { Text("1 or more") }
+  })
 
   <form
     class="reading-form"
@@ -20,7 +23,7 @@ pub view ReadingForm(run: RunSummary) {
     on.submit={
       await Server.logbook.record(run.id, form)
       form.reset()
-      (@typed_error, @typed_day) = ("", "")
+      (@typed_error, @typed_day, @restart) = ("", "", none)
       toasts.show("Reading saved for {run.details.title}.", kind: :success)
     }
   >
@@ -43,9 +46,15 @@ pub view ReadingForm(run: RunSummary) {
       />
       <button class="primary">"Record"</button>
     </div>
+    if not run.readings.is_empty() {
+      <label class="restart">
+        "Restart"
+        <select name="restart" value={edit @restart}><RestartOptions/></select>
+      </label>
+    }
     <output>
       if Figure.read(@typed_error) is some(error) {
-        {preview(run, error, time.Date.parse(@typed_day) else run.today)}
+        {preview(run, error, time.Date.parse(@typed_day) else run.today, @restart)}
       }
     </output>
     <details>
@@ -58,11 +67,24 @@ pub view ReadingForm(run: RunSummary) {
   </form>
 }
 
+pub view RestartOptions() {
+  <option value="">"No restart"</option>
+  <option value="continued">"Continued where it left off"</option>
+  <option value="new_attempt">"New attempt"</option>
+}
+
 // Says how the figure was understood and what it would do, so that a slip is seen before it's
 // saved.
-fn preview(run: RunSummary, error: Figure, day: time.Date) -> Text {
-  readings = run.readings + [Reading { id: "", step: 0, error, day }]
+fn preview(run: RunSummary, error: Figure, day: time.Date, restart: Restart?) -> Text {
+  readings = run.readings + [Reading { id: "", step: 0, error, day, restart }]
   label = verdict.label(readings, run.details.target, run.today)
-  low = if is_new_low(readings, run.readings.size) { "a new low" } else { "no new low" }
+  low = if best_position(readings) == run.readings.size {
+    "a new best"
+  } else if is_new_low(readings, run.readings.size) {
+    "a new low for this attempt, but no new best"
+  } else {
+    "no new low"
+  }
+
   "{error.pretty()} sets {low}. The run will be {label.name}."
 }

@@ -66,6 +66,8 @@ pub fn are_in_order(readings: [Reading]) -> Bool {
 
 const max_total = 1_000_000_000_000
 
+pub fn has_restart(readings: [Reading]) -> Bool { readings.any(it => it.restart is not none) }
+
 // Each reading's count, plus the last count before each restart so far.
 pub fn totals(readings: [Reading]) -> List<Int> {
   var found = List<Int>(), carried = 0

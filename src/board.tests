@@ -166,8 +166,11 @@ test "a reading's date and note reach the chart, the table and the CSV" {
 
     tab.click("Download CSV")
     expect tab.downloads()[0].body.starts_with("\u{feff}")
-    expect tab.downloads()[0].text().lines()
-      == ["date,step,error,note", "2027-02-27,100,5e0,", `2027-03-01,250,4e-3,"Lisää, kiitos"`]
+    expect tab.downloads()[0].text().lines() == [
+      "date,step,error,note,total,restart",
+      "2027-02-27,100,5e0,,100,",
+      `2027-03-01,250,4e-3,"Lisää, kiitos",250,`,
+    ]
   })
 }
 

@@ -1,11 +1,11 @@
 // A run is followed through its restarts, from recording one to mending it.
 import calls { Edit, Seen }
 import test_tabs { css }
-import server/scenarios { TestClient, becomes_true, kill, start, wait }
+import server/scenarios { TestClient, becomes_true, wait }
 import ../share/figure { figure }
 import ../share/readings { Reading, Restart, run_a, run_b, totals }
 import ./account { joined, signed_in }
-import ./board
+import ./board { column }
 import ./logbook { enter }
 import ./main { play }
 import ./people { invited }
@@ -267,7 +267,7 @@ test "an owner corrects a mark, and the label and the history follow" with test_
     aino = joined("aino")
     tab = aino.open_tab("/runs/{run_with(aino, "B", run_b)}")
     expect tab.texts(css(".label-badge")) == ["Swinging"] and tab.is_visible("3 days")
-    tab.click("Correct step 50")
+    tab.click("Correct step 50 (total 350)")
     expect tab.value("Restart mark") == "continued"
     tab.type("Restart mark", "No restart")
     tab.click("Save")
@@ -276,12 +276,67 @@ test "an owner corrects a mark, and the label and the history follow" with test_
     tab.click("Save")
     expect tab.texts(css(".label-badge")) == ["Improving"] and tab.is_visible("3 days")
 
-    tab.click("Correct step 50")
+    tab.click("Correct step 50 (total 350)")
     tab.click("Remove reading")
     expect tab.texts(css(".history p"))[1..] == [
       "Changed the restart mark from “continued” to “new attempt” on 3×10⁻⁵ at step 50 (Feb 28, 2027)",
       "Removed 3×10⁻⁵ at step 50 (Feb 28, 2027), marked “new attempt”",
       "Changed the restart mark from nothing to “new attempt” on 2×10⁻⁵ at step 150 (Mar 1, 2027)",
     ]
+  })
+}
+
+test "a restarted run's screen, table and CSV give totals and marks" with test_tabs {
+  play(() => {
+    id = run_with(joined("aino"), "B", "{run_b} new_attempt:20:1e-2 30:1e-3")
+    tab = joined("bo").open_tab("/runs/{id}")
+    expect tab.texts(css(".stats dd"))[..4]
+      == ["1×10⁻³", "step 30 (total 480), today", "1×10⁻⁵", "step 200 (total 200)"]
+    expect column(tab, 2) == ["30", "20", "150", "50", "300", "200", "100"]
+    expect column(tab, 3) == ["480", "470", "450", "350", "300", "200", "100"]
+    expect column(tab, 4) == ["", "New attempt", "", "Continued", "", "", ""]
+    expect column(tab, 6) == ["↓ New low", "First", "↓ Down", "↑ Up", "↑ Up", "↓ New low", "First"]
+
+    tab.click("Download CSV")
+    expect tab.downloads()[0].text().lines()[3..] == [
+      "2027-02-25,300,2e-5,,300,",
+      "2027-02-26,50,3e-5,,350,continued",
+      "2027-02-27,150,2e-5,,450,",
+      "2027-02-28,20,1e-2,,470,new attempt",
+      "2027-03-01,30,1e-3,,480,",
+    ]
+  })
+}
+
+test "an open table stays newest first as a restart comes and goes" with test_tabs {
+  play(() => {
+    aino = joined("aino")
+    id = run_with(aino, "Ozone", "5 4")
+    tab = aino.open_tab("/runs/{id}")
+    for _ in 0..each(0, 2) { tab.click("Steps") }
+    expect column(tab, 2) == ["200", "100"]
+    aino.send(Server.logbook.record(id, 150, figure("3"), restart: :continued))
+    expect becomes_true(5s, () => column(tab, 2) == ["150", "200", "100"])
+    remove(aino, id, 2)
+    expect becomes_true(5s, () => column(tab, 2) == ["200", "100"]) and not tab.is_visible("Total")
+  })
+}
+
+test "an open correction stays with its reading while its total and its twins change"
+    with test_tabs {
+  play(() => {
+    aino = joined("aino")
+    id = run_with(aino, "Ozone", "100:5 continued:100:4 continued:100:3")
+    tab = aino.open_tab("/runs/{id}")
+    tab.click("Correct step 100 (total 200)")
+    tab.type("Note (optional)", "This one")
+    correct(aino, id, 0, (edit it) => { it.step = 50 })
+    remove(aino, id, 2)
+    wait(3s)
+    tab.click("Save")
+    expect readings_of(aino, id).map(it => it.note) == ["", "This one"]
+    expect tab.is_visible(
+      "Changed the note on 4 at step 100 (Feb 28, 2027) from nothing to “This one”"
+    )
   })
 }

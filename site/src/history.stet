@@ -5,24 +5,33 @@ import ../../src/board { HistoryEntry }
 import ../../src/run { Change }
 
 pub view History(events: [HistoryEntry]) {
+  live may_share_counts = events.any(it => adds_a_mark(it.change))
+
   <div class="card stack">
     <h2>"History"</h2>
     <ul class="timeline history">
       for i, happened in events key i {
         <li>
           <small class="muted">{locale.date_time(happened.at)}</small>
-          <p>{describe(happened.change)}</p>
+          <p>{describe(happened.change, @may_share_counts)}</p>
         </li>
       }
     </ul>
   </div>
 }
 
-fn describe(change: Change) -> Text {
+fn adds_a_mark(change: Change) -> Bool {
+  match change {
+    :restarted(reading) | :corrected(_, reading) => reading.restart is not none
+    else => false
+  }
+}
+
+fn describe(change: Change, may_share_counts: Bool = false) -> Text {
   match change {
     :stopped(remark) => if remark.is_blank() { "Stopped" } else { "Stopped: {remark}" }
     :resumed => "Resumed"
-    :corrected(from, to) => describe_correction(from, to)
+    :corrected(from, to) => describe_correction(from, to, may_share_counts)
     :removed(reading) => "Removed {figures(reading)}{marked(reading)}{noted(reading)}"
     :restarted(reading) => "Restarted, with {figures(reading)}{marked(reading)}{noted(reading)}"
     :target_moved(from, to) => "Moved the target from {from.pretty()} to {to.pretty()}"
@@ -30,14 +39,15 @@ fn describe(change: Change) -> Text {
   }
 }
 
-fn describe_correction(from: Reading, to: Reading) -> Text {
+fn describe_correction(from: Reading, to: Reading, may_share_counts: Bool) -> Text {
   var lines = List<Text>()
   if (from.step, from.error, from.day) != (to.step, to.error, to.day) {
     lines.push("Corrected {figures(from)} to {figures(to)}")
   }
 
   if from.note != to.note {
-    lines.push("Changed the note at step {to.step} from {quoted(from.note)} to {quoted(to.note)}")
+    which: Text = if may_share_counts { "on {figures(to)}" } else { "at step {to.step}" }
+    lines.push("Changed the note {which} from {quoted(from.note)} to {quoted(to.note)}")
   }
 
   if from.restart != to.restart {

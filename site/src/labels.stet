@@ -33,6 +33,11 @@ pub view Forecast(run: RunSummary) {
   }
 }
 
+// Once a run has a restart, a count no longer says which reading is meant.
+pub fn step_name(step: Int, total: Int, is_restarted: Bool) -> Text {
+  if is_restarted { "step {step} (total {total})" } else { "step {step}" }
+}
+
 pub fn days(count: Int) -> Text { count.with_noun("day", "days") }
 
 pub fn days_ago(count: Int) -> Text {

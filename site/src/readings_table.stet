@@ -6,8 +6,9 @@ import icons { Icon }
 import time
 import extra/data_table
 import ../../share/figure { Figure }
-import ../../share/readings { Reading, is_new_low }
+import ../../share/readings { Reading, has_restart, is_new_low, totals }
 import ../../src/board { RunSummary }
+import ./labels { step_name }
 import ./paging { Paging }
 import ./reading_editor { ReadingEditor }
 
@@ -23,6 +24,8 @@ table Move | title: Str {
 data Row {
   id: Text,
   step: Int,
+  total: Int,
+  restart: Text,
   day: time.Date,
   error: Figure,
   magnitude: F64,
@@ -33,9 +36,11 @@ data Row {
 pub Row is fields.Fields
 
 pub view ReadingsTable(run: RunSummary) {
-  live rows = List.filled_by(run.readings.size, position => row_at(run.readings, position))
-  live columns = columns_for(is_editable: run.is_mine and run.label is not :stopped)
-  live table = data_table.table(@rows, row => row.id, @columns, default_sort: "-step")
+  live rows = rows_of(run.readings)
+  live is_restarted = has_restart(run.readings)
+  live columns = columns_for(@is_restarted, is_editable: run.is_mine and run.label is not :stopped)
+  live newest_first = if @is_restarted { "-total" } else { "-step" }
+  live table = data_table.table(@rows, row => row.id, @columns, default_sort: @newest_first)
   var chosen: Row? = none
   live edited = run.readings.first_where(it => it.id == @chosen?.id and it.step == @chosen?.step)
 
@@ -60,12 +65,13 @@ pub view ReadingsTable(run: RunSummary) {
     view cell(row, field) {
       match field {
         "step" => "{row.step}"
+        "total" => "{row.total}"
         "magnitude" => "{row.error.pretty()}"
         "move" => <span class.success={row.move is :new_low}>{row.move.title}</span>
         "actions" => {
           <button
             class="ghost icon small"
-            aria-label="Correct step {row.step}"
+            aria-label="Correct {step_name(row.step, row.total, @is_restarted)}"
             on.click={@chosen = row}
           >
             <Icon name={icons.pencil}/>
@@ -81,35 +87,63 @@ pub view ReadingsTable(run: RunSummary) {
   }
 }
 
-fn columns_for(is_editable: Bool) -> List<data_table.Column> {
+fn columns_for(is_restarted: Bool, is_editable: Bool) -> List<data_table.Column> {
   var columns: List<data_table.Column> = [
     data_table.column("day", "Date", sortable: false),
     data_table.column("step", "Steps"),
+  ]
+  if is_restarted {
+    columns.push(data_table.column("total", "Total"))
+    columns.push(data_table.column("restart", "Mark", sortable: false))
+  }
+
+  columns.extend([
     data_table.column("magnitude", "Error figure"),
     data_table.column("move", "Change", sortable: false),
     data_table.column("note", "Notes", sortable: false, cell_class: "wrap"),
-  ]
+  ])
   if is_editable { columns.push(data_table.actions_column("Corrections")) }
   columns
 }
 
-fn row_at(readings: [Reading], position: Size) -> Row {
-  Reading { id, step, day, error, note, .. } = readings[position]
-  Row { id, step, day, error, magnitude: error.value, move: move_at(readings, position), note }
+fn rows_of(readings: [Reading]) -> List<Row> {
+  sums = totals(readings)
+  List.filled_by(readings.size, position => {
+    Reading { id, step, day, error, note, restart } = readings[position]
+    Row {
+      id,
+      step,
+      total: sums[position],
+      restart: restart?.title else "",
+      day,
+      error,
+      magnitude: error.value,
+      move: move_at(readings, position),
+      note,
+    }
+  })
 }
 
 fn move_at(readings: [Reading], position: Size) -> Move {
-  if position == 0 { return :first }
+  if position == 0 or readings[position].restart == :new_attempt { return :first }
   if is_new_low(readings, position) { return :new_low }
   (before, after) = (readings[position - 1].error.value, readings[position].error.value)
   if after < before { :down } else if after > before { :up } else { :level }
 }
 
 fn as_csv(readings: [Reading]) -> Text {
-  var sheet = csv.Writer.for_people(',', [:general, :general, :general, :words])
-  sheet.write_row(["date", "step", "error", "note"])
-  for it in readings {
-    sheet.write_row(["{it.day}", "{it.step}", "{it.error}", it.note])
+  var sheet = csv.Writer.for_people(',', [:general, :general, :general, :words, :general, :words])
+  sheet.write_row(["date", "step", "error", "note", "total", "restart"])
+  sums = totals(readings)
+  for i, it in readings {
+    sheet.write_row([
+      "{it.day}",
+      "{it.step}",
+      "{it.error}",
+      it.note,
+      "{sums[i]}",
+      it.restart?.words else "",
+    ])
   }
 
   // Without the byte-order mark, Excel garbles ä and ö.

@@ -1,14 +1,14 @@
 // All about one run.
 import locale
 import time
-import ../../share/readings { best }
+import ../../share/readings { best_position, has_restart, totals }
 import ../../share/verdict { window }
 import ../../src/board { RunSummary }
 import ../../src/requests
 import ./chart { Chart, ChartKey }
 import ./conversation { Conversation }
 import ./history { History }
-import ./labels { Forecast, LabelBadge, days, days_ago, readings_since_best, reason }
+import ./labels { Forecast, LabelBadge, days, days_ago, readings_since_best, reason, step_name }
 import ./layout { Shell }
 import ./plot { Plot }
 import ./reading_form { ReadingForm }
@@ -59,14 +59,23 @@ view RunScreen(id: Text) at "/runs/{id}" in Shell {
 }
 
 view Figures(run: RunSummary) {
+  live sums = totals(run.readings)
+  live is_restarted = has_restart(run.readings)
+
   <dl class="stats">
-    if run.readings.last() is some(latest) and best(run.readings) is some(lowest) {
+    if run.readings.last() is some(latest) and best_position(run.readings) is some(best_at) {
+      lowest = run.readings[best_at]
+      latest_step = step_name(latest.step, @sums[@sums.size - 1], @is_restarted)
       <div>
         <dt>"Latest"</dt>
         <dd>{latest.error.pretty()}</dd>
-        <dd>"step {latest.step}, {days_ago(time.days_between(latest.day, run.today))}"</dd>
+        <dd>"{latest_step}, {days_ago(time.days_between(latest.day, run.today))}"</dd>
       </div>
-      <div><dt>"Best"</dt><dd>{lowest.error.pretty()}</dd><dd>"step {lowest.step}"</dd></div>
+      <div>
+        <dt>"Best"</dt>
+        <dd>{lowest.error.pretty()}</dd>
+        <dd>{step_name(lowest.step, @sums[best_at], @is_restarted)}</dd>
+      </div>
     }
     <div><dt>"Target"</dt><dd>{run.details.target.pretty()}</dd></div>
     if run.label.is_running() {

@@ -340,3 +340,40 @@ test "an open correction stays with its reading while its total and its twins ch
     )
   })
 }
+
+test "each chart shows the restarts, and no line joins one attempt to the next" with test_tabs {
+  play(() => {
+    id = run_with(joined("aino"), "Ozone", "100:5 continued:100:4 new_attempt:100:9 200:8")
+    (address, chart): (Text, Str) =
+      each((Text("/"), ".plot"), (Text("/runs/{id}"), ".plot"), (Text("/review"), ".sparkline"))
+    tab = invited("kaisa", :leader).0.open_tab(address)
+    expect tab.count(css("{chart} .restart")) == 2 and tab.count(css("{chart} line")) == 2
+    expect tab.attribute(css("{chart} .continued"), "style") == "left: 35%;"
+    expect tab.attribute(css("{chart} .new_attempt"), "style") == "left: 65%;"
+    expect tab.attribute(css("{chart} line:first-child"), "x2") == "35"
+    expect tab.attribute(css("{chart} line:last-child"), "x1") == "65"
+    expect tab.count(css("{chart} .judged")) == 0
+  })
+}
+
+test "the close-up stays within the current attempt" with test_tabs {
+  play(() => {
+    aino = joined("aino")
+    id = run_with(aino, "Ozone", "5 4 3 new_attempt:10:9 20:8")
+    tab = aino.open_tab("/runs/{id}")
+    expect tab.texts(css(".key li"))[3..] == ["Continued", "New attempt"]
+    expect tab.attribute(css(".plot .dot:last-child"), "data-tip")
+      == "8 at step 20 (total 320), Mar 1"
+    tab.click("Close-up")
+    expect tab.texts(css(".step-tick")) == ["310", "320"]
+    correct(aino, id, 3, (edit it) => { it.restart = :continued })
+    expect becomes_true(5s, () => tab.count(css(".plot .dot")) == 4)
+  })
+}
+
+test "a small chart has a dot for each attempt that's too short for a line" with test_tabs {
+  play(() => {
+    _ = run_with(joined("aino"), "Ozone", "5 new_attempt:1:4 2:3 new_attempt:1:6")
+    expect invited("kaisa", :leader).0.open_tab("/review").count(css(".sparkline .dot")) == 2
+  })
+}

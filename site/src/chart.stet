@@ -1,7 +1,9 @@
 // A run's chart. Its lines are an SVG that stretches to fit, and its dots and labels are placed
 // over that, so that they keep their size on any screen.
 import locale
-import ../../share/verdict { Label, window }
+import ../../share/readings { Restart }
+import ../../share/verdict { Label }
+import ./labels { step_name }
 import ./plot { Plot, Point }
 
 pub view Chart(plot: Plot, label: Str, is_large: Bool = false) {
@@ -15,9 +17,7 @@ pub view Chart(plot: Plot, label: Str, is_large: Bool = false) {
     style.padding-left="{@longest_label + 1}ch"
   >
     <div class="plot">
-      if plot.points.size > window {
-        <div class="judged" style.left="{plot.points[plot.points.size - window].x - 2.5}%"></div>
-      }
+      if plot.judged_x is some(x) { <div class="judged" style.left="{x - 2.5}%"></div> }
       for tick in plot.error_ticks {
         <div class="error-tick" style.top="{tick.at}%"><span>{tick.label}</span></div>
       }
@@ -28,40 +28,70 @@ pub view Chart(plot: Plot, label: Str, is_large: Bool = false) {
         <div class="target" style.top="{y}%"><span>"target"</span></div>
       }
       <Trace points={plot.points}/>
-      for point in plot.points key point.reading.id { <Dot point={point}/> }
+      for point in plot.points key point.reading.id {
+        <Dot point={point} is_restarted={plot.is_restarted}/>
+      }
     </div>
   </div>
 }
 
 pub view Sparkline(plot: Plot, label: Label) {
-  <div class="sparkline is-{label.name}"><Trace points={plot.points}/></div>
+  <div class="sparkline is-{label.name}">
+    <Trace points={plot.points}/>
+    for i, point in plot.points key point.reading.id {
+      if plot.is_restarted and is_alone(plot.points, i) {
+        <span class="dot new-low" style.left="{point.x}%" style.top="{point.y}%"></span>
+      }
+    }
+  </div>
+}
+
+// An attempt that has one reading has no line to show it.
+fn is_alone(points: [Point], i: Size) -> Bool {
+  (i == 0 or points[i].reading.restart == :new_attempt)
+    and (i + 1 == points.size or points[i + 1].reading.restart == :new_attempt)
 }
 
 view Trace(points: [Point]) {
+  for point in points key point.reading.id {
+    if point.reading.restart is some(restart) {
+      <span
+        class="restart {restart.name}"
+        style.left="{point.x}%"
+        data-tip="Restart: {restart.words}"
+      ></span>
+    }
+  }
   <svg viewBox="0 0 100 100" preserveAspectRatio="none" aria-hidden="true">
     for i in 1..points.size {
       (from, to) = (points[i - 1], points[i])
-      <line x1={from.x} y1={from.y} x2={to.x} y2={to.y}/>
+      if to.reading.restart != :new_attempt { <line x1={from.x} y1={from.y} x2={to.x} y2={to.y}/> }
     }
   </svg>
 }
 
-pub view ChartKey() {
+pub view ChartKey(is_restarted: Bool) {
   <ul class="key">
     <li><i class="dot new-low"></i>"New low"</li>
     <li><i class="dot"></i>"No new low"</li>
     <li><i class="judged"></i>"Last three readings"</li>
+    if is_restarted {
+      for restart in Restart.all key restart {
+        <li><i class="restart {restart.name}"></i>{restart.title}</li>
+      }
+    }
   </ul>
 }
 
-view Dot(point: Point) {
+view Dot(point: Point, is_restarted: Bool) {
   live reading = point.reading
+  live step = step_name(point.reading.step, point.total, is_restarted)
 
   <span
     class="dot"
     class.new-low={point.is_new_low}
     style.left="{point.x}%"
     style.top="{point.y}%"
-    data-tip="{@reading.error.pretty()} at step {@reading.step}, {locale.date(@reading.day, :month_and_day)}"
+    data-tip="{@reading.error.pretty()} at {@step}, {locale.date(@reading.day, :month_and_day)}"
   ></span>
 }

@@ -1,13 +1,16 @@
-// Where things go on a chart: steps across, and the error down a log scale. Every position is a
+// Where things go on a chart: totals across, and the error down a log scale. Every position is a
 // percentage, from the left or from the top.
 import ../../share/figure { Figure, power_of_ten }
-import ../../share/readings { Reading, is_new_low }
+import ../../share/readings { Reading, attempt_start, has_restart, is_new_low, totals }
+import ../../share/verdict { window }
 
-pub data Point { x: F64, y: F64, reading: Reading, is_new_low: Bool }
+pub data Point { x: F64, y: F64, reading: Reading, total: Int, is_new_low: Bool }
 pub data Tick { at: F64, key label: Text }
 
 pub data Plot {
   points: List<Point> = [],
+  is_restarted: Bool = false,
+  judged_x: F64? = none,  // Where the last three begin, if their attempt has others before them.
   target_y: F64? = none,
   error_ticks: List<Tick> = [],
   step_ticks: List<Tick> = [],
@@ -28,16 +31,20 @@ pub fn Plot.new(readings: [Reading], from: Size, target: Figure?) -> Plot {
   figures.sort_with((a, b) => a.value < b.value)
   (lowest, highest) = (figures[0], figures[figures.size - 1])
   down = Scale { first: highest.value.log10(), last: lowest.value.log10() }
-  across = Scale { first: F64(readings[from].step), last: F64(readings[readings.size - 1].step) }
+  sums = totals(readings)
+  across = Scale { first: F64(sums[from]), last: F64(sums[readings.size - 1]) }
 
   var points = List<Point>()
   for position in from..readings.size {
-    reading = readings[position]
-    (x, y) = (across.place(F64(reading.step)), down.place(reading.error.value.log10()))
-    points.push(Point { x, y, reading, is_new_low: is_new_low(readings, position) })
+    (reading, total) = (readings[position], sums[position])
+    (x, y) = (across.place(F64(total)), down.place(reading.error.value.log10()))
+    points.push(Point { x, y, reading, total, is_new_low: is_new_low(readings, position) })
   }
 
+  attempt_size = readings.size - max(from, attempt_start(readings))
   Plot {
+    is_restarted: has_restart(readings),
+    judged_x: if attempt_size > window { some(points[points.size - window].x) } else { none },
     target_y: target.map(figure => down.place(figure.value.log10())),
     error_ticks: error_ticks(down, lowest, highest),
     step_ticks: step_ticks(points),
@@ -70,12 +77,12 @@ fn error_ticks(scale: Scale, lowest: Figure, highest: Figure) -> List<Tick> {
   ticks
 }
 
-// Marks the readings' own steps, from the latest back, and skips any that would be crowded.
+// Marks the readings' own totals, from the latest back, and skips any that would be crowded.
 fn step_ticks(points: [Point]) -> List<Tick> {
   var ticks = List<Tick>()
   for point in reverse points {
     if ticks.last() is some(next) and next.at - point.x < least_step_tick_gap { continue }
-    ticks.push(Tick { at: point.x, label: "{point.reading.step}" })
+    ticks.push(Tick { at: point.x, label: "{point.total}" })
   }
 
   ticks.reversed()

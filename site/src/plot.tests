@@ -1,5 +1,5 @@
 import ../../share/figure { figure }
-import ../../share/readings { daily }
+import ../../share/readings { daily, run_a, run_b }
 
 test "steps are spaced by their counts, and errors by their powers of ten" {
   var readings = daily("1e-2 1e-4 1e-3")
@@ -16,6 +16,19 @@ test "a close-up fills the chart, and still knows the earlier lows" {
   plot = Plot(daily("1 3 2"), 1, none)
   expect plot.points.map(it => (it.y, it.is_new_low)) == [(5.0, false), (95.0, false)]
   expect plot.error_ticks.map(it => it.label) == ["2", "3"]
+}
+
+test "a restarted run is spaced and labeled by its totals" {
+  plot = Plot(daily("100:5 200:4 continued:50:3 new_attempt:150:6"), 0, none)
+  expect plot.points.map(it => (it.x, it.is_new_low))
+    == [(5.0, true), (35.0, true), (50.0, true), (95.0, true)]
+  expect plot.step_ticks.map(it => it.label) == ["100", "200", "250", "400"]
+}
+
+test "the last three are shaded once their attempt has a fourth" {
+  (a, b) = (Plot(daily(run_a), 0, none), Plot(daily(run_b), 0, none))
+  expect a.judged_x == a.points[5].x and b.judged_x == b.points[2].x
+  expect Plot(daily(each("1 2 3", "1 2 3 4 new_attempt:1:5 2:6 3:7")), 0, none).judged_x is none
 }
 
 test "one reading is drawn in the middle, and none draws nothing" {

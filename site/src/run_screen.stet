@@ -1,7 +1,7 @@
 // All about one run.
 import locale
 import time
-import ../../share/readings { best_position, has_restart, totals }
+import ../../share/readings { attempt_start, best_position, has_restart, totals }
 import ../../share/verdict { window }
 import ../../src/board { RunSummary }
 import ../../src/requests
@@ -91,16 +91,18 @@ view Figures(run: RunSummary) {
 view ChartCard(run: RunSummary) {
   var is_close_up = false
 
-  // A close-up has the readings that decide the label, and the one before them.
+  // A close-up has the readings that decide the label, and the one before them in their attempt.
   live plot = if @is_close_up {
-    Plot(run.readings, max(0, run.readings.size - window - 1), none)
+    Plot(run.readings, max(attempt_start(run.readings), run.readings.size - window - 1), none)
   } else {
     Plot(run.readings, 0, run.details.target)
   }
 
   <div class="card stack">
     <div class="row">
-      <h2>"Error by step"</h2>
+      <h2>
+        if @plot.is_restarted { "Error by total steps" } else { "Error by step" }
+      </h2>
       <div class="segmented end" role="group" aria-label="Range">
         <button class="small" aria-pressed={not @is_close_up} on.click={@is_close_up = false}>
           "Whole run"
@@ -111,6 +113,6 @@ view ChartCard(run: RunSummary) {
       </div>
     </div>
     <Chart plot={@plot} label={reason(run)} is_large={true}/>
-    <ChartKey/>
+    <ChartKey is_restarted={@plot.is_restarted}/>
   </div>
 }

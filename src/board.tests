@@ -130,6 +130,7 @@ test "a run's screen gives each label its reason, and offers the owner what fits
     (errors, label, reason): (Str, Str, Str) = each(
       ("", "Unwatched", "It has no readings yet."),
       ("5", "Improving", "It has only its first reading so far."),
+      ("5 new_attempt:1:6", "Improving", "This attempt has only its first reading so far."),
       ("5 4", "Improving", "It set a new low within its last three readings."),
       ("1 2 3 2", "Swinging", "Its last three readings go up and down, with no new low."),
       ("1 2 3 4", "Stalled", "Its last three readings set no new low."),
@@ -149,7 +150,13 @@ test "a run's screen gives each label its reason, and offers the owner what fits
 
     expect tab.is_visible("Resume") == (label == "Stopped")
     expect tab.is_visible("Delete") == (errors == "")
-    expect tab.is_visible("Correct step 100") == (errors != "" and label != "Stopped")
+    correction = if errors.contains(":") {
+      "Correct step 100 (total 100)"
+    } else {
+      "Correct step 100"
+    }
+
+    expect tab.is_visible(correction) == (errors != "" and label != "Stopped")
   })
 }
 

@@ -2,8 +2,9 @@
 // `fill_lab`, and then made the requests and the changes that are read back here.
 import calls { Edit, Seen }
 import test_tabs { css }
-import server/scenarios { TestClient }
-import ../share/readings { Reading }
+import server/scenarios { TestClient, kill, start }
+import ../share/figure { figure }
+import ../share/readings { Reading, totals }
 import ./account { signed_in }
 import ./board { column }
 import ./logbook
@@ -29,6 +30,10 @@ test "a lab that was saved before restarts has the same labels, days, histories 
         + "Changed the note at step 650 from nothing to “Lisää”",
     ]
 
+    tab.click("Download CSV")
+    expect tab.downloads()[0].text().lines()[4..]
+      == ["2027-02-28,500,2e0,,500,", "2027-03-01,650,2e0,Lisää,650,"]
+
     tab.click("Archive")
     expect column(tab, 1) == ["Helium", "Neon"] and column(tab, 4) == ["Converged", "Stopped"]
     expect signed_in("aino").open_tab("/mine").texts(css(".request p"))
@@ -50,5 +55,21 @@ test "each of its readings can be told from the others" {
     _ = with_key(aino, "correction")
       .send(Server.logbook.correct(ozone.id, last.id, Edit.of(last, moved)))
     expect aino.send(Server.board.one(ozone.id)).readings == [ozone.readings[0], moved]
+  })
+}
+
+test "its runs take a restart, which is still there after the server is stopped and started" {
+  play_on(saved_files, () => {
+    aino = signed_in("aino")
+    id = copy aino.send(Server.board.mine())[0].id
+    with_key(aino, "restart")
+      .send(Server.logbook.record(id, 100, figure("1"), restart: :new_attempt))
+    before = aino.send(Server.board.one(id))
+    kill()
+    start([])
+    expect aino.send(Server.board.one(id)) == before
+      and totals(before.readings) == [100, 200, 300, 400]
+    expect aino.send(Server.board.history(id)).map(it => it.change)
+      == [:restarted(before.readings[3])]
   })
 }

@@ -377,3 +377,65 @@ test "a small chart has a dot for each attempt that's too short for a line" with
     expect invited("kaisa", :leader).0.open_tab("/review").count(css(".sparkline .dot")) == 2
   })
 }
+
+test "a second attempt is numbered, and its days count from the whole run's best" with test_tabs {
+  play(() => {
+    (aino, (kaisa, _)) = (joined("aino"), invited("kaisa", :leader))
+    id = run_with(aino, "A", run_a)
+    for address in [Text("/"), "/mine", "/runs/{id}"] {
+      shown = aino.open_tab(address)
+      expect shown.texts(css("main .badge")) == ["Improving", "Attempt 2"]
+      expect shown.is_visible("About 4 days to go at this pace.")
+        and shown.texts(css("dd")).has("1×10⁻⁵")
+      shown.close()
+    }
+
+    expect reviewed(kaisa) == [
+      "6 days",
+      "6 readings and 1 attempt since",
+      "Improving",
+      "Attempt 2",
+      "About 4 days to go at this pace.",
+    ]
+    wait(24h)
+    aino.send(Server.logbook.record(id, 500, figure("1e-5")))
+    expect reviewed(kaisa)[..2] == ["7 days", "7 readings and 1 attempt since"]
+    wait(24h)
+    aino.send(Server.logbook.record(id, 600, figure("9e-6")))
+    expect reviewed(kaisa)[..4] == ["0 days", "no readings since", "Improving", "Attempt 2"]
+  })
+}
+
+// What Review says of the only run, in its columns for days and for the label.
+fn reviewed(leader: TestClient) -> List<Text> {
+  tab = leader.open_tab("/review")
+  parts = [2, 4].flat_map(n => tab.texts(css("tbody tr > :nth-child({n}) .cell > *")))
+  tab.close()
+  parts.filter(part => not part.is_empty())
+}
+
+test "a continued run is still on its first attempt" with test_tabs {
+  play(() => {
+    _ = run_with(joined("aino"), "B", run_b)
+    expect reviewed(invited("kaisa", :leader).0) == ["3 days", "3 readings since", "Swinging"]
+  })
+}
+
+test "a new attempt can stall, and Review still says so once it's unwatched" with test_tabs {
+  play(() => {
+    (aino, (kaisa, _)) = (joined("aino"), invited("kaisa", :leader))
+    id = run_with(aino, "Ozone", "1e-4 new_attempt:10:1e-2 20:2e-2 30:3e-2")
+    expect reviewed(kaisa) == ["3 days", "3 readings and 1 attempt since", "Improving", "Attempt 2"]
+    wait(24h)
+    aino.send(Server.logbook.record(id, 40, figure("4e-2")))
+    expect reviewed(kaisa) == ["4 days", "4 readings and 1 attempt since", "Stalled", "Attempt 2"]
+    wait(72h)
+    expect reviewed(kaisa) == [
+      "7 days",
+      "4 readings and 1 attempt since",
+      "Unwatched",
+      "Attempt 2",
+      "It was stalled when last seen.",
+    ]
+  })
+}

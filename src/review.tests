@@ -27,6 +27,9 @@ test "the leader's list begins with the run that has gone longest without a new 
     expect tab.texts(css(".label-badge"))
       == ["Unwatched", "Stalled", "Stalled", "Swinging", "Improving"]
 
+    expect tab.texts(css(".label-badge + small"))
+      == ["It was improving when last seen.", "", "", "", "About 2 days to go at this pace."]
+
     tab.click("Label")
     expect tab.texts(css(".label-badge"))
       == ["Improving", "Swinging", "Stalled", "Stalled", "Unwatched"]
@@ -64,6 +67,7 @@ test "the list counts an unread run from its start, and warns of one that's cree
     expect tab.texts(css("tbody strong")) == ["14 days", "0 days"]
     expect tab.texts(css("tbody strong + small")) == ["no readings yet", "no readings since"]
     expect tab.texts(css(".forecast.warning")) == ["Over 2 months to go at this pace."]
+    expect not tab.screen().contains("last seen")
     expect column(tab, 5) == ["Your own run", "None"] and not tab.is_visible("Ask about Neon")
     tab.click("Ozone")
     expect tab.address() == "/runs/{id}"

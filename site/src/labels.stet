@@ -1,7 +1,9 @@
 // How a run's label is shown and explained.
 import icons { Icon }
 import time
-import ../../share/readings { count_since_best }
+import ../../share/readings {
+  attempt_number, attempts_since_best, count_since_best, current_attempt,
+}
 import ../../share/verdict { Label, trend }
 import ../../src/board { RunSummary }
 import ./pace { pace_of }
@@ -20,6 +22,12 @@ pub view LabelIcon(label: Label) {
 
 pub view LabelBadge(label: Label) {
   <span class="badge label-badge is-{label.name}"><LabelIcon label={label}/>{label.title}</span>
+}
+
+pub view AttemptBadge(run: RunSummary) {
+  live number = attempt_number(run.readings)
+
+  if @number > 1 { <span class="badge attempt">"Attempt {@number}"</span> }
 }
 
 pub view Forecast(run: RunSummary) {
@@ -56,10 +64,19 @@ pub fn readings_since_best(run: RunSummary) -> Text {
   }
 }
 
+pub fn work_since_best(run: RunSummary) -> Text {
+  attempts = attempts_since_best(run.readings)
+  if attempts == 0 { return readings_since_best(run) }
+  readings = count_since_best(run.readings).with_noun("reading", "readings")
+  "{readings} and {attempts.with_noun("attempt", "attempts")} since"
+}
+
 // Why the run has its label.
 pub fn reason(run: RunSummary) -> Text {
   match run.label {
     :improving if run.readings.size == 1 => "It has only its first reading so far."
+    :improving if current_attempt(run.readings).size == 1 =>
+      "This attempt has only its first reading so far."
     :improving => "It set a new low within its last three readings."
     :swinging => "Its last three readings go up and down, with no new low."
     :stalled => "Its last three readings set no new low."
@@ -72,5 +89,7 @@ pub fn reason(run: RunSummary) -> Text {
 fn unwatched_reason(run: RunSummary) -> Text {
   latest = run.readings.last() else return "It has no readings yet."
   silence = days(time.days_between(latest.day, run.today))
-  "No reading for {silence}. It was {trend(run.readings).name} when last seen."
+  "No reading for {silence}. {last_seen(run)}"
 }
+
+pub fn last_seen(run: RunSummary) -> Text { "It was {trend(run.readings).name} when last seen." }

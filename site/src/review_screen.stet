@@ -7,7 +7,7 @@ import ../../src/requests { Case }
 import ../../src/review
 import ./chart { Sparkline }
 import ./conversation { LeaderButton }
-import ./labels { Forecast, LabelBadge, days, readings_since_best }
+import ./labels { AttemptBadge, Forecast, LabelBadge, days, last_seen, work_since_best }
 import ./layout { Shell }
 import ./paging { Paging }
 import ./plot { Plot }
@@ -62,12 +62,16 @@ view Cell(case: Case, field: Str) {
       }
       "days" => {
         <strong>{days(@run.days_without_best)}</strong>
-        <small>{readings_since_best(@run)}</small>
+        <small>{work_since_best(@run)}</small>
       }
       "trace" => <Sparkline plot={Plot(@run.readings, 0, none)} label={@run.label}/>
       "label" => {
         <LabelBadge label={@run.label}/>
-        <small><Forecast run={@run}/></small>
+        <AttemptBadge run={@run}/>
+        <small>
+          <Forecast run={@run}/>
+          if @run.label is :unwatched and not @run.readings.is_empty() { {last_seen(@run)} }
+        </small>
       }
       "request" => <LatestWord case={case}/>
       else => <LeaderButton case={case}/>

@@ -8,7 +8,9 @@ import ../../src/requests
 import ./chart { Chart, ChartKey }
 import ./conversation { Conversation }
 import ./history { History }
-import ./labels { Forecast, LabelBadge, days, days_ago, readings_since_best, reason, step_name }
+import ./labels {
+  AttemptBadge, Forecast, LabelBadge, days, days_ago, readings_since_best, reason, step_name,
+}
 import ./layout { Shell }
 import ./plot { Plot }
 import ./reading_form { ReadingForm }
@@ -33,6 +35,7 @@ view RunScreen(id: Text) at "/runs/{id}" in Shell {
   </header>
   <p class="verdict">
     <LabelBadge label={@run.label}/>
+    <AttemptBadge run={@run}/>
     <span>{reason(@run)}</span>
     <Forecast run={@run}/>
     if @run.has_owner_left { <span class="warning">"Its owner has left the lab."</span> }

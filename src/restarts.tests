@@ -294,8 +294,9 @@ test "a restarted run's screen, table and CSV give totals and marks" with test_t
       == ["1×10⁻³", "step 30 (total 480), today", "1×10⁻⁵", "step 200 (total 200)"]
     expect column(tab, 2) == ["30", "20", "150", "50", "300", "200", "100"]
     expect column(tab, 3) == ["480", "470", "450", "350", "300", "200", "100"]
-    expect column(tab, 4) == ["", "New attempt", "", "Continued", "", "", ""]
-    expect column(tab, 6) == ["↓ New low", "First", "↓ Down", "↑ Up", "↑ Up", "↓ New low", "First"]
+    expect column(tab, 5) == [
+      "↓ New low", "First New attempt", "↓ Down", "↑ Up Continued", "↑ Up", "↓ New low", "First",
+    ]
 
     tab.click("Download CSV")
     expect tab.downloads()[0].text().lines()[3..] == [
@@ -384,7 +385,7 @@ test "a second attempt is numbered, and its days count from the whole run's best
     id = run_with(aino, "A", run_a)
     for address in [Text("/"), "/mine", "/runs/{id}"] {
       shown = aino.open_tab(address)
-      expect shown.texts(css("main .badge")) == ["Improving", "Attempt 2"]
+      expect shown.texts(css(".label-badge, .attempt")) == ["Improving", "Attempt 2"]
       expect shown.is_visible("About 4 days to go at this pace.")
         and shown.texts(css("dd")).has("1×10⁻⁵")
       shown.close()

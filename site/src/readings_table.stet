@@ -67,7 +67,10 @@ pub view ReadingsTable(run: RunSummary) {
         "step" => "{row.step}"
         "total" => "{row.total}"
         "magnitude" => "{row.error.pretty()}"
-        "move" => <span class.success={row.move is :new_low}>{row.move.title}</span>
+        "move" => <div>
+          <span class.success={row.move is :new_low}>{row.move.title}</span>
+          if row.restart != "" { <div><span class="badge">{row.restart}</span></div> }
+        </div>
         "actions" => {
           <button
             class="ghost icon small"
@@ -92,11 +95,7 @@ fn columns_for(is_restarted: Bool, is_editable: Bool) -> List<data_table.Column>
     data_table.column("day", "Date", sortable: false),
     data_table.column("step", "Steps"),
   ]
-  if is_restarted {
-    columns.push(data_table.column("total", "Total"))
-    columns.push(data_table.column("restart", "Mark", sortable: false))
-  }
-
+  if is_restarted { columns.push(data_table.column("total", "Total")) }
   columns.extend([
     data_table.column("magnitude", "Error figure"),
     data_table.column("move", "Change", sortable: false),

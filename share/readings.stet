@@ -68,8 +68,23 @@ const max_total = 1_000_000_000_000
 
 pub fn has_restart(readings: [Reading]) -> Bool { readings.any(it => it.restart is not none) }
 
-// Each reading's count, plus the last count before each restart so far.
+// A reading's count, plus the last count before each restart so far. Keep this apart from the code.
+pub spec fn total_at(readings: [Reading], at: Int) -> Int {
+  readings[at].step + carried_to(readings, at)
+}
+
+pub spec fn carried_to(readings: [Reading], at: Int) -> Int {
+  claim result >= 0
+
+  if at <= 0 or at >= readings.size { return 0 }
+  carried_to(readings, at - 1)
+    + if readings[at].restart is none { 0 } else { readings[at - 1].step }
+}
+
 pub fn totals(readings: [Reading]) -> List<Int> {
+  claim result.size == readings.size
+  claim every i in 0..readings.size { result[i] == total_at(readings, i) }
+
   var found = List<Int>(), carried = 0
   for i, reading in readings {
     if i > 0 and reading.restart is not none { carried += readings[i - 1].step }
@@ -81,13 +96,22 @@ pub fn totals(readings: [Reading]) -> List<Int> {
 
 // This stops at the first that's too large, so no sum can overflow.
 pub fn totals_fit(readings: [Reading]) -> Bool {
+  claim result == every i in 0..readings.size { total_at(readings, i) <= 1_000_000_000_000 }
+
   var carried = 0
   for i in 1..readings.size {
+    invariant carried == carried_to(readings, i - 1)
+    invariant every done in 0..min(i, readings.size) { total_at(readings, done) <= max_total }
+
     if readings[i].restart is not none { carried += readings[i - 1].step }
     if carried + readings[i].step > max_total { return false }
   }
 
   true
+}
+
+pub proof fn totals_rise(readings: Readings) {
+  claim every i in 1..readings.size { total_at(readings, i - 1) < total_at(readings, i) }
 }
 
 // ## Attempts
@@ -168,6 +192,15 @@ pub fn is_new_low(readings: [Reading], position: Size) -> Bool {
   }
 
   true
+}
+
+// A run without restarts is judged as it was before there were any.
+pub proof fn unmarked_run_is_one_attempt(readings: [Reading]) {
+  require every reading in readings { reading.restart is none }
+
+  claim attempt_number(readings) == 1 and current_attempt(readings) == readings
+  claim every i in 0..readings.size { sets_new_low(readings, i) == sets_new_best(readings, i) }
+  claim every i in 0..readings.size { total_at(readings, i) == readings[i].step }
 }
 
 pub fn has_converged(readings: [Reading], target: Figure) -> Bool {

@@ -74,6 +74,17 @@ pub proof fn marks_explain_the_trend(readings: [Reading]) {
     == any i in max(0, readings.size - 3)..readings.size { is_new_low(readings, i) }
 }
 
+// Nothing from before a new attempt counts for it or against it.
+pub proof fn earlier_attempts_are_ignored(
+  earlier: [Reading],
+  attempt: [Reading],
+  whole: [Reading],
+) {
+  require whole == earlier + attempt and attempt.first()?.restart == :new_attempt
+
+  claim trend(whole) == trend(attempt)
+}
+
 // This puts the brief's words as plainly as possible, apart from the code that it checks.
 spec fn ends_in_zigzag(readings: [Reading]) -> Bool {
   [.., a, b, c] = readings else return false

@@ -7,7 +7,9 @@ import calls { Edit, Seen }
 import time
 import server/backend { Tx }
 import ../share/figure { Figure }
-import ../share/readings { Note, Reading, Readings, Restart, Step, max_readings, totals_fit }
+import ../share/readings {
+  Note, Reading, Readings, Restart, Step, max_readings, total_at, totals_fit,
+}
 import ./access
 import ./lab_time
 import ./run { Run }
@@ -39,6 +41,9 @@ export mutation record(
       }
   }
 
+  // No reading answers a request, even if it's a restart.
+  claim identical(db.threads, old db.threads)
+
   var run = access.own_run(db, tx, id)
   today = lab_time.day_of(tx.now)
   reading = Reading { id: tx.new_id(), step, error, day: day else today, note, restart }
@@ -54,6 +59,17 @@ export mutation correct(
   reading_id: Text,
   change: Edit<Reading>,
 ) -> Reading {
+  // Only a reading with that id is changed.
+  claim if succeeds {
+    (old db).runs.row(id) is some(earlier)
+      and db.runs.row(id) is some(later)
+      and later.readings.size == earlier.readings.size
+      and every i in 0..earlier.readings.size {
+        later.readings[i].id == earlier.readings[i].id
+          and (later.readings[i] == earlier.readings[i] or earlier.readings[i].id == reading_id)
+      }
+  }
+
   var run = access.own_run(db, tx, id)
   position = position_to_change(run, reading_id)
   saved = copy run.readings[position]
@@ -74,6 +90,15 @@ export mutation correct(
 }
 
 export mutation remove(edit db: State, edit tx: Tx, id: Text, seen: Seen<Reading>) {
+  // What goes is the very reading that was seen, down to its id.
+  claim if succeeds {
+    (old db).runs.row(id) is some(before)
+      and db.runs.row(id) is some(after)
+      and any at in 0..before.readings.size {
+        before.readings[at] == seen.value and after.readings == without_reading(before.readings, at)
+      }
+  }
+
   var run = access.own_run(db, tx, id)
   position = position_to_change(run, seen.value.id)
   earlier = copy run.readings
@@ -89,6 +114,22 @@ export mutation remove(edit db: State, edit tx: Tx, id: Text, seen: Seen<Reading
 fn without_reading(readings: Readings, position: Size) -> Readings {
   require position < readings.size
 
+  // All else stays as it was, apart from the next reading's mark.
+  claim result.size == readings.size - 1
+  claim every i in 0..position { result[i] == readings[i] }
+  claim every i in position + 1..result.size { result[i] == readings[i + 1] }
+  claim if position < result.size {
+    result[position] == Reading { ..readings[position + 1], restart: result[position].restart }
+  }
+
+  // Unless it's left first, that has a restart, or a new attempt, just when either of them had one.
+  claim if 0 < position < result.size {
+    (gone, own, kept) =
+      (readings[position].restart, readings[position + 1].restart, result[position].restart)
+    (kept is none) == (gone is none and own is none)
+      and (kept == :new_attempt) == (gone == :new_attempt or own == :new_attempt)
+  }
+
   var rest: List<Reading> = readings
   removed = rest.remove(position)
   if position < rest.size {
@@ -99,6 +140,9 @@ fn without_reading(readings: Readings, position: Size) -> Readings {
     }
   }
 
+  // No total goes up, so they all still fit.
+  prove every i in 0..position { total_at(rest, i) == total_at(readings, i) }
+  prove every i in position..rest.size { total_at(rest, i) <= total_at(readings, i + 1) }
   rest
 }
 

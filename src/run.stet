@@ -2,7 +2,7 @@
 import time
 import server/store
 import ../share/figure { Figure }
-import ../share/readings { Reading, Readings, best, has_converged, sets_new_best }
+import ../share/readings { Reading, Readings, best, best_position, has_converged, sets_new_best }
 import ../share/verdict { Label }
 import ./roles
 
@@ -115,6 +115,27 @@ pub proof fn only_progress_counts(run: Run, next: Run, added: Reading, today: ti
     } else {
       run.days_without_best(today)
     }
+
+  prove every i in 0..run.readings.size { next.readings[i] == run.readings[i] }
+  prove best_position(next.readings)
+    == if every earlier in run.readings { added.error.value < earlier.error.value } {
+      some(run.readings.size)
+    } else {
+      best_position(run.readings)
+    }
+}
+
+// Nor can marking restarts, which leaves the best where it was too.
+pub proof fn marks_leave_the_best(run: Run, marked: Run, today: time.Date) {
+  require marked.details == run.details and marked.readings.size == run.readings.size
+  require every i in 0..run.readings.size {
+    marked.readings[i].error == run.readings[i].error
+      and marked.readings[i].day == run.readings[i].day
+  }
+
+  claim best_position(marked.readings) == best_position(run.readings)
+  claim best(marked.readings)?.error == best(run.readings)?.error
+  claim marked.days_without_best(today) == run.days_without_best(today)
 }
 
 // Whether all that a run is judged by is as it was, apart from new readings that have no mark.

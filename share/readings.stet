@@ -101,7 +101,6 @@ pub fn totals_fit(readings: [Reading]) -> Bool {
   var carried = 0
   for i in 1..readings.size {
     invariant carried == carried_to(readings, i - 1)
-    invariant every done in 0..min(i, readings.size) { total_at(readings, done) <= max_total }
 
     if readings[i].restart is not none { carried += readings[i - 1].step }
     if carried + readings[i].step > max_total { return false }

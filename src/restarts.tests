@@ -1,5 +1,7 @@
 // A run is followed through its restarts, from recording one to mending it.
 import calls { Edit, Seen }
+import sim
+import tasks
 import test_tabs { css }
 import server/scenarios { TestClient, becomes_true, wait }
 import ../share/figure { figure }
@@ -174,6 +176,29 @@ test "a stale screen doesn't reach a twin that has taken a reading's place and t
     // One that has only moved up is still found.
     moved = Reading { ..seen[2], step: 7 }
     _ = aino.send(Server.logbook.correct(id, moved.id, Edit.of(seen[2], moved)))
+    expect readings_of(aino, id) == [seen[0], moved, seen[3]]
+  })
+}
+
+test "devices that remove and correct twins at once each reach their own, or none" (
+  _seed: sim.Seed,
+) {
+  play(() => {
+    aino = joined("aino")
+    id = run_with(aino, "Ozone", "5")
+    for _ in 0..3 {
+      aino.send(Server.logbook.record(id, 100, figure("5"), restart: :continued))
+    }
+
+    seen = readings_of(aino, id)
+    moved = Reading { ..seen[2], step: 7 }
+    replies = simulate(only: [], () => tasks.map_index(3, i => match i {
+      0 => aino.post_call(Server.logbook.correct(id, moved.id, Edit.of(seen[2], moved)))
+      else => aino.post_call(Server.logbook.remove(id, Seen.of(seen[1])))
+    }))
+
+    statuses = replies.map(reply => reply.status())
+    expect statuses == [200, 200, 400] or statuses == [200, 400, 200]
     expect readings_of(aino, id) == [seen[0], moved, seen[3]]
   })
 }

@@ -1,5 +1,5 @@
 #!/usr/bin/env python3
-"""Fills a run to its limit on the built server, kills the server, and reads the run back."""
+"""Fills two runs to their limits on the built server, kills the server, and reads them back."""
 import json
 import os
 import subprocess
@@ -60,7 +60,24 @@ with tempfile.TemporaryDirectory() as folder:
         except urllib.error.HTTPError as refusal:
             assert "at most 1,000 readings" in json.load(refusal)["message"]
 
+        # Every reading but the first is a restart at the same count, and the last total is a trillion.
+        restarted = call("runs/start", details=details)
+        marks = [None] + ["new_attempt", "continued", "continued"] * 333
+        for mark in marks:
+            call("logbook/record", id=restarted, step=10**9, error="1e-3", note="ä" * 200, restart=mark)
+        seen = call("board/one", id=restarted)["readings"]
+        try:
+            change = {"was": seen[0], "now": seen[0] | {"step": 10**9 + 1}}
+            call("logbook/correct", id=restarted, reading_id=seen[0]["id"], change=change)
+            raise AssertionError("a total passed a trillion")
+        except urllib.error.HTTPError as refusal:
+            assert "past a trillion" in json.load(refusal)["message"]
+        call("logbook/remove", id=restarted, seen=seen[997])
+
     with server(folder):
-        [shown] = call("board/running")
+        [shown, shown_restarted] = call("board/running")
         assert [reading["step"] for reading in shown["readings"]] == list(range(1000))
         assert shown["label"] == "swinging"
+        assert shown_restarted["readings"] == seen[:997] + [seen[998] | {"restart": "new_attempt"}, seen[999]]
+        assert shown_restarted["label"] == "improving"
+        assert len(call("board/history", id=restarted)) == 999 + 2

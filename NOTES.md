@@ -1,7 +1,7 @@
 # Notes
 
 ## Open questions for the owner
-None.
+- Should the whole lab see the Board's "Asked" and "Defended" badges? The ticket doesn't say who sees them, and requests are private, so for now a researcher gets them only on their own runs.
 
 ## Rules that must always hold
 Who may see and do what:
@@ -10,6 +10,7 @@ Who may see and do what:
 - A group leader is also a researcher. They see which runs have gone longest without a new best, ask owners to stop or defend them, withdraw such requests, and invite and disable researchers.
 - An admin can do what a leader can, and gives out roles.
 - A request and its answer are seen only by the run's owner, the leaders and the admins. What an owner writes when stopping a run is in its history, for all to read.
+- So a card's request badge, the Asked tally and the search of messages go only by the requests that the reader may see.
 
 Runs and readings:
 - Only the owner can mark a run stopped, whatever the leader has asked.
@@ -39,6 +40,9 @@ Requests:
 - Only a leader can ask or withdraw, and never about their own run, and only the owner can answer.
 - A run has at most one request waiting, and a stopped run has none. What has been said is never changed.
 - A restart doesn't answer a request.
+- A running calculation's badge goes by the last thing said about it. A waiting request gives "Asked", and a defense "Defended", each with its age in calendar days. After a withdrawal, or a stop that answered the request, there's none. A converged run has none either.
+- A badge never disagrees with Review about a request.
+- A request never alters a label, the days without a new best, or the order of the cards or of Review.
 
 ## Other rules that a user would notice
 - A day is a calendar day in Finland, wherever the reader is.
@@ -50,6 +54,7 @@ Requests:
 - An improving run's pace is how fast its current attempt's lowest error fell over that attempt's last three readings. The days that it needs count from its latest reading.
 - The close-up and the shaded last three go by the current attempt alone. As with a new run, nothing is shaded until it has four readings, and the table calls its first reading "First".
 - Charts run along totals. A restart is drawn at its marked reading, and no line joins one attempt to the next.
+- Each small chart on Review spans at least a factor of ten, and a narrower run is centered in it, on its log scale.
 - Review says what an unwatched run with readings was when last seen, and how many attempts were begun after the best reading. An attempt that began with the best reading isn't one of those.
 - An owner can resume a run that they've stopped. One that has converged can't be stopped.
 - An owner can correct or remove any reading, even after the run has converged, which may put it back on the board. The history shows what it was before, including its note.
@@ -58,5 +63,9 @@ Requests:
 - A converged run stays in My runs for the day that its latest reading is dated. So a mistyped exponent with an earlier date sends it straight to the archive, where it can still be corrected.
 - Nobody can stop the runs of someone who has left. They leave the board while that account is disabled, but aren't marked stopped, and can't be asked about.
 - A leader can ask about any running calculation, whatever its label, and can ask again after an answer. A defense needs a reason, and stopping the run is an answer too. A request needs no answer while the run has converged.
+- A defense keeps its badge until the next request, however old it is. If the run is stopped and resumed meanwhile, the badge comes back.
+- Review gives a request's or a defense's age in minutes or hours for its first 24 hours, and after that in the badge's calendar days.
+- The Asked tally counts the runs that are waiting for an answer, which count under their labels too. All five tallies follow the search, and only one is on at a time.
+- The Board's search looks in a run's name, owner, method and place, and in the message behind its badge, but in no earlier one. Every word has to be found, in any of those.
 - So an owner can end a request by loosening the target. The history shows the new target, but the leader isn't told.
 - A request is also mailed to the owner, as a link without the leader's words. Answers and withdrawals aren't mailed, and a mail that's held up or refused is tried again for just as long as its request needs an answer.

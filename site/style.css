@@ -11,6 +11,7 @@
 .is-converged { --label: var(--primary-text) }
 .is-stopped { --label: var(--muted-foreground) }
 .label-badge { border-color: transparent; color: var(--label); background: color-mix(in srgb, var(--label) 11%, var(--card)) }
+.request-badge { border: 1px solid var(--muted-foreground); border-radius: 1rem; background: none }
 
 .shell nav .badge { border-radius: 1rem; font-weight: 600; color: var(--primary-foreground); background: var(--primary) }
 .run-cards { display: grid; grid-template-columns: repeat(auto-fill, minmax(min(20rem, 100%), 1fr)); gap: 1rem; padding: 0; list-style: none }

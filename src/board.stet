@@ -1,4 +1,4 @@
-// What the whole lab can see of its runs.
+// The lab's runs. Every member sees the same of each, apart from where its request stands.
 import time
 import server/backend { Now, User }
 import ../share/readings { Readings }
@@ -6,6 +6,7 @@ import ../share/verdict { Label }
 import ./access
 import ./account
 import ./lab_time
+import ./last_word { LastWord }
 import ./run { Change, Details, Run }
 import ./state { State }
 
@@ -22,6 +23,7 @@ pub data RunSummary {
   label: Label,
   days_without_best: Int,
   standing: Standing,
+  last_word: LastWord?,
 }
 
 // Whether this shows the run that's saved under its id, as that stands `now`.
@@ -105,5 +107,6 @@ pub fn summary(db: State, user: User, id: Str, run: Run, now: Moment) -> RunSumm
     label: run.label(day),
     days_without_best: run.days_without_best(day),
     standing: Standing(db, id, run),
+    last_word: last_word.about(db, user, id, run, now),
   }
 }

@@ -30,6 +30,18 @@ pub view AttemptBadge(run: RunSummary) {
   if @number > 1 { <span class="badge attempt">"Attempt {@number}"</span> }
 }
 
+// This has no icon, color or fill, so that it isn't taken for a label.
+pub view RequestBadge(run: RunSummary) {
+  if run.last_word is some(word) {
+    <span class="badge request-badge">
+      match word.stance {
+        :asked => "Asked {days_ago(word.age)}"
+        :defended => "Defended {days_ago(word.age)}"
+      }
+    </span>
+  }
+}
+
 pub view Forecast(run: RunSummary) {
   if run.label is :improving and pace_of(run.readings, run.details.target) is some(pace) {
     <span class="forecast" class.warning={pace is :creeping}>

@@ -4,7 +4,8 @@ h2 { margin: 0; font-size: 1rem }
 h2 a { color: inherit; font-weight: inherit; text-decoration-color: var(--border) }
 h2 a:hover { color: var(--primary-text); text-decoration-color: currentColor }
 .byline { grid-column: 1 / -1; margin: 0; font-size: 0.82rem }
-.byline :global(.attempt) { margin-inline-end: 0.4rem }
+.byline :global(.badge) { margin-inline-end: 0.4rem }
+.byline :global(.request-badge + .forecast) { display: inline-block }
 .empty { flex: 1; align-content: center }
 dl { display: grid; grid-template-columns: 1fr 1fr; gap: 0.5rem; margin: 0 }
 dl > div { display: block }

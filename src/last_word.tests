@@ -1,0 +1,174 @@
+import calls { Edit }
+import test_tabs { BrowserTab, css }
+import server/scenarios { TestClient, move_clock, wait }
+import ../share/figure { figure }
+import ../share/readings { Reading }
+import ./account { joined, signed_in }
+import ./board
+import ./logbook
+import ./main { play }
+import ./people { invited }
+import ./requests { Defense, position }
+import ./run { Remark }
+import ./runs { run_with, seen_by }
+
+with scenarios, test_tabs
+
+// Kaisa leads the group, and the three runs are Aino's.
+data Lab { kaisa: TestClient, aino: TestClient, cr2: Text, femoco: Text, ferrocene: Text }
+
+fn Lab.new() -> Lab {
+  aino = joined("aino")
+  Lab {
+    kaisa: invited("kaisa", :leader).0,
+    cr2: run_with(aino, "Cr2", "1 3 2 3"),
+    femoco: run_with(aino, "FeMoco", "1 2 2 2"),
+    ferrocene: run_with(aino, "Ferrocene", "1e-1 1e-2 1e-3 1e-4"),
+    aino,
+  }
+}
+
+// Turns to the next day, and gives each run a reading that keeps its label.
+fn Lab.go_to_day(self, number: Int) {
+  move_clock(24h)  // Open pages would call the server all through a `wait`.
+  step = 400 + 100 * number
+  @aino.send(Server.logbook.record(@cr2, step, figure("{3 - number % 2}")))
+  @aino.send(Server.logbook.record(@femoco, step, figure("2")))
+  @aino.send(Server.logbook.record(@ferrocene, step, figure("1e-{4 + number}")))
+}
+
+fn Lab.ask(self, id: Str, text: Remark = "") {
+  @kaisa.send(Server.requests.ask(position(@kaisa, id), text))
+}
+
+fn Lab.withdraw(self, id: Str) { @kaisa.send(Server.requests.withdraw(position(@kaisa, id))) }
+
+fn Lab.defend(self, id: Str, text: Defense) {
+  @aino.send(Server.requests.defend(position(@aino, id), text))
+}
+
+// Each card's request badge, or "" if it has none, once an open page has had time to catch up.
+fn badges(tab: BrowserTab) -> List<Text> {
+  wait(3s)
+  List.filled_by(
+    tab.count(css(".run-card")),
+    i => tab.texts(css(".run-card:nth-child({i + 1}) .request-badge")).join(" "),
+  )
+}
+
+test "an open board follows a request, its defense, a second request and its withdrawal" {
+  play(() => {
+    lab = Lab()
+    tab = lab.kaisa.open_tab("/")
+    lab.ask(lab.cr2, "Is the active space too small?")
+    expect badges(tab) == ["Asked today", "", ""]
+    expect badges(lab.aino.open_tab("/mine")) == ["Asked today", "", ""]
+
+    lab.go_to_day(1)
+    lab.go_to_day(2)
+    expect badges(tab) == ["Asked 2 days ago", "", ""]
+    lab.defend(lab.cr2, "Trying a level shift")
+    expect badges(tab) == ["Defended today", "", ""]
+
+    lab.go_to_day(3)
+    expect badges(tab) == ["Defended yesterday", "", ""]
+    lab.ask(lab.cr2)
+    expect badges(tab) == ["Asked today", "", ""]
+    lab.withdraw(lab.cr2)
+    expect badges(tab) == ["", "", ""]
+    expect tab.texts(css(".label-badge")) == ["Swinging", "Stalled", "Improving"]
+  })
+}
+
+test "a badge ages at midnight in Finland, outlasts a restart, and goes with a stop" {
+  play(() => {
+    lab = Lab()
+    wait(12h + 50m)  // It's now 23:50 there.
+    lab.ask(lab.femoco)
+    tab = lab.kaisa.open_tab("/")
+    expect badges(tab) == ["", "Asked today", ""]
+    wait(20m)
+    expect badges(tab) == ["", "Asked yesterday", ""]
+
+    lab.aino.send(Server.logbook.record(lab.femoco, 10, figure("5"), restart: :new_attempt))
+    expect badges(tab) == ["", "Asked yesterday", ""]
+    expect tab.texts(css(".run-card:nth-child(2) .attempt")) == ["Attempt 2"]
+
+    lab.aino.send(Server.runs.stop(seen_by(lab.aino, lab.femoco)))
+    lab.aino.send(Server.runs.resume(seen_by(lab.aino, lab.femoco)))
+    expect badges(tab) == ["", "", ""]
+  })
+}
+
+test "a run has no badge while it has converged" {
+  play(() => {
+    lab = Lab()
+    (board, mine) = (lab.kaisa.open_tab("/"), lab.aino.open_tab("/mine"))
+    lab.ask(lab.ferrocene)
+    lab.aino.send(Server.logbook.record(lab.ferrocene, 500, figure("1e-9")))
+    expect badges(mine) == ["", "", ""] and badges(board) == ["", ""]
+
+    typo = copy lab.aino.send(Server.board.one(lab.ferrocene)).readings[4]
+    mended = Edit.of(typo, Reading { ..typo, error: figure("1e-5") })
+    _ = lab.aino.send(Server.logbook.correct(lab.ferrocene, typo.id, mended))
+    expect badges(mine) == ["", "", "Asked today"] and badges(board) == ["", "", "Asked today"]
+  })
+}
+
+test "a defense's badge comes back when its run is resumed" {
+  play(() => {
+    lab = Lab()
+    lab.ask(lab.cr2)
+    lab.defend(lab.cr2, "It will turn")
+    lab.aino.send(Server.runs.stop(seen_by(lab.aino, lab.cr2)))
+    expect lab.aino.send(Server.board.one(lab.cr2)).last_word is none
+    lab.aino.send(Server.runs.resume(seen_by(lab.aino, lab.cr2)))
+    expect badges(lab.aino.open_tab("/")) == ["Defended today", "", ""]
+  })
+}
+
+test "a researcher's board shows only the requests about their own runs" {
+  play(() => {
+    (lab, bo) = (Lab(), joined("bo"))
+    tab = bo.open_tab("/")
+    lab.ask(run_with(bo, "Neon", "5"), "Is the basis too small?")
+    lab.ask(lab.cr2, "Is the active space too small?")
+    lab.ask(lab.femoco)
+    lab.defend(lab.femoco, "Trying a level shift")
+    expect badges(tab) == ["", "", "", "Asked today"]
+    received = tab.received_text()
+    expect received.contains("the basis")
+    expect not received.contains("active space") and not received.contains("level shift")
+    expect badges(signed_in("admin").open_tab("/"))
+      == ["Asked today", "Defended today", "", "Asked today"]
+  })
+}
+
+test "a leader who is demoted loses the badges from their open board" {
+  play(() => {
+    (lab, (ville, ville_id)) = (Lab(), invited("ville", :leader))
+    lab.ask(lab.cr2)
+    tab = ville.open_tab("/")
+    expect badges(tab) == ["Asked today", "", ""]
+    signed_in("admin").send(Server.people.set_role(ville_id, :researcher))
+    expect badges(tab) == ["", "", ""]
+  })
+}
+
+test "a long badge fits beside the attempt's number on a small phone" {
+  play(() => {
+    lab = Lab()
+    lab.ask(lab.femoco)
+    lab.defend(lab.femoco, "It will turn")
+    move_clock(24h * 12)
+    for _ in 0..10 {
+      lab.aino.send(Server.logbook.record(lab.femoco, 10, figure("5"), restart: :new_attempt))
+    }
+
+    tab = lab.aino.open_tab(each("/", "/mine"))
+    tab.resize(320, 640)
+    expect tab.texts(css(".byline .badge")) == ["Attempt 11", "Defended 12 days ago"]
+    (attempt, badge) = (tab.bounding_box(css(".attempt")), tab.bounding_box(css(".request-badge")))
+    expect attempt.x + attempt.width < badge.x and (attempt.y - badge.y).abs() < 2.0
+  })
+}

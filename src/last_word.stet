@@ -8,8 +8,14 @@ import ./state { State }
 
 pub type Stance = asked | defended
 
-// A request that's waiting, or the defense that answered one. Its age is in calendar days.
-pub data LastWord { stance: Stance, text: Text, age: Int }
+// A request that's waiting, or the defense that answered one.
+pub data LastWord {
+  stance: Stance,
+  text: Text,
+  at: Moment,
+  age: Int,         // in calendar days
+  is_recent: Bool,  // less than 24 hours old
+}
 
 // Gives none to a colleague, whatever has been said.
 pub fn about(db: State, user: User, id: Str, run: Run, now: Moment) -> LastWord? {
@@ -23,5 +29,5 @@ pub fn about(db: State, user: User, id: Str, run: Run, now: Moment) -> LastWord?
   }
 
   age = time.days_between(lab_time.day_of(latest.at), lab_time.day_of(now))
-  LastWord { stance, text: latest.text, age }
+  LastWord { stance, text: latest.text, at: latest.at, age, is_recent: now - latest.at < 24h }
 }

@@ -100,6 +100,29 @@ test "a badge ages at midnight in Finland, outlasts a restart, and goes with a s
   })
 }
 
+test "Review gives hours at first, and then the same days as the badge" {
+  play(() => {
+    lab = Lab()
+    wait(12h + 50m)  // It's now 23:50 in Finland.
+    lab.ask(lab.cr2)
+    lab.ask(lab.femoco)
+    lab.defend(lab.femoco, "Soon")
+    (time, on_review, on_badge): (Duration, Str, Str) = each(
+      (20m + 5s, "20 minutes ago", "yesterday"),
+      (23h + 55m, "23 hours ago", "yesterday"),
+      (24h + 5m, "yesterday", "yesterday"),
+      (24h + 20m, "2 days ago", "2 days ago"),
+      (24h * 8 + 20m, "9 days ago", "9 days ago"),
+    )
+    wait(time)
+    tab = lab.kaisa.open_tab("/review")
+    expect tab.texts(css("tbody .status")) == ["Waiting", "Defended"]
+    expect tab.texts(css("tbody .status + small")) == ["asked {on_review}", "{on_review}: “Soon”"]
+    tab.click("Board")
+    expect badges(tab) == ["Asked {on_badge}", "Defended {on_badge}", ""]
+  })
+}
+
 test "a run has no badge while it has converged" {
   play(() => {
     lab = Lab()

@@ -29,7 +29,7 @@ test "the board shows each running calculation's label and figures" {
     fill_lab(aino, bo)
     tab = bo.open_tab("/")
     expect tab.is_visible("5 calculations running")
-    expect tab.texts(css(".tally strong")) == ["1", "1", "2", "1"]
+    expect tab.texts(css(".tally strong")) == ["1", "1", "2", "1", "0"]
     expect tab.texts(css(".run-card h2")) == ["Ozone", "Ferrocene", "Caffeine", "Benzene", "Water"]
     expect tab.texts(css(".label-badge"))
       == ["Improving", "Swinging", "Stalled", "Unwatched", "Stalled"]
@@ -60,7 +60,7 @@ test "a search needs all of its words, and the tallies follow it" {
     for search in ["neon", "ccsd", "lumi", "bo ccsd"] {
       tab.type("Search", search)
       expect tab.texts(css(".run-card h2")) == ["Neon"] and tab.is_visible("bo · CCSD")
-      expect tab.texts(css(".tally strong")) == ["0", "0", "0", "1"]
+      expect tab.texts(css(".tally strong")) == ["0", "0", "0", "1", "0"]
     }
 
     tab.click(css(".tally.is-stalled"))

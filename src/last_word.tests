@@ -56,19 +56,32 @@ fn badges(tab: BrowserTab) -> List<Text> {
   )
 }
 
+// Improving, swinging, stalled, unwatched and asked.
+fn tallies(tab: BrowserTab) -> Text { tab.texts(css(".tally strong")).join(" ") }
+
+fn titles(tab: BrowserTab) -> List<Text> { tab.texts(css(".run-card h2")) }
+
 test "an open board follows a request, its defense, a second request and its withdrawal" {
   play(() => {
     lab = Lab()
     tab = lab.kaisa.open_tab("/")
     lab.ask(lab.cr2, "Is the active space too small?")
     expect badges(tab) == ["Asked today", "", ""]
+    expect tallies(tab) == "1 1 1 0 1"
     expect badges(lab.aino.open_tab("/mine")) == ["Asked today", "", ""]
+
+    tab.click(css(".tally", showing: "Asked"))
+    expect titles(tab) == ["Cr2"] and tab.texts(css(".tally[aria-pressed=true] span")) == ["Asked"]
+    tab.click(css(".tally", showing: "Stalled"))
+    expect titles(tab) == ["FeMoco"]
+    expect tab.texts(css(".tally[aria-pressed=true] span")) == ["Stalled"]
+    tab.click(css(".tally", showing: "Stalled"))
 
     lab.go_to_day(1)
     lab.go_to_day(2)
     expect badges(tab) == ["Asked 2 days ago", "", ""]
     lab.defend(lab.cr2, "Trying a level shift")
-    expect badges(tab) == ["Defended today", "", ""]
+    expect badges(tab) == ["Defended today", "", ""] and tallies(tab) == "1 1 1 0 0"
 
     lab.go_to_day(3)
     expect badges(tab) == ["Defended yesterday", "", ""]
@@ -130,11 +143,27 @@ test "a run has no badge while it has converged" {
     lab.ask(lab.ferrocene)
     lab.aino.send(Server.logbook.record(lab.ferrocene, 500, figure("1e-9")))
     expect badges(mine) == ["", "", ""] and badges(board) == ["", ""]
+    expect tallies(board) == "0 1 1 0 0"
 
     typo = copy lab.aino.send(Server.board.one(lab.ferrocene)).readings[4]
     mended = Edit.of(typo, Reading { ..typo, error: figure("1e-5") })
     _ = lab.aino.send(Server.logbook.correct(lab.ferrocene, typo.id, mended))
     expect badges(mine) == ["", "", "Asked today"] and badges(board) == ["", "", "Asked today"]
+  })
+}
+
+test "a link to a tally opens with it on, and a defended run drops out of Asked" {
+  play(() => {
+    lab = Lab()
+    lab.ask(lab.ferrocene)
+    lab.ask(lab.cr2)
+    expect titles(lab.kaisa.open_tab("/?only=stalled")) == ["FeMoco"]
+    tab = lab.kaisa.open_tab("/?only=asked")
+    expect titles(tab) == ["Cr2", "Ferrocene"]
+    lab.defend(lab.cr2, "It will turn")
+    expect badges(tab) == ["Asked today"] and titles(tab) == ["Ferrocene"]
+    tab.click(css(".tally.is-asked"))
+    expect titles(tab) == ["Cr2", "FeMoco", "Ferrocene"]
   })
 }
 
@@ -158,7 +187,7 @@ test "a researcher's board shows only the requests about their own runs" {
     lab.ask(lab.cr2, "Is the active space too small?")
     lab.ask(lab.femoco)
     lab.defend(lab.femoco, "Trying a level shift")
-    expect badges(tab) == ["", "", "", "Asked today"]
+    expect badges(tab) == ["", "", "", "Asked today"] and tallies(tab) == "2 1 1 0 1"
     received = tab.received_text()
     expect received.contains("the basis")
     expect not received.contains("active space") and not received.contains("level shift")

@@ -1,4 +1,5 @@
 // Every run that's still going.
+import icons { Icon }
 import text_search
 import ../../share/verdict { Label }
 import ../../src/board { RunSummary }
@@ -7,10 +8,23 @@ import ./layout { Shell }
 import ./run_card { RunCard }
 import ./run_forms { NewRunButton }
 
-view BoardScreen(edit only: Label? = none, edit search: Text = "") at "/" in Shell {
+// Each label has a tally. The last one counts the runs that are waiting for an answer.
+table Tally | label: Label? {
+  improving | :improving
+  swinging  | :swinging
+  stalled   | :stalled
+  unwatched | :unwatched
+  asked     | none
+}
+
+fn Tally.includes(self, run: RunSummary) -> Bool {
+  if self is :asked { run.last_word?.stance == :asked } else { @label == run.label }
+}
+
+view BoardScreen(edit only: Tally? = none, edit search: Text = "") at "/" in Shell {
   live runs = await Server.board.running()
   live found = @runs.filter(run => is_match(run, @search))
-  live shown = @found.filter(run => @only is none or @only == run.label)
+  live shown = @found.filter(run => @only?.includes(run) else true)
 
   <title>"Lab board"</title>
   <header>
@@ -28,16 +42,21 @@ view BoardScreen(edit only: Label? = none, edit search: Text = "") at "/" in She
     </div>
     <NewRunButton/>
   </header>
-  <div class="tallies" role="group" aria-label="Show one label">
-    for label in Label.all.filter(it => it.is_running()) key label {
+  <div class="tallies" role="group" aria-label="Show only">
+    for tally in Tally.all key tally {
       <button
-        class="plain tally is-{label.name}"
-        aria-pressed={@only == label}
-        on.click={@only = if @only == label { none } else { label }}
+        class="plain tally is-{tally.name}"
+        aria-pressed={@only == tally}
+        on.click={@only = if @only == tally { none } else { tally }}
       >
-        <strong>"{@found.count(run => run.label == label)}"</strong>
-        <span>{label.title}</span>
-        <LabelIcon label={label}/>
+        <strong>"{@found.count(run => tally.includes(run))}"</strong>
+        if tally.label is some(label) {
+          <span>{label.title}</span>
+          <LabelIcon label={label}/>
+        } else {
+          <span>"Asked"</span>
+          <Icon name={icons.message_circle_question}/>
+        }
       </button>
     }
   </div>

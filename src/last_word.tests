@@ -61,6 +61,11 @@ fn tallies(tab: BrowserTab) -> Text { tab.texts(css(".tally strong")).join(" ") 
 
 fn titles(tab: BrowserTab) -> List<Text> { tab.texts(css(".run-card h2")) }
 
+fn found(tab: BrowserTab, search: Str) -> List<Text> {
+  tab.type("Search", search)
+  titles(tab)
+}
+
 test "an open board follows a request, its defense, a second request and its withdrawal" {
   play(() => {
     lab = Lab()
@@ -76,12 +81,17 @@ test "an open board follows a request, its defense, a second request and its wit
     expect titles(tab) == ["FeMoco"]
     expect tab.texts(css(".tally[aria-pressed=true] span")) == ["Stalled"]
     tab.click(css(".tally", showing: "Stalled"))
+    expect found(tab, "cr2 active") == ["Cr2"] and tallies(tab) == "0 1 0 0 1"
+    expect found(tab, "femoco active").is_empty() and tallies(tab) == "0 0 0 0 0"
+    tab.type("Search", "")
 
     lab.go_to_day(1)
     lab.go_to_day(2)
     expect badges(tab) == ["Asked 2 days ago", "", ""]
     lab.defend(lab.cr2, "Trying a level shift")
     expect badges(tab) == ["Defended today", "", ""] and tallies(tab) == "1 1 1 0 0"
+    expect found(tab, "shift") == ["Cr2"] and found(tab, "active").is_empty()
+    tab.type("Search", "")
 
     lab.go_to_day(3)
     expect badges(tab) == ["Defended yesterday", "", ""]
@@ -90,6 +100,7 @@ test "an open board follows a request, its defense, a second request and its wit
     lab.withdraw(lab.cr2)
     expect badges(tab) == ["", "", ""]
     expect tab.texts(css(".label-badge")) == ["Swinging", "Stalled", "Improving"]
+    expect found(tab, "shift").is_empty()
   })
 }
 
@@ -188,6 +199,7 @@ test "a researcher's board shows only the requests about their own runs" {
     lab.ask(lab.femoco)
     lab.defend(lab.femoco, "Trying a level shift")
     expect badges(tab) == ["", "", "", "Asked today"] and tallies(tab) == "2 1 1 0 1"
+    expect found(tab, "SMALL") == ["Neon"] and found(tab, "shift").is_empty()
     received = tab.received_text()
     expect received.contains("the basis")
     expect not received.contains("active space") and not received.contains("level shift")

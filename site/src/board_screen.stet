@@ -71,6 +71,7 @@ view BoardScreen(edit only: Tally? = none, edit search: Text = "") at "/" in She
 }
 
 fn is_match(run: RunSummary, search: Str) -> Bool {
-  about: Text = "{run.details.title} {run.owner} {run.details.method} {run.details.place}"
+  (details, message) = (run.details, run.last_word?.text else "")
+  about: Text = "{details.title} {run.owner} {details.method} {details.place} {message}"
   search.words().all(word => text_search.contains(about, word))
 }

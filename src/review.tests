@@ -74,6 +74,25 @@ test "the list counts an unread run from its start, and warns of one that's cree
   })
 }
 
+test "a run that has barely moved is drawn level, and one that fell a thousandfold as steep" {
+  play(() => {
+    (errors, heights): (Str, Str) = each(
+      ("1e-3 9.999e-4 9.998e-4 9.997e-4 9.996e-4", "49.99 50 50 50 50.01"),
+      ("1e-2 1e-3 1e-4 5e-5 1e-5", "5 35 65 74.03 95"),
+    )
+    id = run_with(joined("aino"), "Ozone", errors)
+    tab = invited("kaisa", :leader).0.open_tab("/review")
+    start = tab.attribute(css(".sparkline line:first-child"), "y1") else ""
+    ends = [1, 2, 3, 4].map(n => tab.attribute(css(".sparkline line:nth-child({n})"), "y2") else "")
+    expect "{start} {ends.join(" ")}" == heights
+
+    // A close-up still fills its chart.
+    tab.visit("/runs/{id}")
+    tab.click("Close-up")
+    expect tab.attribute(css(".plot line:last-child"), "y2") == "95"
+  })
+}
+
 test "a list that's too long for one page goes on to the next" {
   play(() => {
     aino = joined("aino")

@@ -22,15 +22,18 @@ const margin = 5.0
 const most_error_ticks = 8
 const least_step_tick_gap = 14.0
 
-// Plots the readings from position `from` on, with room for `target` if there is one.
-pub fn Plot.new(readings: [Reading], from: Size, target: Figure?) -> Plot {
+// Plots the readings from position `from` on, with room for `target` if there is one. The chart
+// spans at least `least_span` powers of ten, and anything narrower is centered in it.
+pub fn Plot.new(readings: [Reading], from: Size, target: Figure?, least_span: F64 = 0.0) -> Plot {
   if from >= readings.size { return Plot {} }
 
   var figures = readings[from..].map(reading => reading.error)
   if target is some(figure) { figures.push(figure) }
   figures.sort_with((a, b) => a.value < b.value)
   (lowest, highest) = (figures[0], figures[figures.size - 1])
-  down = Scale { first: highest.value.log10(), last: lowest.value.log10() }
+  (top, bottom) = (highest.value.log10(), lowest.value.log10())
+  spare = max(0.0, least_span - (top - bottom)) / 2.0
+  down = Scale { first: top + spare, last: bottom - spare }
   sums = totals(readings)
   across = Scale { first: F64(sums[from]), last: F64(sums[readings.size - 1]) }
 

@@ -36,6 +36,24 @@ test "one reading is drawn in the middle, and none draws nothing" {
   expect Plot([], 0, figure("1e-8")) == Plot {}
 }
 
+fn heights(errors: Str, least_span: F64) -> List<F64> {
+  Plot(daily(errors), 0, none, least_span: least_span).points.map(it => it.y)
+}
+
+test "a run that's narrower than the least span is centered in it" {
+  expect heights("2 1", 1.0) == [36.45, 63.55]  // A halving is 30.1% of a factor of ten.
+  expect heights("3 3", 1.0) == [50.0, 50.0] and heights("3", 1.0) == [50.0]
+  expect heights("10 1", 1.0) == [5.0, 95.0]
+}
+
+test "a least span flattens only the runs that are narrower than it" (a: Figure, b: Figure) {
+  errors: Text = "{a} {b}"
+  (drawn, span) = (heights(errors, 1.0), (a.value / b.value).log10().abs())
+  expect ((drawn[0] - drawn[1]).abs() - 90.0 * min(span, 1.0)).abs() < 0.02
+  expect (drawn[0] + drawn[1] - 100.0).abs() < 0.02
+  if span >= 1.0 { expect drawn == heights(errors, 0.0) }
+}
+
 test "a long, steep run has only a few labels" {
   plot = Plot(daily("1e30 9 8 7 6 5 4 3 2 1 1e-30"), 0, none)
   expect plot.error_ticks.size == 8

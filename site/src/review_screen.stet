@@ -67,7 +67,10 @@ view Cell(case: Case, field: Str) {
         <strong>{days(@run.days_without_best)}</strong>
         <small>{work_since_best(@run)}</small>
       }
-      "trace" => <Sparkline plot={Plot(@run.readings, 0, none, least_span: 1.0)} label={@run.label}/>
+      "trace" => <Sparkline
+        plot={Plot(@run.readings, 0, none, least_span: 1.0)}
+        label={@run.label}
+      />
       "label" => {
         <LabelBadge label={@run.label}/>
         <AttemptBadge run={@run}/>

@@ -12,7 +12,9 @@ pub view RunCard(run: RunSummary, children: view()) {
       <h2><a href="/runs/{run.id}">{run.details.title}</a></h2>
       <span data-tip={reason(run)}><LabelBadge label={run.label}/></span>
       <p class="muted byline">{byline([run.owner, run.details.method])}</p>
-      <p class="muted byline"><AttemptBadge run={run}/><RequestBadge run={run}/><Forecast run={run}/></p>
+      <p class="muted byline">
+        <AttemptBadge run={run}/><RequestBadge run={run}/><Forecast run={run}/>
+      </p>
     </div>
     if run.readings.last() is some(latest) and best(run.readings) is some(lowest) {
       <Chart plot={Plot(run.readings, 0, run.details.target)} label={reason(run)}/>

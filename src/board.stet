@@ -26,14 +26,15 @@ pub data RunSummary {
   last_word: LastWord?,
 }
 
-// Whether this shows the run that's saved under its id, as that stands `now`.
-pub spec fn RunSummary.is_true_to(self, db: State, now: Moment) -> Bool {
+// Whether this shows the run that's saved under its id, as that stands `now` for this user.
+pub spec fn RunSummary.is_true_to(self, db: State, user: User, now: Moment) -> Bool {
   db.runs.row(@id) is some(run)
     and @readings == run.readings
     and @details == run.details
     and @today == lab_time.day_of(now)
     and @label == run.label(@today)
     and @days_without_best == run.days_without_best(@today)
+    and last_word.is_true(@last_word, db, user, @id, now)
 }
 
 // What someone saw when they decided about a run. It changes with each reading, correction, stop or
@@ -48,7 +49,7 @@ export query today(_user: User, now: Now) -> time.Date { lab_time.day_of(now) }
 
 // Gives them in the order that they were added.
 export query running(user: User, db: State, now: Now) -> List<RunSummary> {
-  claim succeeds and every shown in result { shown.is_true_to(db, now) }
+  claim succeeds and every shown in result { shown.is_true_to(db, user, now) }
   claim succeeds and every shown in result {
     shown.label.is_running() and access.belongs_on_board(db, shown.id)
   }
@@ -65,7 +66,7 @@ export query running(user: User, db: State, now: Now) -> List<RunSummary> {
 // The user's running calculations, and any that converged by a reading that's dated today.
 // Otherwise a mistyped exponent in the daily round would make a run vanish from under their hands.
 export query mine(user: User, db: State, now: Now) -> List<RunSummary> {
-  claim succeeds and every shown in result { shown.is_true_to(db, now) }
+  claim succeeds and every shown in result { shown.is_true_to(db, user, now) }
 
   day = lab_time.day_of(now)
   current = access.own_runs(db, user).filter(((_, run)) => match run.stage() {
@@ -79,7 +80,7 @@ export query mine(user: User, db: State, now: Now) -> List<RunSummary> {
 
 export query one(user: User, db: State, now: Now, id: Text) -> RunSummary {
   claim succeeds == (db.runs.row(id) is not none)
-  claim if succeeds { result.id == id and result.is_true_to(db, now) }
+  claim if succeeds { result.id == id and result.is_true_to(db, user, now) }
 
   summary(db, user, id, access.run(db, user, id), now)
 }
@@ -92,7 +93,7 @@ export query history(user: User, db: State, id: Text) -> List<HistoryEntry> {
 
 pub fn summary(db: State, user: User, id: Str, run: Run, now: Moment) -> RunSummary {
   claim result.id == id
-  claim if identical(db.runs.row(id), some(run)) { result.is_true_to(db, now) }
+  claim if identical(db.runs.row(id), some(run)) { result.is_true_to(db, user, now) }
 
   day = lab_time.day_of(now)
   RunSummary {

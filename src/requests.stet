@@ -48,7 +48,12 @@ pub fn case_for(db: State, user: User, id: Str, run: Run, now: Moment) -> Case? 
     == (db.runs.row(id) is some(saved)
       and (saved.owner_id == user.id or user.role >= Role.leader.rank()))
   claim if result is some(case) and identical(db.runs.row(id), some(run)) {
-    case.run.id == id and case.run.is_true_to(db, now)
+    case.run.id == id and case.run.is_true_to(db, user, now)
+  }
+
+  // Nobody who could answer or withdraw a request is shown that none is waiting, or the reverse.
+  claim if result is some(case) and identical(db.runs.row(id), some(run)) {
+    (case.run.last_word?.stance == :asked) == (case.may_answer or case.may_withdraw)
   }
 
   said = try access.thread(db, user, id)

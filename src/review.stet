@@ -1,6 +1,7 @@
 // The leaders' list of the runs that have gone longest without a new best.
 import server/backend { Now, User }
 import ./access
+import ./board { RunSummary }
 import ./requests { Case, case_for }
 import ./roles { Role }
 import ./state { State }
@@ -11,7 +12,7 @@ export query queue(user: User, db: State, now: Now) -> List<Case> {
   // It has just the runs on the board, with their true counts, and the highest count comes first.
   claim if succeeds {
     every case in result {
-      access.belongs_on_board(db, case.run.id) and case.run.is_true_to(db, now)
+      access.belongs_on_board(db, case.run.id) and case.run.is_true_to(db, user, now)
     }
   }
 
@@ -33,6 +34,23 @@ export query queue(user: User, db: State, now: Now) -> List<Case> {
   longest_first(
     access.running(db, user).filter_map(((id, run)) => case_for(db, user, id, run, now))
   )
+}
+
+// Every query sends summaries that are true. So at any one moment, a run's owner and each leader
+// get the same last word about it, whether that's for the board, My runs or this list.
+pub proof fn badges_agree(
+  db: State,
+  now: Moment,
+  reader: User,
+  card: RunSummary,
+  leader: User,
+  row: RunSummary,
+) {
+  require card.id == row.id and card.is_true_to(db, reader, now) and row.is_true_to(db, leader, now)
+  require leader.role >= Role.leader.rank()
+  require reader.role >= Role.leader.rank() or db.runs.row(card.id)?.owner_id == reader.id
+
+  claim card.last_word == row.last_word
 }
 
 // Ties keep their order, so the run that was added first comes first.

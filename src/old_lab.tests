@@ -22,6 +22,8 @@ test "a lab that was saved before restarts has the same labels, days, histories 
     expect tab.texts(css(".label-badge"))
       == ["Unwatched", "Stalled", "Stalled", "Swinging", "Improving"]
     expect tab.texts(css("tbody .status")) == ["Defended", "Waiting"]
+    tab.click("Board")
+    expect tab.texts(css(".request-badge")) == ["Asked today", "Defended today"]
 
     tab.click("Water")
     expect tab.texts(css(".history p")) == [

@@ -2,7 +2,7 @@
 
 A chemistry lab's board for week-long calculations. Once a day, researchers enter each run's step count and error. The board charts them, and labels the run improving, swinging, stalled or unwatched.
 
-- **Board** has every running calculation, with its chart. An improving one says how long it would take at its pace.
+- **Board** has every running calculation, with its chart. An improving one says how long it would take at its pace. A card also says if its owner has been asked about it or has defended it, and when. The Asked tally narrows the cards to those that need an answer, and the search looks in the message behind each badge. Requests are private, so a researcher gets all of that only for their own runs.
 - **My runs** is the daily round. It reads `3,2e-5` and `0.32D-04` alike, and says what a figure will do before it's saved.
 - **Review** shows a group leader which runs have gone longest without a new best. They ask an owner to stop or defend one, and the owner decides.
 - **Archive** has the runs that have ended. Each run also has its own screen, with its readings, corrections and history.
@@ -38,6 +38,7 @@ Start reading at share/verdict.stet, which decides the labels. src/state.stet ha
 | A stopped run's readings don't change. An owner can delete a run just when it has no reading, request or history, and the page only does so after a yes in a dialog | When the Delete button is offered |
 | Recording a restart, changing an earlier reading, a target or a start, stopping and resuming each add to the run's history, which is never rewritten | What the entry says, and that a mark which passes on gets an entry of its own |
 | Only a leader asks or withdraws, only the owner answers, and nothing that was said is changed. One request waits at a time, and none on a stopped run | That a fair request, withdrawal or defense is accepted, and who is offered which button |
+| Each run that the server sends for a card or for Review has its waiting request or latest defense, with those words and their age in calendar days, just when it's running, that was the last thing said, and the reader is its owner, a leader or an admin. So at any one moment, each of those readers is sent the same, and it's "Asked" just when they're offered a way to answer or withdraw | Working out the dates in Finland, the words on the badge and on Review, the Asked tally, the search, and that an open page keeps up |
 | None of the eight queries about runs gives a colleague a different answer because of what was said about someone else's run. Nor does trying to ask about, withdraw, defend, stop or delete that run | That no other reply gives it away. The proof only covers a new query once that's added to src/privacy.stet |
 
 The proofs go by each role's rank in src/roles.stet, so that a researcher doesn't count as a leader is only tested. The rules in src/state.stet are proved of each change, and not of rows that were already saved or come from a backup. The proofs take Stet's store and its page runtime on trust.

@@ -24,24 +24,30 @@ Start reading at share/verdict.stet, which decides the labels. src/state.stet ha
 
 ## What's proved, and what's only tested
 
-| Proved | Where that stops, and tests take over |
-|-|-|
-| Each run that the server sends for the board, My runs, the leader's list or the run's own screen has its saved readings, and the label that NOTES.md gives it | Working out today's date in Finland, and that each screen shows what it was sent |
-| The board and the leader's list have just the runs that aren't stopped or converged, and whose owner hasn't left. The archive has just the others | That no run is listed twice, that disabling someone counts as leaving, which runs are in My runs, and the archive's columns |
-| The page's test for a new low is the one that the labels go by. Figures count as improving just when one of the last three passes it | That the preview, the chart and the table apply it to the right reading |
-| Nothing from before a new attempt counts toward improving, swinging or stalled. A run without restarts is one attempt, whose new lows are its new bests and whose totals are its counts | The pace, the close-up, the shading, the attempt's number, and the count of attempts since the best |
-| Days without a new best count from the last reading that beat all the run's earlier ones, or from the start of a run that has none. Neither silence nor a reading that sets no new best holds that count back, and marks alter neither it nor the best. The server gives the list just to leaders and admins, with the highest count first | The order on the page |
-| Only its owner can change, stop, resume or delete a run, or add to its history, and it never changes hands. An owner can stop a running calculation whatever has been asked, unless its readings or history have changed since they looked | That signing in finds the right person, and that edits, corrections and resuming are saved as they were asked for |
-| Recording, correcting or removing a reading leaves the totals rising and within a trillion, the first reading unmarked, and the dates in order. The function that gives the page its totals follows the rule above. No change puts a date in the future, or a reading before its run's start | The words of each refusal, that each total is shown beside its own reading, and that dates can be mended after the server's clock is set back |
-| The check on a new reading accepts it just when the run is still going and has room, its step rises or is a restart's count of 1 or more, it isn't a marked first reading, its total fits, and its date is possible. One that's accepted is saved as it was sent, and leaves every request as it was | Reading a typed figure |
-| A correction changes only a reading with the id that it names. A removal takes only a reading that's exactly the one seen, id included, and changes nothing in the others but the next one's mark, which follows NOTES.md | That no id is used twice in a run, that the page sends the right one, and that a fair correction or removal is accepted |
-| A stopped run's readings don't change. An owner can delete a run just when it has no reading, request or history, and the page only does so after a yes in a dialog | When the Delete button is offered |
-| Recording a restart, changing an earlier reading, a target or a start, stopping and resuming each add to the run's history, which is never rewritten | What the entry says, and that a mark which passes on gets an entry of its own |
-| Only a leader asks or withdraws, only the owner answers, and nothing that was said is changed. One request waits at a time, and none on a stopped run | That a fair request, withdrawal or defense is accepted, and who is offered which button |
-| Each run that the server sends for a card or for Review has its waiting request or latest defense, with those words and their age in calendar days, just when it's running, that was the last thing said, and the reader is its owner, a leader or an admin. So at any one moment, each of those readers is sent the same, and it's "Asked" just when they're offered a way to answer or withdraw | Working out the dates in Finland, the words on the badge and on Review, the Asked tally, the search, and that an open page keeps up |
-| None of the eight queries about runs gives a colleague a different answer because of what was said about someone else's run. Nor does trying to ask about, withdraw, defend, stop or delete that run | That no other reply gives it away. The proof only covers a new query once that's added to src/privacy.stet |
+The proofs are about what the server saves and sends, and the rules that the page shares with it. Four things that many of them rely on are only tested:
+- Each screen shows what it was sent, offers the right buttons, and keeps up while it's open.
+- Dates are worked out in Finnish time.
+- Signing in finds the right person.
+- A researcher's role ranks below a leader's, in src/roles.stet.
 
-The proofs go by each role's rank in src/roles.stet, so that a researcher doesn't count as a leader is only tested. The rules in src/state.stet are proved of each change, and not of rows that were already saved or come from a backup. The proofs take Stet's store and its page runtime on trust.
+| Proved | Only tested |
+|-|-|
+| Every run sent to the Board, My runs, Review or its own screen has its saved readings, and the label that NOTES.md gives it | That it has its owner's name |
+| The Board and Review have exactly the runs that aren't stopped or converged, and whose owner hasn't left. The Archive has all the others | That no run is listed twice, that disabling someone counts as leaving, which runs are in My runs, and the Archive's columns |
+| The page and the labels agree on what a new low is. A run that's still watched and running is improving exactly when one of its last three readings sets one | That the preview, the chart and the table mark the right readings |
+| Nothing from before a new attempt counts toward improving, swinging or stalled. A run without restarts is judged as one attempt, and its totals are its counts | The pace, the close-up, the shading, the attempt's number, and the count of attempts since the best |
+| Days without a new best count from the run's best reading, or from its start if it has no readings. Silence, marks and readings that set no new best never hold that count back, though correcting or removing a reading can. Only leaders and admins get Review's list, with the highest count first | The order on the page |
+| Only its owner can change, stop, resume or delete a run, or add to its history, and it never changes hands. An owner can stop a running calculation whatever has been asked, unless its readings or history have changed since they looked | That edits, corrections and resuming are saved as they were asked for |
+| Totals are added up as described above, always rise, and stay within a trillion. The first reading has no mark, and dates never go back. No change puts a date in the future, or a reading before its run's start | The words of each refusal, that each total is shown beside its own reading, and that dates can be mended after the server's clock is set back |
+| The check on a new reading passes exactly when the run is still going and has room, and the step, mark, total and date follow NOTES.md. A recorded reading is saved as it was sent, and leaves every request as it was | That recording goes by that check, and so takes every valid reading and none on a converged run. Also understanding a typed figure |
+| A correction changes only the reading whose id it names. A removal takes only the very reading that was seen, and changes nothing in the others but the next one's mark, which follows NOTES.md | That no id is used twice in a run, that the page sends the right one, and that a valid correction or removal is accepted |
+| A stopped run's readings don't change. An owner can delete a run exactly when it has no reading, request or history, and the page only does so after a yes in a dialog | |
+| Recording a restart, changing a saved reading, a target or a start, stopping and resuming each add to the run's history, which is never rewritten | What the entry says, and that a mark which passes on gets an entry of its own |
+| Only a leader asks or withdraws, only the owner answers, and nothing that was said is changed. One request waits at a time, and none on a stopped run | That a valid request, withdrawal or defense is accepted |
+| If the last thing said about a running calculation is a request or a defense, its owner, the leaders and the admins are all sent those words and their age in calendar days. That's the same for a card as for Review. Nobody else is sent one, and no other run has one | The wording of the badge and of Review, the Asked tally and the search. Also that My runs lists each request that needs an answer, and the messages shown there and on a run's screen |
+| A colleague can't tell what was said about someone else's run, or whether anything was, from any of the eight queries about runs. Nor can they by trying to ask, withdraw, defend, stop or delete. But what an owner writes when stopping a run is in its history for all to read, even if it answers a request | That no other reply gives it away. A new query is only covered once it's added to src/privacy.stet |
+
+The rules for saved data, in src/state.stet, are proved of each change. They aren't proved of rows that were already saved or come from a backup. The proofs take Stet's store and its page runtime on trust.
 
 Two rules aren't proved, but are checked on every change: only a leader can set someone else's name, and only a leader can mark someone as having left.
 

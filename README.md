@@ -19,6 +19,7 @@ Open http://127.0.0.1:8081, sign in with those, and invite the lab from People, 
 
     stet prove --thorough
     stet test --thorough --scripts    # also needs Chromium and Python 3
+    slow/put_online.py                # makes a release, which those two don't
 
 Start reading at share/verdict.stet, which decides the labels. src/state.stet has the rules for saved data, src/access.stet says who may do what, and site/ is the page.
 
@@ -62,9 +63,16 @@ The page uses Stet's look, data_table, dialog, menus, toasts, tooltips, relative
 ## Putting it online
 Stet's pages are experimental, and `stet doc KNOWN.pages` lists their known bugs.
 
-For a hosting service, run `stet release --verify --target x86_64-linux-gnu` and then `stet deploy docker`, which adds a Dockerfile and out/backup. Ship everything in out/, and give it these settings. `stet doc DEPLOY BACKUPS` has the rest.
+For a hosting service, run `stet release --verify --target x86_64-linux-gnu` and then `stet deploy docker`, which adds a Dockerfile and out/backup. The second needs tools that some copies of Stet leave out, and without them it says that stet-service-files "isn't beside this stet". The server, out/main, runs without that step. Ship everything in out/, and give it these settings. `stet doc DEPLOY BACKUPS` has the rest.
 - HOST=0.0.0.0 serves other machines, and PORT is 8080 by default. HOSTS lists the names that people call it by, separated by commas, such as notes.example.com or a router's nas.lan or nas.fritz.box. The server refuses any other, apart from an address or a local name such as localhost.
 - STET_BEHIND_PROXY=https says that a proxy in front of it handles TLS. With no proxy, as on a local network, set it to `none`. Passwords and cookies then travel unencrypted.
-- DATA is the folder that it saves in, which has to be on a disk that lasts. After the first start, set DATA_THERE=1, so that it won't start empty if that disk is missing. Back it up with `out/backup --from FOLDER --to NEW_FOLDER`, and never with cp. A version from before restarts won't open data that this one has saved, so take a backup before upgrading from one.
+- DATA is the folder that it saves in, which has to be on a disk that lasts. After the first start, set DATA_THERE=1, so that it won't start empty if that disk is missing.
 - ADMIN_EMAIL and ADMIN_PASSWORD add an admin. Use an address that's yours, since its mail can reset the password. If no admin can sign in, a new address adds another.
 - SMTP is the mail relay's HOST:PORT, and SMTP_LOGIN is user:password@HOST if it needs a login. MAIL_FROM is the sender's address, and SITE_URL is where a mail's links lead. Nobody can be invited until mail is set up.
+
+Back up DATA with `out/backup --from FOLDER --to NEW_FOLDER`. If you have no out/backup, stop the server, run `cp -a FOLDER NEW_FOLDER`, and start it again. Never use cp while it's running. To open a backup, start the server with DATA set to that folder and DATA_THERE=1. It then saves there, so keep another copy. A version from before restarts won't open data that this one has saved, so take a backup before upgrading from one.
+
+`slow/put_online.py` follows these steps in a fresh clone. The release, the released server, and opening a copy that was made while it was stopped have all been tried that way. **These are untried,** since they need Docker or tools that the offline copy of Stet lacks:
+- `stet deploy docker`, its Dockerfile and the image.
+- out/backup, and opening a backup that it made.
+- `--verify`'s check of the machine code. The release ends with "passed, but not verified".

@@ -6,7 +6,7 @@ import server/private_rows { Private }
 import ./access
 import ./account
 import ./board { RunSummary, Standing }
-import ./logbook
+import ./logbook_rules
 import ./request_mail { RequestMails }
 import ./roles { Role }
 import ./run { Remark, Run }
@@ -88,7 +88,7 @@ export mutation defend(edit db: State, edit tx: Tx, seen: Seen<Position>, text: 
 fn say(edit db: State, edit tx: Tx, seen: Seen<Position>, act: Act, text: Remark) {
   id = seen.value.run.id
   (run, said) = access.thread_to_add_to(db, tx, id, act)
-  logbook.check_running(run)
+  logbook_rules.check_running(run)
   if act is :asked {
     if said.is_waiting() { fail calls.invalid("Its owner has already been asked.") }
     if db.departures.has(run.owner_id) { fail calls.invalid("Its owner has left the lab.") }

@@ -8,6 +8,7 @@ import ./main { play }
 import ./people { invited }
 import ./requests
 import ./runs { run_with, seen_by }
+import ./logbook
 
 with scenarios
 

@@ -4,7 +4,7 @@ import server/backend { Tx }
 import ./access
 import ./board { Standing }
 import ./lab_time
-import ./logbook
+import ./logbook_rules
 import ./requests
 import ./run { Details, Remark, Run }
 import ./state { State }
@@ -49,7 +49,7 @@ export mutation stop(edit db: State, edit tx: Tx, seen: Seen<Standing>, remark: 
 
   id = seen.value.id
   var run = access.own_run(db, tx, id)
-  logbook.check_running(run)
+  logbook_rules.check_running(run)
   seen.check_unchanged(Standing(db, id, run))
   run.stopped_at = tx.now
   db.runs.put(id, run)

@@ -18,6 +18,9 @@ pub fn with_reading(run: Run, reading: Reading, today: time.Date) -> Readings {
       and if run.readings.last() is some(latest) {
         latest.day <= reading.day
           and if reading.restart is none { latest.step < reading.step } else { reading.step >= 1 }
+          and (reading.step != latest.step
+            or reading.error != latest.error
+            or reading.day != latest.day)
           and totals_fit(run.readings + [reading])
       } else {
         reading.restart is none

@@ -152,6 +152,14 @@ pub State is saved_state.Stored {
 
     kept_days = tx.keeps_rule("no change makes a run's dates impossible", stay_possible)
     proved require kept_days
+
+    are_new = runs.all_changes(before.runs, (_, old_run, new_run) => {
+      (some(earlier), some(later)) = (old_run, new_run) else return true
+      adds_no_repeat(earlier, later)
+    })
+
+    kept_once = tx.keeps_rule("a reading that's sent twice in a row is saved once", are_new)
+    proved require kept_once
   }
 }
 
@@ -173,6 +181,13 @@ fn has_date_of(saved: Run?, reading: Reading) -> Bool {
     and run.readings.any(
       it => it.id == reading.id and it.step == reading.step and it.day == reading.day
     )
+}
+
+// Only an added reading is judged, so a repeat may stay, or come of a correction or a removal.
+fn adds_no_repeat(earlier: Run, later: Run) -> Bool {
+  latest = earlier.readings.last() else return true
+  added = later.readings.get(earlier.readings.size) else return true
+  added.step != latest.step or added.error != latest.error or added.day != latest.day
 }
 
 // The dates of `Readings` never go back, so the first is the earliest.

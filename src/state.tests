@@ -122,11 +122,25 @@ test "a restart isn't recorded in secret" {
     _ = current.runs.update("1", run => run.readings.push(Reading {
       ..run.readings[1],
       id: "2",
+      step: 50,
       restart,
     }))
 
     if is_recorded { add_event(edit current, "first") }
   })
+}
+
+test "the latest reading isn't added again, whatever its mark and note" {
+  (restart, note) = (Restart.all[each(0..2)], each("", "Again"))
+  repeating = broken_rule(sample(), "ann", 0, current => {
+    _ = current.runs.update("1", run => {
+      run.readings.push(Reading { ..run.readings[1], id: "2", note, restart })
+    })
+
+    add_event(edit current, "first")
+  })
+
+  expect repeating == "a reading that's sent twice in a row is saved once"
 }
 
 test "a stopped run's readings and its history don't change" {

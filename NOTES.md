@@ -17,6 +17,7 @@ Runs and readings:
 - Only the owner can change a run or its readings, or add to its history, and a run never changes hands.
 - A reading may be marked as the first after a restart, which is either continued or a new attempt. A run's first reading has no mark.
 - A marked reading's step count is at least 1. Any other's is above the one before. Dates never go back.
+- A reading that's sent twice in a row is saved once. A new reading is refused if its step count, error and date all equal the latest one's, whatever their marks and notes.
 - A reading's total is its count plus the last count before each restart so far. Totals rise with each reading, and none passes a trillion.
 - A correction or a removal never reaches another reading than the one that was chosen, however alike they are, and even from a stale screen.
 - No reading is given a date in the future, or one before its run started.
@@ -49,7 +50,8 @@ Requests:
 - If the server's clock is set back, a run may be left with dates in the future. Its owner can still stop it, and can mend those dates, earliest first. Until then it takes no new reading, and may show a negative count of days.
 - An error or a target is from 1e-30 to 1e30, so never zero or negative. It may be written as 0.000032, 3.2e-5, 0.32D-04 or 3.2×10^-5. A comma is always a decimal mark.
 - A reading is today's unless it's given an earlier date. A run takes up to 1,000 readings, and none once it has converged.
-- A second reading on the same day is accepted, and counts as any other does.
+- A second reading on the same day is accepted unless it's a repeat, and counts as any other does.
+- A marked repeat is told that it's already recorded, even if the run has since ended. An unmarked one is told that steps must rise. A correction or a removal may leave two readings alike, and repeats that are already saved stay.
 - Days without a new best are counted up to today, from the best reading's date, or from the start of a run that has none.
 - An improving run's pace is how fast its current attempt's lowest error fell over that attempt's last three readings. The days that it needs count from its latest reading.
 - The close-up and the shaded last three go by the current attempt alone. As with a new run, nothing is shaded until it has four readings, and the table calls its first reading "First".

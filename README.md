@@ -9,6 +9,8 @@ A chemistry lab's board for week-long calculations. Once a day, researchers ente
 
 When a job is restarted, its owner types the job's own count and marks that reading as *continued* or as a *new attempt*. Charts run along each reading's total, which is its count plus the last count before each restart so far. **A counter is always taken to have begun again from zero,** so if a continued job kept its count, leave the reading unmarked, or its steps are added twice. The label and the pace go by the current attempt, and the best figure by the whole run.
 
+A new reading is refused if its step count, error and date all equal those of the run's latest, so one that's entered on two devices is saved once. **Only the latest reading is compared.** A repeat of an earlier one is saved if it follows the other rules, and so is one with the next day's date.
+
 NOTES.md has the rules.
 
 ## Starting it
@@ -40,7 +42,7 @@ The proofs are about what the server saves and sends, and the rules that the pag
 | Days without a new best count from the run's best reading, or from its start if it has no readings. Silence, marks and readings that set no new best never hold that count back, though correcting or removing a reading can. Only leaders and admins get Review's list, with the highest count first | The order on the page |
 | Only its owner can change, stop, resume or delete a run, or add to its history, and it never changes hands. An owner can stop a running calculation whatever has been asked, unless its readings or history have changed since they looked | That edits, corrections and resuming are saved as they were asked for |
 | Totals are added up as described above, always rise, and stay within a trillion. The first reading has no mark, and dates never go back. No change puts a date in the future, or a reading before its run's start | The words of each refusal, that each total is shown beside its own reading, and that dates can be mended after the server's clock is set back |
-| The check on a new reading passes exactly when the run is still going and has room, and the step, mark, total and date follow NOTES.md. A recorded reading is saved as it was sent, and leaves every request as it was | That recording goes by that check, and so takes every valid reading and none on a converged run. Also understanding a typed figure |
+| The check on a new reading passes exactly when the run is still going and has room, the step, mark, total and date follow NOTES.md, and it doesn't repeat the latest reading. No change adds such a repeat. A recorded reading is saved as it was sent, and leaves every request as it was | That recording goes by that check, and so takes every valid reading and none on a converged run. Also understanding a typed figure |
 | A correction changes only the reading whose id it names. A removal takes only the very reading that was seen, and changes nothing in the others but the next one's mark, which follows NOTES.md | That no id is used twice in a run, that the page sends the right one, and that a valid correction or removal is accepted |
 | A stopped run's readings don't change. An owner can delete a run exactly when it has no reading, request or history, and the page only does so after a yes in a dialog | |
 | Recording a restart, changing a saved reading, a target or a start, stopping and resuming each add to the run's history, which is never rewritten | What the entry says, and that a mark which passes on gets an entry of its own |

@@ -225,8 +225,8 @@ test "a long badge fits beside the attempt's number on a small phone" {
     lab.ask(lab.femoco)
     lab.defend(lab.femoco, "It will turn")
     move_clock(24h * 12)
-    for _ in 0..10 {
-      lab.aino.send(Server.logbook.record(lab.femoco, 10, figure("5"), restart: :new_attempt))
+    for step in 1..=10 {
+      lab.aino.send(Server.logbook.record(lab.femoco, step, figure("5"), restart: :new_attempt))
     }
 
     tab = lab.aino.open_tab(each("/", "/mine"))

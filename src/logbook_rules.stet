@@ -28,6 +28,8 @@ pub fn with_reading(run: Run, reading: Reading, today: time.Date) -> Readings {
 
   claim if succeeds { result == run.readings + [reading] }
 
+  // This comes first, since the reading that's repeated may have converged or filled the run.
+  check_not_repeated(reading, run.readings)
   check_running(run)
   if run.readings.size >= max_readings {
     fail calls.invalid("A run can have at most 1,000 readings. Go on with it as a new run.")
@@ -100,6 +102,15 @@ pub fn check_running(run: Run) {
     :running => {}
     :converged => fail calls.invalid("This run has already converged.")
     :stopped => fail calls.invalid("This run has been stopped.")
+  }
+}
+
+// An unmarked repeat is refused by `check_follows`, since its step doesn't rise.
+fn check_not_repeated(reading: Reading, earlier: [Reading]) {
+  latest = earlier.last() else return
+  if reading.restart is not none
+      and (reading.step, reading.error, reading.day) == (latest.step, latest.error, latest.day) {
+    fail calls.invalid("That reading is already recorded.")
   }
 }
 

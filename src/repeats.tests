@@ -1,8 +1,10 @@
 // A reading that's sent twice in a row is saved once.
+import sim
+import tasks
 import test_tabs { BrowserTab, css }
 import server/scenarios { TestClient, wait }
 import ../share/figure { figure }
-import ../share/readings { attempt_number, totals }
+import ../share/readings { Restart, attempt_number, totals }
 import ../share/verdict { Label }
 import ./account { joined, signed_in }
 import ./board
@@ -66,6 +68,42 @@ test "a restart with another error, count or date is saved" {
     wait(delay)
     aino.send(Server.logbook.record(id, step, figure(error), restart: :continued))
     expect total_and_label(aino, id) == (total, label)
+  })
+}
+
+test "only the latest reading is compared" {
+  play(() => {
+    aino = joined("aino")
+    id = restarted_run(aino)
+    aino.send(Server.logbook.record(id, 50, figure("3e-3")))
+    aino.send(Server.logbook.record(id, 40, figure("2e-3"), restart: :continued))
+    expect total_and_label(aino, id) == (390, :swinging)
+  })
+}
+
+test "a repeat is told why it's refused, even if the original converged the run" {
+  play(() => {
+    aino = joined("aino")
+    (errors, step, error, restart, message): (Str, Int, Str, Restart?, Str) = each(
+      ("5 4", 200, "4", some(:new_attempt), already_recorded),
+      ("5 continued:40:1e-9", 40, "1e-9", some(:continued), already_recorded),
+      ("5 continued:40:4", 40, "4", none, "Steps must rise, unless you mark a restart."),
+    )
+    id = run_with(aino, "Ozone", errors)
+    expect aino.send(Server.logbook.record(id, step, figure(error), restart: restart)) fails e
+      and e.message.starts_with(message)
+  })
+}
+
+test "of several devices that send one restart at once, exactly one is heard" (_seed: sim.Seed) {
+  play(() => {
+    aino = joined("aino")
+    id = run_with(aino, "Ozone", "1e-2 1e-3 4e-3", ending: -1)
+    restarting = Server.logbook.record(id, 40, figure("2e-3"), restart: :continued)
+    replies = simulate(only: [], () => tasks.map_index(3, _ => aino.post_call(restarting)))
+    expect replies.count(reply => reply.status() == 200) == 1
+    expect replies.count(reply => reply.contains(already_recorded)) == 2
+    expect total_and_label(aino, id) == (340, :improving)
   })
 }
 

@@ -44,6 +44,17 @@ fn remove(owner: TestClient, id: Str, at: Size) {
   owner.send(Server.logbook.remove(id, Seen.of(readings_of(owner, id)[at])))
 }
 
+// Its last three readings differ only in their ids. Recording can't do that, but correcting can.
+fn run_with_twins(owner: TestClient) -> Text {
+  id = run_with(owner, "Ozone", "5")
+  for at in 1..=3 {
+    owner.send(Server.logbook.record(id, 100, figure("6"), restart: :continued))
+    correct(owner, id, at, (edit it) => { it.error = figure("5") })
+  }
+
+  id
+}
+
 const too_large = "That would take the run's total past a trillion steps."
 
 test "only a marked count may fall, and not to 0" {
@@ -162,11 +173,7 @@ test "a removed reading's mark passes on, and the history has each mark that cha
 test "a stale screen doesn't reach a twin that has taken a reading's place and total" {
   play(() => {
     aino = joined("aino")
-    id = run_with(aino, "Ozone", "5")
-    for _ in 0..3 {
-      aino.send(Server.logbook.record(id, 100, figure("5"), restart: :continued))
-    }
-
+    id = run_with_twins(aino)
     seen = readings_of(aino, id)
     remove(aino, id, 1)
     expect aino.send(Server.logbook.remove(id, Seen.of(seen[1]))) fails e and e.kind is :invalid
@@ -185,11 +192,7 @@ test "devices that remove and correct twins at once each reach their own, or non
 ) {
   play(() => {
     aino = joined("aino")
-    id = run_with(aino, "Ozone", "5")
-    for _ in 0..3 {
-      aino.send(Server.logbook.record(id, 100, figure("5"), restart: :continued))
-    }
-
+    id = run_with_twins(aino)
     seen = readings_of(aino, id)
     moved = Reading { ..seen[2], step: 7 }
     replies = simulate(only: [], () => tasks.map_index(3, i => match i {

@@ -63,8 +63,13 @@ with tempfile.TemporaryDirectory() as folder:
         # Every reading but the first is a restart at the same count, and the last total is a trillion.
         restarted = call("runs/start", details=details)
         marks = [None] + ["new_attempt", "continued", "continued"] * 333
-        for mark in marks:
-            call("logbook/record", id=restarted, step=10**9, error="1e-3", note="ä" * 200, restart=mark)
+        for i, mark in enumerate(marks):
+            call("logbook/record", id=restarted, step=10**9, error=f"{1 + i % 2}e-3", note="ä" * 200, restart=mark)
+        try:
+            call("logbook/record", id=restarted, step=10**9, error="2e-3", restart="continued")
+            raise AssertionError("a repeat was accepted")
+        except urllib.error.HTTPError as refusal:
+            assert "already recorded" in json.load(refusal)["message"]
         seen = call("board/one", id=restarted)["readings"]
         try:
             change = {"was": seen[0], "now": seen[0] | {"step": 10**9 + 1}}

@@ -1,5 +1,7 @@
-import server/scenarios { checkpoint, last_as_reply, set_peer, wait }
+import calls { Seen }
+import server/scenarios { TestClient, checkpoint, kill, last_as_reply, set_peer, start, wait }
 import ../share/figure { figure }
+import ./board
 import ./main { play }
 import ./people { id_of }
 import ./requests { lab_with_stall, position }
@@ -66,5 +68,58 @@ test "an owner is still mailed after the relay has been down for a long weekend"
     set_peer("smtp", :ok)
     wait(1h)
     expect since.outgoing_calls("MAIL aino@example.com").size == 1
+  })
+}
+
+fn converge(owner: TestClient, id: Str) {
+  owner.send(Server.logbook.record(id, 500, figure("1e-9")))
+}
+
+fn remove_latest(owner: TestClient, id: Str) {
+  readings = owner.send(Server.board.one(id)).readings
+  owner.send(Server.logbook.remove(id, Seen.of(readings[readings.size - 1])))
+}
+
+test "a held-up mail waits while its run has converged, and then goes once" with scenarios {
+  play(() => {
+    (kaisa, aino, id) = lab_with_stall()
+    set_peer("smtp", :down)
+    kaisa.send(Server.requests.ask(position(kaisa, id)))
+    converge(aino, id)
+    wait(10m)
+
+    since = checkpoint()
+    set_peer("smtp", :ok)
+    wait(24h)
+    expect since.outgoing_calls("MAIL").is_empty()
+    remove_latest(aino, id)
+    wait(1h)
+    expect since.outgoing_calls("MAIL aino@example.com").size == 1
+
+    converge(aino, id)
+    wait(10m)
+    remove_latest(aino, id)
+    wait(5h)
+    expect since.outgoing_calls("MAIL").size == 1
+  })
+}
+
+test "a held-up mail outlasts a restart while its owner is disabled" with scenarios {
+  play(() => {
+    (kaisa, _, id) = lab_with_stall()
+    (owner_id, is_withdrawn) = (id_of(kaisa, "aino"), each(false, true))
+    set_peer("smtp", :down)
+    kaisa.send(Server.requests.ask(position(kaisa, id)))
+    kaisa.send(Server.people.set_disabled(owner_id, true))
+    kill()
+    start([])
+    wait(10m)
+    kaisa.send(Server.people.set_disabled(owner_id, false))
+    if is_withdrawn { kaisa.send(Server.requests.withdraw(position(kaisa, id))) }
+
+    since = checkpoint()
+    set_peer("smtp", :ok)
+    wait(1h)
+    expect since.outgoing_calls("MAIL aino@example.com").size == if is_withdrawn { 0 } else { 1 }
   })
 }

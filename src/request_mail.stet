@@ -25,6 +25,9 @@ pub fn send_queued() {
 }
 
 fn send(mailer: Mailer, site_url: Href, run_id: Str) {
+  // Returning ends the job. Apart from that, only an answer or a withdrawal does.
+  claim if succeeds { jobs.require_sent returned _ }
+
   run = database.state().runs.get(run_id) else return
   owner = database.members().get(run.owner_id) else return
   if owner.disabled or run.stage() is not :running { return }

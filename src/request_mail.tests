@@ -1,11 +1,13 @@
-import calls { Seen }
+import calls { Edit, Seen }
 import server/scenarios { TestClient, checkpoint, kill, last_as_reply, set_peer, start, wait }
 import ../share/figure { figure }
+import ./account { signed_in }
 import ./board
 import ./main { play }
 import ./people { id_of }
 import ./requests { lab_with_stall, position }
-import ./runs { seen_by }
+import ./run { Details }
+import ./runs { details, seen_by }
 import ./logbook
 
 test "the owner gets one mail for a request, with a link and without its words" with scenarios {
@@ -121,5 +123,98 @@ test "a held-up mail outlasts a restart while its owner is disabled" with scenar
     set_peer("smtp", :ok)
     wait(1h)
     expect since.outgoing_calls("MAIL aino@example.com").size == if is_withdrawn { 0 } else { 1 }
+  })
+}
+
+// ## Against a model
+
+// Each of the first four undoes itself when it comes again.
+type Turn = slip | loosen | disable | relay | restart | ask | withdraw | defend | stop_and_resume
+type Turns = List<Turn> where it.size <= 10
+
+// It begins with a request that was made while the relay was down.
+data Model {
+  has_slip: Bool = false,
+  is_loosened: Bool = false,
+  is_disabled: Bool = false,
+  is_relay_up: Bool = false,
+  is_waiting: Bool = true,
+  is_mailed: Bool = false,
+}
+
+// Takes a turn, unless nobody could now, and counts the next hour's mail.
+fn Model.check(edit self, turn: Turn, kaisa: TestClient, edit aino: TestClient, id: Str) {
+  since = checkpoint()
+  is_running = not @has_slip and not @is_loosened
+  is_on_board = is_running and not @is_disabled
+  match turn {
+    :slip if not @is_disabled and (@has_slip or is_running) => {
+      if @has_slip { remove_latest(aino, id) } else { converge(aino, id) }
+      @has_slip = not @has_slip
+    }
+    :loosen if not @is_disabled => {
+      (tight, loose) = (details("Ozone"), Details { ..details("Ozone"), target: figure("10") })
+      change = if @is_loosened { Edit.of(loose, tight) } else { Edit.of(tight, loose) }
+      _ = aino.send(Server.runs.update(id, change))
+      @is_loosened = not @is_loosened
+    }
+    :disable => {
+      @is_disabled = not @is_disabled
+      kaisa.send(Server.people.set_disabled(id_of(kaisa, "aino"), @is_disabled))
+      if not @is_disabled { aino = signed_in("aino") }
+    }
+    :relay => {
+      @is_relay_up = not @is_relay_up
+      set_peer("smtp", if @is_relay_up { :ok } else { :down }, optional: true)
+    }
+    :restart => {
+      kill()
+      start([])
+    }
+    :ask if is_on_board and not @is_waiting => {
+      kaisa.send(Server.requests.ask(position(kaisa, id)))
+      (@is_waiting, @is_mailed) = (true, false)
+    }
+    :withdraw if is_running and @is_waiting => {
+      kaisa.send(Server.requests.withdraw(position(kaisa, id)))
+      @is_waiting = false
+    }
+    :defend if is_on_board and @is_waiting => {
+      aino.send(Server.requests.defend(position(aino, id), "It will turn"))
+      @is_waiting = false
+    }
+    :stop_and_resume if is_on_board => {
+      aino.send(Server.runs.stop(seen_by(aino, id)))
+      aino.send(Server.runs.resume(seen_by(aino, id)))
+      @is_waiting = false
+    }
+    else => {}
+  }
+
+  needs_answer = @is_waiting and not (@has_slip or @is_loosened or @is_disabled)
+  is_due = needs_answer and @is_relay_up and not @is_mailed
+  wait(1h)
+  expect since.outgoing_calls("MAIL aino@example.com").size == if is_due { 1 } else { 0 }
+  if is_due { @is_mailed = true }
+}
+
+test "whatever happens, a request is mailed once, when it needs an answer and the relay works" (
+  turns: Turns,
+) with scenarios {
+  set_time_limit(120s)
+  play(() => {
+    (kaisa, owner, id) = lab_with_stall()
+    set_peer("smtp", :down, optional: true)
+    kaisa.send(Server.requests.ask(position(kaisa, id)))
+    wait(1s)
+
+    var model = Model {}, aino = owner
+    for turn in turns { model.check(turn, kaisa, edit aino, id) }
+
+    // Whatever still stands in the mail's way is undone.
+    if not model.is_relay_up { model.check(:relay, kaisa, edit aino, id) }
+    if model.is_disabled { model.check(:disable, kaisa, edit aino, id) }
+    if model.has_slip { model.check(:slip, kaisa, edit aino, id) }
+    if model.is_loosened { model.check(:loosen, kaisa, edit aino, id) }
   })
 }

@@ -40,6 +40,7 @@ Labels:
 Requests:
 - Only a leader can ask or withdraw, and never about their own run, and only the owner can answer.
 - A run has at most one request waiting, and a stopped run has none. What has been said is never changed.
+- An owner whose request needs an answer is mailed about it, once the relay works.
 - A restart doesn't answer a request.
 - A running calculation's badge goes by the last thing said about it. A waiting request gives "Asked", and a defense "Defended", each with its age in calendar days. After a withdrawal, or a stop that answered the request, there's none. A converged run has none either.
 - A badge never disagrees with Review about a request.
@@ -70,4 +71,5 @@ Requests:
 - The Asked tally counts the runs that are waiting for an answer, which count under their labels too. All five tallies follow the search, and only one is on at a time.
 - The Board's search looks in a run's name, owner, method and place, and in the message behind its badge, but in no earlier one. Every word has to be found, in any of those.
 - So an owner can end a request by loosening the target. The history shows the new target, but the leader isn't told.
-- A request is also mailed to the owner, as a link without the leader's words. Answers and withdrawals aren't mailed, and a mail that's held up or refused is tried again for just as long as its request needs an answer.
+- A request is also mailed to the owner, as a link without the leader's words. Answers and withdrawals aren't mailed.
+- A mail that's held up or refused is tried again until its request is answered or withdrawn. It waits while the run has converged or its owner is disabled, and goes some minutes after the run comes back. One that has gone isn't sent again then.

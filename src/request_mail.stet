@@ -1,5 +1,6 @@
 // Tells an owner that a request is waiting, since the owner of an unwatched run isn't looking at
 // the board. The leader's words stay out of the mail.
+import error
 import smtp
 import server/jobs
 import server/mail
@@ -28,11 +29,14 @@ fn send(mailer: Mailer, site_url: Href, run_id: Str) {
   // Returning ends the job. Apart from that, only an answer or a withdrawal does.
   claim if succeeds { jobs.require_sent returned _ }
 
-  run = database.state().runs.get(run_id) else return
-  owner = database.members().get(run.owner_id) else return
-  if owner.disabled or run.stage() is not :running { return }
+  run = database.state().runs.get(run_id) else panic("a run that was asked about isn't deleted")
+  owner = database.members().get(run.owner_id) else panic("an account that has runs isn't removed")
 
-  address = smtp.Address.parse_international(owner.name) else return
+  // The request needs no answer for now, but will again if the run comes back to the board.
+  if owner.disabled or run.stage() is not :running { fail jobs.again_in(5m) }
+
+  address = smtp.Address.parse_international(owner.name)
+    else fail error.other("mail: the address of a run's owner can't be read")
   link: Href = "{site_url}/runs/{run_id}"
   message = smtp.Mail {
     sender: smtp.Mailbox { name: "Is It Converging", address: mailer.sender },

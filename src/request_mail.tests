@@ -1,10 +1,13 @@
 import calls { Edit, Seen }
-import server/scenarios { TestClient, checkpoint, kill, last_as_reply, set_peer, start, wait }
+import server/scenarios {
+  Checkpoint, TestClient, checkpoint, kill, last_as_reply, set_peer, start, wait,
+}
 import ../share/figure { figure }
 import ./account { signed_in }
 import ./board
-import ./main { play }
+import ./main { play, play_on }
 import ./people { id_of }
+import ./repeats { lab_with_repeat }
 import ./requests { lab_with_stall, position }
 import ./run { Details }
 import ./runs { details, seen_by }
@@ -123,6 +126,13 @@ test "a held-up mail outlasts a restart while its owner is disabled" with scenar
     set_peer("smtp", :ok)
     wait(1h)
     expect since.outgoing_calls("MAIL aino@example.com").size == if is_withdrawn { 0 } else { 1 }
+  })
+}
+
+test "a mail that an earlier version had held up is sent" with scenarios {
+  play_on(lab_with_repeat, () => {
+    wait(1h)
+    expect Checkpoint {}.outgoing_calls("MAIL aino@example.com").size == 1
   })
 }
 

@@ -51,3 +51,73 @@ test "a reader in Tokyo gets Finland's days" {
     expect ages(tab) == [age]
   })
 }
+
+test "a screen that's offline doesn't age a request past its own card" {
+  play(() => {
+    (kaisa, aino, id) = lab_with_stall()
+    kaisa.send(Server.requests.ask(position(kaisa, id)))
+    tab = aino.open_tab("/mine")
+    tab.set_network(:offline)
+    move_clock(38h)
+    wait(2m)
+    expect badge(tab) == "Asked today" and ages(tab) == ["now"]
+    tab.set_network(:ok)
+    wait(2m)
+    expect badge(tab) == "Asked 2 days ago" and ages(tab) == ["2 days ago"]
+  })
+}
+
+// ## Against a model
+
+type Days = Int where 0 <= it <= 2
+type Hours = Int where 0 <= it < 24
+type Minutes = Int where 0 <= it < 60
+
+// Three of these end before summer time begins.
+data Gap { days: Days, hours: Hours, minutes: Minutes }
+
+// Moves both the clock and `minute`, which counts from Monday's midnight in Finland.
+fn Gap.pass(self, edit minute: Int) -> Int {
+  length = (@days * 24 + @hours) * 60 + @minutes
+  move_clock(1m * length)
+  minute += length
+  minute
+}
+
+fn expected_days(said: Int, now: Int) -> Text {
+  days = now / 1440 - said / 1440
+  if days == 0 { "today" } else if days == 1 { "yesterday" } else { "{days} days ago" }
+}
+
+fn expected_age(said: Int, now: Int) -> Text {
+  match now - said {
+    0 => "now"
+    1..=59 => "{(now - said).with_noun("minute", "minutes")} ago"
+    60..=1439 => "{((now - said) / 60).with_noun("hour", "hours")} ago"
+    else => expected_days(said, now)
+  }
+}
+
+test "every message has its true age on every screen" (gaps: (Gap, Gap, Gap)) {
+  set_time_limit(120s)
+  play(() => {
+    (kaisa, aino, id) = lab_with_stall()
+    var minute = 11 * 60
+    asked = gaps.0.pass(edit minute)
+    kaisa.send(Server.requests.ask(position(kaisa, id)))
+    defended = gaps.1.pass(edit minute)
+    owner = aino.open_tab("/mine")
+    expect ages(owner) == [expected_age(asked, defended)]
+    expect badge(owner) == "Asked {expected_days(asked, defended)}"
+    owner.close()
+
+    aino.send(Server.requests.defend(position(aino, id), "It will turn"))
+    now = gaps.2.pass(edit minute)
+    leader = kaisa.open_tab("/runs/{id}")
+    expect ages(leader) == [expected_age(asked, now), expected_age(defended, now)]
+    leader.click("Review")
+    expect ages(leader) == [expected_age(defended, now)]
+    leader.click("Board")
+    expect badge(leader) == "Defended {expected_days(defended, now)}"
+  })
+}

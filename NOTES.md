@@ -44,6 +44,7 @@ Requests:
 - A restart doesn't answer a request.
 - A running calculation's badge goes by the last thing said about it. A waiting request gives "Asked", and a defense "Defended", each with its age in calendar days. After a withdrawal, or a stop that answered the request, there's none. A converged run has none either.
 - A badge never disagrees with Review about a request.
+- No two screens give a request different ages in days.
 - A request never alters a label, the days without a new best, or the order of the cards or of Review.
 
 ## Other rules that a user would notice
@@ -67,7 +68,7 @@ Requests:
 - Nobody can stop the runs of someone who has left. They leave the board while that account is disabled, but aren't marked stopped, and can't be asked about.
 - A leader can ask about any running calculation, whatever its label, and can ask again after an answer. A defense needs a reason, and stopping the run is an answer too. A request needs no answer while the run has converged.
 - A defense keeps its badge until the next request, however old it is. If the run is stopped and resumed meanwhile, the badge comes back.
-- Review gives a request's or a defense's age in minutes or hours for its first 24 hours, and after that in the badge's calendar days.
+- Review, My runs and a run's screen give a message's age in minutes or hours for its first 24 hours, and after that in the badge's calendar days. An open screen keeps it up to date by the server's clock, so it stands still while the screen is offline.
 - The Asked tally counts the runs that are waiting for an answer, which count under their labels too. All five tallies follow the search, and only one is on at a time.
 - The Board's search looks in a run's name, owner, method and place, and in the message behind its badge, but in no earlier one. Every word has to be found, in any of those.
 - So an owner can end a request by loosening the target. The history shows the new target, but the leader isn't told.

@@ -48,6 +48,7 @@ The proofs are about what the server saves and sends, and the rules that the pag
 | Recording a restart, changing a saved reading, a target or a start, stopping and resuming each add to the run's history, which is never rewritten | What the entry says, and that a mark which passes on gets an entry of its own |
 | Only a leader asks or withdraws, only the owner answers, and nothing that was said is changed. One request waits at a time, and none on a stopped run | That a valid request, withdrawal or defense is accepted |
 | If the last thing said about a running calculation is a request or a defense, its owner, the leaders and the admins are all sent those words and their age in calendar days. That's the same for a card as for Review. Nobody else is sent one, and no other run has one | The wording of the badge and of Review, the Asked tally and the search. Also that My runs lists each request that needs an answer, and the messages shown there and on a run's screen |
+| Each message that's sent to My runs, Review or a run's screen has its age in calendar days, as a badge has, and in minutes or hours for its first 24 hours | How the page words it |
 | Each try at a request's mail either has the relay accept it, or fails | That a request queues a mail, that one which fails is tried again, and that none goes twice, after an answer or a withdrawal, or while the run is off the board |
 | A colleague can't tell what was said about someone else's run, or whether anything was, from any of the eight queries about runs. Nor can they by trying to ask, withdraw, defend, stop or delete. But what an owner writes when stopping a run is in its history for all to read, even if it answers a request | That no other reply gives it away. A new query is only covered once it's added to src/privacy.stet |
 
@@ -58,7 +59,8 @@ Two rules aren't proved, but are checked on every change: only a leader can set 
 Accounts, invitations, other mail, the charts, the pace and the rest of the page are only tested. The tests include stale screens, lost replies, crashes, server restarts and a lab that was saved before runs could be restarted. With `--thorough` they run each of four races over 200 times. Nothing checks what a colleague could learn from timing, such as when their open page refreshes.
 
 ## Stet's parts
-The page uses Stet's look, data_table, dialog, menus, toasts, tooltips, relative_time, avatar and icons. There's no part for charts, so they're drawn here. Three that might fit were left out:
+The page uses Stet's look, data_table, dialog, menus, toasts, tooltips, avatar and icons. There's no part for charts, so they're drawn here. Four that might fit were left out:
+- relative_time counts days of 24 hours by the device's clock, so it could disagree with a card about a request's age.
 - zoomable would magnify a chart's dots and labels too, where "Close-up" redraws its axes.
 - tabs isn't needed, since each section has an address, and the board's tallies are filters that can all be off.
 - combobox picks one item, where the board's search narrows the cards.

@@ -1,9 +1,8 @@
 // Where a run's request stands, which goes by the last thing that was said about it.
-import time
 import server/backend { User }
 import server/private_rows
 import ./access
-import ./lab_time
+import ./age { Age }
 import ./roles { Role }
 import ./run { Run }
 import ./state { State }
@@ -12,13 +11,7 @@ import ./thread { Message }
 pub type Stance = asked | defended
 
 // A request that's waiting, or the defense that answered one.
-pub data LastWord {
-  stance: Stance,
-  text: Text,
-  at: Moment,
-  age: Int,         // in calendar days
-  is_recent: Bool,  // less than 24 hours old
-}
+pub data LastWord { stance: Stance, text: Text, age: Age }
 
 // Whether `shown` is what this user should be told about a saved run. It reads the rows itself, so
 // that a slip in access.stet can't change the rule along with the code.
@@ -32,9 +25,7 @@ pub spec fn is_true(shown: LastWord?, db: State, user: User, id: Str, now: Momen
   shown is some(word)
     and (word.stance == :asked) == (latest.act == :asked)
     and word.text == latest.text
-    and word.at == latest.at
-    and word.age == time.days_between(lab_time.day_of(latest.at), lab_time.day_of(now))
-    and word.is_recent == (now - latest.at < 24h)
+    and word.age.is_true_to(latest.at, now)
 }
 
 spec fn last_saved(db: State, id: Str) -> Message? {
@@ -55,6 +46,5 @@ pub fn about(db: State, user: User, id: Str, run: Run, now: Moment) -> LastWord?
     :withdrew | :stopped => return none
   }
 
-  age = time.days_between(lab_time.day_of(latest.at), lab_time.day_of(now))
-  LastWord { stance, text: latest.text, at: latest.at, age, is_recent: now - latest.at < 24h }
+  LastWord { stance, text: latest.text, age: Age(latest.at, now) }
 }

@@ -5,6 +5,7 @@ import server/jobs { Queue }
 import server/private_rows { Private }
 import ./access
 import ./account
+import ./age { Age }
 import ./board { RunSummary, Standing }
 import ./logbook_rules
 import ./request_mail { RequestMails }
@@ -15,7 +16,7 @@ import ./thread { Act, Message, Thread }
 
 pub type Defense = Remark where not it.is_blank(), "Say why the run should go on."
 
-pub data ShownMessage { author: Text, at: Moment, act: Act, text: Text }
+pub data ShownMessage { author: Text, age: Age, act: Act, text: Text }
 
 // A run and what's been said about it, for its owner or a leader.
 pub data Case {
@@ -56,13 +57,22 @@ pub fn case_for(db: State, user: User, id: Str, run: Run, now: Moment) -> Case? 
     (case.run.last_word?.stance == :asked) == (case.may_answer or case.may_withdraw)
   }
 
+  // Each message has its true age, so the last one has the same as its badge.
+  claim if result is some(case) {
+    access.thread(db, user, id) is some(saved)
+      and case.messages.size == saved.messages.size
+      and every i in 0..saved.messages.size {
+        case.messages[i].age.is_true_to(saved.messages[i].at, now)
+      }
+  }
+
   said = try access.thread(db, user, id)
   (party, is_running) = (run.party(user.id, user.role), run.stage() is :running)
   Case {
     run: board.summary(db, user, id, run, now),
     messages: said.messages.map(it => ShownMessage {
       author: account.name_of(db, it.author_id),
-      at: it.at,
+      age: Age(it.at, now),
       act: it.act,
       text: it.text,
     }),

@@ -2,11 +2,10 @@
 import calls
 import icons { Icon }
 import widgets/dialog
-import widgets/relative_time { RelativeTime }
 import widgets/toasts
 import ../../src/requests { Case, ShownMessage }
 import ../../src/thread { Act }
-import ./labels { days }
+import ./labels { MessageAge, days }
 import ./run_actions { StopButton }
 
 table verb(act: Act) -> Str {
@@ -34,7 +33,7 @@ pub view Messages(messages: [ShownMessage]) {
   <ul class="timeline messages">
     for i, message in messages key i {
       <li>
-        <small class="muted"><RelativeTime at={message.at} is_past={true}/></small>
+        <small class="muted"><MessageAge age={message.age}/></small>
         <p><strong>{message.author}</strong>" {verb(message.act)}"</p>
         if not message.text.is_blank() { <p>"“{message.text.trim()}”"</p> }
       </li>

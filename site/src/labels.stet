@@ -1,10 +1,12 @@
 // How a run's label is shown and explained.
 import icons { Icon }
+import locale
 import time
 import ../../share/readings {
   attempt_number, attempts_since_best, count_since_best, current_attempt,
 }
 import ../../share/verdict { Label, trend }
+import ../../src/age { Age }
 import ../../src/board { RunSummary }
 import ./pace { pace_of }
 
@@ -35,11 +37,21 @@ pub view RequestBadge(run: RunSummary) {
   if run.last_word is some(word) {
     <span class="badge request-badge">
       match word.stance {
-        :asked => "Asked {days_ago(word.age)}"
-        :defended => "Defended {days_ago(word.age)}"
+        :asked => "Asked {days_ago(word.age.days)}"
+        :defended => "Defended {days_ago(word.age.days)}"
       }
     </span>
   }
+}
+
+// Minutes or hours at first, and then the same calendar days as the badge.
+pub view MessageAge(age: Age) {
+  <time datetime="{age.since}" title={locale.date_time(age.since)}>
+    match age.elapsed {
+      some(elapsed) => "{locale.relative_time(age.since, age.since + elapsed)}"
+      none => "{days_ago(age.days)}"
+    }
+  </time>
 }
 
 pub view Forecast(run: RunSummary) {

@@ -1,16 +1,13 @@
 // The leaders' screen. For anyone else its query is refused, and they get the error page.
 import fields
-import locale
 import extra/data_table
-import widgets/relative_time { RelativeTime }
 import ../../share/verdict { Label }
 import ../../src/board { RunSummary }
-import ../../src/last_word { LastWord }
 import ../../src/requests { Case }
 import ../../src/review
 import ./chart { Sparkline }
 import ./conversation { LeaderButton }
-import ./labels { AttemptBadge, Forecast, LabelBadge, days, days_ago, last_seen, work_since_best }
+import ./labels { AttemptBadge, Forecast, LabelBadge, MessageAge, days, last_seen, work_since_best }
 import ./layout { Shell }
 import ./paging { Paging }
 import ./plot { Plot }
@@ -89,23 +86,14 @@ view LatestWord(run: RunSummary) {
   match run.last_word {
     some(word) if word.stance is :asked => {
       <span class="status warning">"Waiting"</span>
-      <small>"asked "<Age word={word}/></small>
+      <small>"asked "<MessageAge age={word.age}/></small>
     }
     some(word) => {
       <span class="status primary">"Defended"</span>
-      <small class="excerpt"><Age word={word}/>": “{word.text.trim()}”"</small>
+      <small class="excerpt"><MessageAge age={word.age}/>": “{word.text.trim()}”"</small>
     }
     none => <span class="muted">
       if run.is_mine { "Your own run" } else { "None" }
     </span>
-  }
-}
-
-// RelativeTime's days are 24 hours each, so it could say "yesterday" where a badge says 2 days.
-view Age(word: LastWord) {
-  if word.is_recent {
-    <RelativeTime at={word.at} is_past={true}/>
-  } else {
-    <time title={locale.date_time(word.at)}>{days_ago(word.age)}</time>
   }
 }

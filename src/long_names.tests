@@ -1,11 +1,14 @@
-// A run's name fits wherever it's shown, even if it has nowhere to break.
+// A name fits wherever it's shown, even if it has nowhere to break.
+import calls { Edit }
 import test_tabs { BrowserTab, css }
 import server/scenarios
 import ./account { joined }
+import ./logbook { enter }
 import ./main { play }
 import ./people { invited }
 import ./requests { position }
-import ./runs { run_with }
+import ./run { Details }
+import ./runs { details, run_with, seen_by }
 
 with scenarios, test_tabs
 
@@ -58,5 +61,61 @@ test "on a phone, a long name is asked about, defended and stopped within the wi
         owner.click("Cancel")
       }
     }
+  })
+}
+
+// ## Everywhere
+
+// No text spills out of its box, and no box or table out of the window.
+// A row's last cell is left out, since the table lets an icon button overhang it.
+fn check_fit(tab: BrowserTab, width: Int) {
+  boxes = "html, dialog, .card, h1, h2, p, tbody tr > :not(:last-child), .toasts *, [popover]"
+  expect not tab.overflows_horizontally(css(boxes))
+  for box in tab.bounding_boxes(css("{boxes}, table")) {
+    expect box.x >= 0.0 and box.x + box.width <= F64(width)
+  }
+}
+
+fn check_dialog(tab: BrowserTab, width: Int, button: Str) {
+  tab.click(button)
+  check_fit(tab, width)
+  tab.click("Cancel")
+}
+
+test "the widest names fit every screen, dialog and notice" {
+  set_time_limit(120s)
+  play(() => {
+    (width, name) = (each(360, 1024, 1280), "W".repeat(80))
+    (aino, (kaisa, _)) = (joined("aino"), invited("kaisa", :leader))
+    _ = aino.send(Server.account.rename(Edit.of("aino", "M".repeat(100))))
+    id = run_with(aino, name, "1 2 3 4")
+    widest = Details { ..details(name), method: name, place: name }
+    _ = aino.send(Server.runs.update(id, Edit.of(details(name), widest)))
+
+    leader = kaisa.open_tab("/review")
+    leader.resize(width, 800)
+    check_dialog(leader, width, "Ask about {name}")
+    kaisa.send(Server.requests.ask(position(kaisa, id), name))
+    owner = aino.open_tab("/mine")
+    owner.resize(width, 800)
+    for button in [Text("Defend it"), "Stop it"] { check_dialog(owner, width, button) }
+    enter(owner, "500", "5")
+    owner.click("Record")
+    expect owner.is_visible("Reading saved for {name}.")
+    check_fit(owner, width)
+
+    aino.send(Server.requests.defend(position(aino, id), name))
+    for address in [Text("/"), "/review", "/runs/{id}", "/people"] {
+      leader.visit(address)
+      check_fit(leader, width)
+    }
+
+    owner.visit("/runs/{run_with(aino, name, "")}")
+    for button in [Text("Edit"), "Delete"] { check_dialog(owner, width, button) }
+    aino.send(Server.runs.stop(seen_by(aino, id)))
+    owner.visit("/archive")
+    check_fit(owner, width)
+    owner.click(css("button:not(th *)", showing: "Owner"))
+    check_fit(owner, width)
   })
 }

@@ -69,6 +69,7 @@ Requests:
 - A leader can ask about any running calculation, whatever its label, and can ask again after an answer. A defense needs a reason, and stopping the run is an answer too. A request needs no answer while the run has converged.
 - A defense keeps its badge until the next request, however old it is. If the run is stopped and resumed meanwhile, the badge comes back.
 - Review, My runs and a run's screen give a message's age in minutes or hours for its first 24 hours, and after that in the badge's calendar days. An open screen keeps it up to date by the server's clock, so it stands still while the screen is offline.
+- A name wraps wherever it's shown, even with no spaces in it. Only the reader's own, in the top bar, is cut short.
 - The Asked tally counts the runs that are waiting for an answer, which count under their labels too. All five tallies follow the search, and only one is on at a time.
 - The Board's search looks in a run's name, owner, method and place, and in the message behind its badge, but in no earlier one. Every word has to be found, in any of those.
 - So an owner can end a request by loosening the target. The history shows the new target, but the leader isn't told.

@@ -56,7 +56,7 @@ The rules for saved data, in src/state.stet, are proved of each change. They are
 
 Two rules aren't proved, but are checked on every change: only a leader can set someone else's name, and only a leader can mark someone as having left.
 
-Accounts, invitations, other mail, the charts, the pace and the rest of the page are only tested. The tests include stale screens, lost replies, crashes, server restarts and a lab that was saved before runs could be restarted. With `--thorough` they run each of four races over 200 times. Nothing checks what a colleague could learn from timing, such as when their open page refreshes.
+Accounts, invitations, other mail, the charts, the pace and the rest of the page are only tested. The tests include stale screens, lost replies, crashes, server restarts, the widest names on a phone, and labs that earlier versions saved. With `--thorough` they run each of five races over 200 times. Nothing checks what a colleague could learn from timing, such as when their open page refreshes.
 
 ## Stet's parts
 The page uses Stet's look, data_table, dialog, menus, toasts, tooltips, avatar and icons. There's no part for charts, so they're drawn here. Four that might fit were left out:

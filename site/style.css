@@ -13,6 +13,10 @@
 .label-badge { border-color: transparent; color: var(--label); background: color-mix(in srgb, var(--label) 11%, var(--card)) }
 .request-badge { border: 1px solid var(--muted-foreground); border-radius: 1rem; background: none }
 
+/* A name may have nowhere to break, as a job file's hasn't. Give a table's column of them the class `name`. */
+h2, p, .name, .toasts, [popover] { overflow-wrap: anywhere }
+.my-name { max-width: 12rem; overflow: hidden; text-overflow: ellipsis }
+
 .shell nav .badge { border-radius: 1rem; font-weight: 600; color: var(--primary-foreground); background: var(--primary) }
 .run-cards { display: grid; grid-template-columns: repeat(auto-fill, minmax(min(20rem, 100%), 1fr)); gap: 1rem; padding: 0; list-style: none }
 .timeline { display: grid; gap: 0.9rem; margin: 0; padding: 0; list-style: none }

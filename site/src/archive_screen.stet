@@ -7,9 +7,9 @@ import ./layout { Shell }
 view ArchiveScreen() at "/archive" in Shell {
   live runs = await Server.archive.list()
   live columns = [
-    data_table.column("title", "Run", cell_class: "wrap"),
-    data_table.column("method", "Method", cell_class: "wrap"),
-    data_table.column("owner", "Owner", filter: true),
+    data_table.column("title", "Run", cell_class: "wrap name"),
+    data_table.column("method", "Method", cell_class: "wrap name"),
+    data_table.column("owner", "Owner", filter: true, cell_class: "wrap name"),
     data_table.column("ending", "Outcome", filter: true),
     data_table.column("best", "Best error", sortable: false, numeric: true),
     data_table.column("days", "Days"),

@@ -18,7 +18,7 @@ pub view Layout(children: view()) {
   // An invisible screen keeps its typing and its scroll position.
   <div class.signed-out={Server.session_ended}>children()</div>
   <dialog.ConfirmDialog/>
-  <toasts.ToastList/>
+  <toasts.ToastList class="toasts"/>
   <tooltips.Tooltips/>
 
   // The last title wins, and the screen's may be private.
@@ -44,7 +44,7 @@ pub view Shell(children: view()) in Layout {
         <menus.Menu class="ghost" aria-label="Account menu">
           view label() {
             <Avatar name={@name}/>
-            <span class="wide-only">{@name}</span>
+            <span class="wide-only my-name">{@name}</span>
           }
           <menus.MenuLink href="/account">"Your account"</menus.MenuLink>
           if @is_leader { <menus.MenuLink href="/people">"People"</menus.MenuLink> }

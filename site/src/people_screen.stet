@@ -11,7 +11,7 @@ view PeopleScreen() at "/people" in Shell {
   live everyone = await Server.people.list()
   live is_admin = await Server.account.is_admin()
   live columns = [
-    data_table.column("name", "Name"),
+    data_table.column("name", "Name", cell_class: "wrap name"),
     data_table.column("email", "Email"),
     data_table.column("role", "Role"),
     data_table.actions_column("Changes"),

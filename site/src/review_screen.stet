@@ -27,7 +27,7 @@ view ReviewScreen() at "/review" in Shell {
   })
 
   live columns = [
-    data_table.column("title", "Run", cell_class: "wrap"),
+    data_table.column("title", "Run", cell_class: "wrap name"),
     data_table.column("days", "No new best for"),
     data_table.column("trace", "Error", cell_class: "wide-only", has_data: false),
     data_table.column("label", "Label", cell_class: "wrap"),

@@ -1,7 +1,7 @@
 # Notes
 
 ## Open questions for the owner
-- Should the whole lab see the Board's "Asked" and "Defended" badges? The ticket doesn't say who sees them, and requests are private, so for now a researcher gets them only on their own runs.
+None.
 
 ## Rules that must always hold
 Who may see and do what:

@@ -12,11 +12,12 @@ pub data Age {
 }
 
 pub spec fn Age.is_true_to(self, since: Moment, now: Moment) -> Bool {
+  passed = max(0s, now - since)
   @since == since
     and @days == time.days_between(lab_time.day_of(since), lab_time.day_of(now))
-    and (@elapsed is not none) == (now - since < 24h)
-    and if @elapsed is some(shown) and since <= now {
-      shown <= now - since and now - since - shown < if now - since < 1h { 1m } else { 1h }
+    and (@elapsed is not none) == (passed < 24h)
+    and if @elapsed is some(shown) {
+      shown == passed - passed % if passed < 1h { 1m } else { 1h }
     }
 }
 
@@ -33,5 +34,5 @@ pub fn Age.new(since: Moment, now: Moment) -> Age {
 fn rounded(passed: Duration) -> time.Seconds? {
   if passed >= 24h { return none }
   if passed < 0s { return 0s }  // The clock has been set back.
-  if passed < 1h { 1m * (passed / 1m) } else { 1h * (passed / 1h) }
+  passed.round_down(if passed < 1h { 1m } else { 1h })
 }

@@ -48,8 +48,8 @@ The proofs are about what the server saves and sends, and the rules that the pag
 | Recording a restart, changing a saved reading, a target or a start, stopping and resuming each add to the run's history, which is never rewritten | What the entry says, and that a mark which passes on gets an entry of its own |
 | Only a leader asks or withdraws, only the owner answers, and nothing that was said is changed. One request waits at a time, and none on a stopped run | That a valid request, withdrawal or defense is accepted |
 | If the last thing said about a running calculation is a request or a defense, its owner, the leaders and the admins are all sent those words and their age in calendar days. That's the same for a card as for Review. Nobody else is sent one, and no other run has one | The wording of the badge and of Review, the Asked tally and the search. Also that My runs lists each request that needs an answer, and the messages shown there and on a run's screen |
-| Each message that's sent to My runs, Review or a run's screen has its age in calendar days, as a badge has, and in minutes or hours for its first 24 hours | How the page words it |
-| Each try at a request's mail either has the relay accept it, or fails | That a request queues a mail, that one which fails is tried again, and that none goes twice, after an answer or a withdrawal, or while the run is off the board |
+| Each message's age is worked out as a badge's is: in calendar days, and in minutes or hours for its first 24 hours | That My runs and a run's screen are sent those ages, and how the page words them |
+| Each try at a request's mail either has the relay accept it, or fails | That a request queues a mail, and that one which fails is tried again. Also that none goes after an answer or a withdrawal, while the run is off the board, or a second time when it comes back |
 | A colleague can't tell what was said about someone else's run, or whether anything was, from any of the eight queries about runs. Nor can they by trying to ask, withdraw, defend, stop or delete. But what an owner writes when stopping a run is in its history for all to read, even if it answers a request | That no other reply gives it away. A new query is only covered once it's added to src/privacy.stet |
 
 The rules for saved data, in src/state.stet, are proved of each change. They aren't proved of rows that were already saved or come from a backup. The proofs take Stet's store and its page runtime on trust.

@@ -1,4 +1,4 @@
-import test_tabs { open_tab }
+import test_tabs { css, open_tab }
 import server/scenarios { TestClient, anonymous, checkpoint }
 import ./account { mailed_code, signed_in }
 import ./main { play }
@@ -58,5 +58,28 @@ test "an admin can disable another, even the first, but not themselves" with sce
     ann.send(Server.people.set_disabled(id_of(ann, "admin"), true))
     expect first.send(Server.people.list()) fails e and e.kind is :signed_out
     expect ann.send(Server.people.set_disabled(ann_id, true)) fails e and e.kind is :forbidden
+  })
+}
+
+test "a withdrawn invitation ends its link, and its address can be invited again"
+    with scenarios, test_tabs {
+  play(() => {
+    ((kaisa, _), first) = (invited("kaisa", :leader), checkpoint())
+    kaisa.send(Server.people.invite("Ann", "ann@example.com", :researcher))
+    old_code = mailed_code("ann", first)
+    office = kaisa.open_tab("/people")
+    office.click("Change ann@example.com")
+    office.click("Withdraw the invitation")
+    expect office.texts(css("tbody tr > :first-child")) == ["Admin", "kaisa"]
+
+    tab = open_tab("/reset#{old_code}", browser: "ann")
+    tab.type("Password", "a-password")
+    tab.click("Set password")
+    expect tab.is_visible("This link has been used or has expired.")
+
+    second = checkpoint()
+    kaisa.send(Server.people.invite("Ann", "ann@example.com", :researcher))
+    anonymous().send(Server.reset.set_password(mailed_code("ann", second), "a-password"))
+    expect signed_in("ann").send(Server.account.my_name()) == "Ann"
   })
 }

@@ -1,4 +1,4 @@
-pub fn figure(text: Str) -> Figure { Figure.read(text) else panic("that isn't a figure") }
+import ./samples { figure }
 
 test "a figure is read however a chemist or their program writes it" {
   text = each("0.000032", "0,000032", " 3.2e-5 ", "3,2E-05", "0.32D-04", ".32d-4", "3.2 × 10^−5")

@@ -1,28 +1,4 @@
-import ./figure { figure }
-
-// Scenes begin on Monday 2027-03-01, which is day 0.
-pub fn day(number: Int) -> time.Date {
-  time.Date { year: 2027, month: 3, day: 1 }.plus_days(number) else panic("that's too far off")
-}
-
-// One reading a day for each of `errors`, such as "5 4 1e-3", at steps 100, 200 and so on. A word
-// can give its own count, as in "50:1e-3", and a mark before that, as in "new_attempt:50:1e-3".
-pub fn daily(errors: Str, ending: Int = 0) -> List<Reading> {
-  words = errors.words().list()
-  List.filled_by(words.size, i => {
-    parts = words[i].split(':').list().reversed()
-    Reading {
-      id: "{i}",
-      step: parts.get(1).map(it => it.to_int() else panic("not a count")) else (100 * (i + 1)),
-      error: figure(parts[0]),
-      day: day(ending - words.size + 1 + i),
-      restart: parts.get(2).map(it => Restart.from_name(it) else panic("not a mark")),
-    }
-  })
-}
-
-pub const run_a = "1e-3 1e-5 2e-5 3e-5 new_attempt:100:1e-1 200:1e-2 300:1e-3 400:1e-4"
-pub const run_b = "1e-3 1e-5 2e-5 continued:50:3e-5 150:2e-5"
+import ./samples { continued_run, daily, day, second_attempt_run }
 
 test "the best reading is the first to reach the lowest error" {
   readings = daily("5 2 3 2 4")
@@ -45,8 +21,8 @@ test "readings can't be held with a step that doesn't rise, or a day that goes b
 }
 
 test "a total adds the last count before each restart, of either kind" {
-  expect totals(daily(run_a)) == [100, 200, 300, 400, 500, 600, 700, 800]
-  expect totals(daily(run_b)) == [100, 200, 300, 350, 450]
+  expect totals(daily(second_attempt_run)) == [100, 200, 300, 400, 500, 600, 700, 800]
+  expect totals(daily(continued_run)) == [100, 200, 300, 350, 450]
   expect totals(daily("0:5 continued:1:5 new_attempt:1:5 continued:9:5")) == [0, 1, 2, 11]
   expect totals([]).is_empty()
 }
@@ -58,7 +34,7 @@ test "readings can't be held with a mark on the first, a marked 0 or too large a
 }
 
 test "only a new attempt has new lows of its own, and the best is still the whole run's" {
-  (a, b) = (daily(run_a), daily(run_b))
+  (a, b) = (daily(second_attempt_run), daily(continued_run))
   expect [0, 1, 2, 3, 4, 5, 6, 7].filter(i => is_new_low(a, i)) == [0, 1, 4, 5, 6, 7]
   expect [0, 1, 2, 3, 4].filter(i => is_new_low(b, i)) == [0, 1]
   expect (best_position(a), count_since_best(a)) == (1, 6)
@@ -67,8 +43,8 @@ test "only a new attempt has new lows of its own, and the best is still the whol
 test "attempts are counted from 1, and since the best reading" {
   (errors, number, since_best): (Str, Int, Int) = each(
     ("", 1, 0),
-    (run_a, 2, 1),
-    (run_b, 1, 0),
+    (second_attempt_run, 2, 1),
+    (continued_run, 1, 0),
     ("5 new_attempt:1:4", 2, 0),
     ("5 new_attempt:1:4 new_attempt:1:4 continued:1:6 new_attempt:1:7", 4, 2),
   )

@@ -1,5 +1,4 @@
-import ./figure { figure }
-import ./readings { daily, day, run_a, run_b }
+import ./samples { continued_run, daily, day, figure, second_attempt_run }
 
 fn label_of(errors: Str, days_old: Int = 0) -> Label {
   label(daily(errors, ending: -days_old), figure("1e-8"), day(0))
@@ -30,7 +29,7 @@ test "a run has converged only while its latest error is below the target" {
 }
 
 test "a new attempt is judged by itself, and a continued one along with what came before" {
-  expect label_of(run_a) == :improving and label_of(run_b) == :swinging
+  expect label_of(second_attempt_run) == :improving and label_of(continued_run) == :swinging
   expect label_of("1e-4 new_attempt:10:1e-2 20:2e-2 30:3e-2") == :improving
   expect label_of("1e-4 new_attempt:10:1e-2 20:2e-2 30:3e-2 40:4e-2") == :stalled
   expect label_of("1 new_attempt:10:5 20:7 continued:5:6 9:7") == :swinging
@@ -39,5 +38,5 @@ test "a new attempt is judged by itself, and a continued one along with what cam
 
 test "a restart doesn't change when a run has converged or is unwatched" {
   expect label_of("1 2 3 4 new_attempt:10:5e-9") == :converged
-  expect label_of(run_a, days_old: 3) == :unwatched
+  expect label_of(second_attempt_run, days_old: 3) == :unwatched
 }

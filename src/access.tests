@@ -2,13 +2,13 @@ import calls { Edit }
 import server/access_test { Customer }
 import server/scenarios { TestClient, anonymous }
 import server/two_worlds
-import ./account { joined, signed_in }
 import ./board
+import ./helpers { id_of, invited, lab_with_stall, position, run_with, seen_by, signed_in }
 import ./logbook
 import ./main { play }
-import ./people { invited }
-import ./requests { lab_with_stall, position }
-import ./runs { run_with, seen_by }
+import ./people
+import ./requests
+import ./runs
 
 // This fails if a user can see or change what's another's, or use what's only for staff. It finds
 // each export by itself. What the whole lab is meant to share is listed here.
@@ -27,7 +27,7 @@ test "each route keeps users apart" with scenarios {
 test "only a leader can tell what a member's email address is" with scenarios {
   set_time_limit(5m)
   two_worlds.run(play, worlds => {
-    (admin, (bo, _)) = (signed_in("admin"), invited("bo"))
+    (admin, bo) = (signed_in("admin"), invited("bo"))
     _ = worlds.secretly_either(
       owner: admin,
       outsiders: [bo, anonymous()],
@@ -43,7 +43,7 @@ test "only a leader can tell what a member's email address is" with scenarios {
 test "a colleague can't tell that an owner has been asked, or what they answered" with scenarios {
   set_time_limit(5m)
   two_worlds.run(play, worlds => {
-    ((kaisa, aino, id), bo) = (lab_with_stall(), joined("bo"))
+    ((kaisa, aino, id), bo) = (lab_with_stall(), invited("bo"))
     _ = worlds.secretly(owner: aino, outsiders: [bo, anonymous()], () => {
       kaisa.send(Server.requests.ask(position(kaisa, id), "Is it stuck?"))
       aino.post_call(Server.requests.defend(position(aino, id), "It will turn"))
@@ -60,10 +60,10 @@ const only_for_admins = """
 // This is called for each of two users, on one server. If the test can't make an export work, it
 // prints a line to add here, and a release waits for that.
 fn set_up_users(name: Str) -> Customer {
-  (user, signed_out, admin) = (joined(name), joined("old-{name}"), signed_in("admin"))
+  (user, signed_out, admin) = (invited(name), invited("old-{name}"), signed_in("admin"))
   expect signed_out.post("/_calls/sign_out", "").status() == 204
-  ((leader, _), (leaver, leaver_id)) =
-    (invited("leader-{name}", :leader), invited("left-{name}", :leader))
+  (leader, leaver) = (invited("leader-{name}", :leader), invited("left-{name}", :leader))
+  leaver_id = id_of(admin, "left-{name}")
   id = run_with(user, "Ozone", "5 continued:50:4")
   correct_stop_and_resume(user, id)
   leader.send(Server.requests.ask(position(leader, id)))

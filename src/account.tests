@@ -1,35 +1,11 @@
-import test_tabs { BrowserTab, css, open_tab }
-import server/scenarios {
-  Checkpoint, TestClient, anonymous, as_user, becomes_true, checkpoint, last_as_reply, wait,
-}
+import test_tabs { css, open_tab }
+import server/scenarios { anonymous, checkpoint, wait }
+import ./helpers { invited, sign_in_by_form, signed_in }
 import ./main { play }
-import ./people { invited }
-
-pub fn joined(name: Str) -> TestClient { invited(name).0 }
-
-// Returns the code from the link that starts the newest mail to them.
-pub fn mailed_code(name: Str, since: Checkpoint) -> Text {
-  to_them: Text = "MAIL {name.lower_ascii()}@example.com"
-  expect becomes_true(20s, () => not since.outgoing_calls(to_them).is_empty())
-  line = copy last_as_reply(since.outgoing_calls(to_them)).body.lines()[0]
-  Text(line.cut('#').1 else panic("it has no link"))
-}
-
-// The settings in `play` add an admin, who is `signed_in("admin")`.
-pub fn signed_in(name: Str) -> TestClient {
-  signing_in = Server.account.sign_in("{name}@example.com", "a-password")
-  as_user(name).with_login(anonymous().post_call(signing_in))
-}
-
-pub fn sign_in_by_form(tab: BrowserTab, name: Str, password: Str) {
-  tab.type("Email", "{name}@example.com")
-  tab.type("Password", password)
-  tab.click("Sign in")
-}
 
 test "signing in takes the right password, which its owner can change" with scenarios, test_tabs {
   play(() => {
-    (_, tab) = (joined("ann"), open_tab("/"))
+    (_, tab) = (invited("ann"), open_tab("/"))
     sign_in_by_form(tab, "ann", "a-wrong-one")
     expect tab.is_visible("Those details don't match an account.")
     sign_in_by_form(tab, "ann", "a-password")
@@ -46,7 +22,7 @@ test "nobody joins the lab uninvited" with scenarios, test_tabs {
     tab = open_tab("/")
     expect tab.texts(css("button, a")) == ["Sign in", "Forgot your password?"]
 
-    (signed_out, code) = (joined("ann"), each("null", `""`, `"k7qm-2x9d-ht4b"`))
+    (signed_out, code) = (invited("ann"), each("null", `""`, `"k7qm-2x9d-ht4b"`))
     expect signed_out.post("/_calls/sign_out", "").status() == 204
     since = checkpoint()
     fields = `"name": "Bo", "email": "bo@example.com", "password": "a-password", "code": `

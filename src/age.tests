@@ -1,9 +1,9 @@
 // Every screen gives a message the same age. A scene starts on Monday at 11:00, Finnish time.
 import test_tabs { BrowserTab, css, open_blank_tab }
 import server/scenarios { move_clock, wait }
-import ./account { sign_in_by_form }
+import ./helpers { lab_with_stall, position, sign_in_by_form }
 import ./main { play }
-import ./requests { lab_with_stall, position }
+import ./requests
 
 with scenarios, test_tabs
 

@@ -1,23 +1,23 @@
 import test_tabs
 import server/scenarios
-import ./account { joined, signed_in }
-import ./board { column }
+import ./board
+import ./helpers { case_of, column, id_of, invited, position, run_with, seen_by, signed_in }
 import ./main { play }
-import ./people { invited }
-import ./requests { case_of, position }
+import ./people
+import ./requests
 import ./review
-import ./runs { run_with, seen_by }
+import ./runs
 
 test "the archive says how each run ended, latest first" with scenarios, test_tabs {
   play(() => {
-    (aino, (bo, bo_id)) = (joined("aino"), invited("bo"))
+    (aino, bo, admin) = (invited("aino"), invited("bo"), signed_in("admin"))
     tab = aino.open_tab("/archive")
     expect tab.is_visible("No run has ended yet.")
 
     _ = (run_with(aino, "Ozone", "5 3e-9", ending: -2), run_with(aino, "Water", "5"))
     aino.send(Server.runs.stop(seen_by(aino, run_with(aino, "Neon", "2 1 3", ending: -5))))
     _ = run_with(bo, "Argon", "7", ending: -4)
-    signed_in("admin").send(Server.people.set_disabled(bo_id, true))
+    admin.send(Server.people.set_disabled(id_of(admin, "bo"), true))
     tab.reload()
     expect column(tab, 1) == ["Neon", "Ozone", "Argon"]
     expect column(tab, 3) == ["aino", "aino", "bo"]
@@ -32,8 +32,8 @@ test "the archive says how each run ended, latest first" with scenarios, test_ta
 
 test "disabling someone takes their runs off the board, but doesn't stop them" with scenarios {
   play(() => {
-    (admin, (bo, bo_id)) = (signed_in("admin"), invited("bo"))
-    id = run_with(bo, "Argon", "1 2 3 4")
+    (admin, bo) = (signed_in("admin"), invited("bo"))
+    (bo_id, id) = (id_of(admin, "bo"), run_with(bo, "Argon", "1 2 3 4"))
     admin.send(Server.people.set_disabled(bo_id, true))
     expect admin.send(Server.board.running()).is_empty()
       and admin.send(Server.review.queue()).is_empty()

@@ -1,31 +1,19 @@
 import calls { Edit, Seen }
-import test_tabs { BrowserTab, css }
-import server/scenarios { TestClient, becomes_true, wait }
-import ../share/figure { figure }
+import test_tabs { css }
+import server/scenarios { becomes_true, wait }
 import ../share/readings { Reading }
-import ./account { joined }
+import ../share/samples { figure }
+import ./helpers { column, details, fill_lab, invited, lab_with_stall, position, run_with, seen_by }
 import ./logbook
 import ./main { play }
-import ./people { invited }
-import ./requests { lab_with_stall, position }
-import ./run { Details }
-import ./runs { details, run_with, seen_by }
+import ./requests
+import ./runs
 
 with scenarios, test_tabs
 
-// Their days without a new best are 0, 3, 4, 6 and 5, and the last run has converged.
-pub fn fill_lab(aino: TestClient, bo: TestClient) {
-  _ = run_with(aino, "Ozone", "1e-2 1e-3 1e-5")
-  _ = run_with(aino, "Ferrocene", "1e-4 3e-4 2e-4 3e-4")
-  _ = run_with(bo, "Caffeine", "1e-3 2e-3 3e-3 4e-3", ending: -1)
-  _ = run_with(bo, "Benzene", "5 4 6", ending: -5)
-  _ = run_with(aino, "Water", "2 2 2 2 2 2")
-  _ = run_with(bo, "Helium", "1e-3 1e-9")
-}
-
 test "the board shows each running calculation's label and figures" {
   play(() => {
-    (aino, bo) = (joined("aino"), joined("bo"))
+    (aino, bo) = (invited("aino"), invited("bo"))
     fill_lab(aino, bo)
     tab = bo.open_tab("/")
     expect tab.is_visible("5 calculations running")
@@ -53,7 +41,7 @@ test "the board shows each running calculation's label and figures" {
 
 test "a search needs all of its words, and the tallies follow it" {
   play(() => {
-    (aino, bo) = (joined("aino"), joined("bo"))
+    (aino, bo) = (invited("aino"), invited("bo"))
     fill_lab(aino, bo)
     _ = bo.send(Server.runs.start(Details { ..details("Neon"), method: "CCSD", place: "LUMI" }))
     tab = aino.open_tab("/")
@@ -72,7 +60,7 @@ test "a search needs all of its words, and the tallies follow it" {
 
 test "an open board follows other people's readings, and draws them" {
   play(() => {
-    (aino, tab) = (joined("aino"), joined("bo").open_tab("/"))
+    (aino, tab) = (invited("aino"), invited("bo").open_tab("/"))
     expect tab.has_text(css(".empty"), "Nothing is running.")
     id = run_with(aino, "Ozone", "1e-5 1e-2 1e-4")
     aino.send(Server.logbook.record(id, 400, figure("1e-3")))
@@ -92,8 +80,8 @@ test "an open board follows other people's readings, and draws them" {
 
 test "a run's screen explains its label, and lists and exports its readings" {
   play(() => {
-    id = run_with(joined("aino"), "Ozone", "1e-2 2e-4 9e-4 9e-4 3e-4 1e-3", ending: -3)
-    tab = joined("bo").open_tab("/")
+    id = run_with(invited("aino"), "Ozone", "1e-2 2e-4 9e-4 9e-4 3e-4 1e-3", ending: -3)
+    tab = invited("bo").open_tab("/")
     tab.click("Ozone")
     expect tab.address() == "/runs/{id}" and not tab.is_visible("Record")
     expect tab.is_visible("No reading for 3 days. It was swinging when last seen.")
@@ -137,7 +125,7 @@ test "a run's screen gives each label its reason, and offers the owner what fits
       ("5 1e-9", "Converged", "Its error is below the target."),
       ("5 4", "Stopped", "Its owner has stopped it."),
     )
-    aino = joined("aino")
+    aino = invited("aino")
     id = run_with(aino, "Ozone", errors)
     if label == "Stopped" { aino.send(Server.runs.stop(seen_by(aino, id))) }
     tab = aino.open_tab("/runs/{id}")
@@ -162,7 +150,7 @@ test "a run's screen gives each label its reason, and offers the owner what fits
 
 test "a reading's date and note reach the chart, the table and the CSV" {
   play(() => {
-    aino = joined("aino")
+    aino = invited("aino")
     id = run_with(aino, "Ozone", "5", ending: -2)
     aino.send(Server.logbook.record(id, 250, figure("4e-3"), note: "Lisää, kiitos"))
     tab = aino.open_tab("/runs/{id}")
@@ -183,7 +171,7 @@ test "a reading's date and note reach the chart, the table and the CSV" {
 
 test "a long run's first reading is on the table's last page" {
   play(() => {
-    aino = joined("aino")
+    aino = invited("aino")
     id = run_with(aino, "Ozone", "5")
     for step in 101..=125 { aino.send(Server.logbook.record(id, step, figure("5"))) }
     tab = aino.open_tab("/runs/{id}")
@@ -197,7 +185,7 @@ type PagedTable = readings | review | archive
 test "every row of a table can be reached as the table shrinks, whatever the size of its pages" {
   set_time_limit(2m)
   play(() => {
-    (aino, (kaisa, _)) = (joined("aino"), invited("kaisa", :leader))
+    (aino, kaisa) = (invited("aino"), invited("kaisa", :leader))
     ids = List.filled_by(26, i => run_with(aino, "Scan {i}", "5"))
     for step in 101..=125 { aino.send(Server.logbook.record(ids[0], step, figure("5"))) }
     kind = PagedTable.all[each(0..PagedTable.all.size)]
@@ -263,8 +251,4 @@ test "a dialog that closes because its subject has gone stays closed when that's
     expect becomes_true(5s, () => tab.is_visible(button))
     expect tab.count(css("dialog")) == 0
   })
-}
-
-pub fn column(tab: BrowserTab, number: Int) -> List<Text> {
-  tab.texts(css("tbody tr > :nth-child({number})"))
 }

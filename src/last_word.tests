@@ -1,16 +1,16 @@
 import calls { Edit }
 import test_tabs { BrowserTab, css }
 import server/scenarios { TestClient, move_clock, wait }
-import ../share/figure { figure }
 import ../share/readings { Reading }
-import ./account { joined, signed_in }
+import ../share/samples { figure }
 import ./board
+import ./helpers { badges, id_of, invited, position, run_with, seen_by, signed_in }
 import ./logbook
 import ./main { play }
-import ./people { invited }
-import ./requests { Defense, position }
+import ./people
+import ./requests { Defense }
 import ./run { Remark }
-import ./runs { run_with, seen_by }
+import ./runs
 
 with scenarios, test_tabs
 
@@ -18,9 +18,9 @@ with scenarios, test_tabs
 data Lab { kaisa: TestClient, aino: TestClient, cr2: Text, femoco: Text, ferrocene: Text }
 
 fn Lab.new() -> Lab {
-  aino = joined("aino")
+  aino = invited("aino")
   Lab {
-    kaisa: invited("kaisa", :leader).0,
+    kaisa: invited("kaisa", :leader),
     cr2: run_with(aino, "Cr2", "1 3 2 3"),
     femoco: run_with(aino, "FeMoco", "1 2 2 2"),
     ferrocene: run_with(aino, "Ferrocene", "1e-1 1e-2 1e-3 1e-4"),
@@ -45,15 +45,6 @@ fn Lab.withdraw(self, id: Str) { @kaisa.send(Server.requests.withdraw(position(@
 
 fn Lab.defend(self, id: Str, text: Defense) {
   @aino.send(Server.requests.defend(position(@aino, id), text))
-}
-
-// Each card's request badge, or "" if it has none, once an open page has had time to catch up.
-fn badges(tab: BrowserTab) -> List<Text> {
-  wait(3s)
-  List.filled_by(
-    tab.count(css(".run-card")),
-    i => tab.texts(css(".run-card:nth-child({i + 1}) .request-badge")).join(" "),
-  )
 }
 
 // Improving, swinging, stalled, unwatched and asked.
@@ -192,7 +183,7 @@ test "a defense's badge comes back when its run is resumed" {
 
 test "a researcher's board shows only the requests about their own runs" {
   play(() => {
-    (lab, bo) = (Lab(), joined("bo"))
+    (lab, bo) = (Lab(), invited("bo"))
     tab = bo.open_tab("/")
     lab.ask(run_with(bo, "Neon", "5"), "Is the basis too small?")
     lab.ask(lab.cr2, "Is the active space too small?")
@@ -210,11 +201,11 @@ test "a researcher's board shows only the requests about their own runs" {
 
 test "a leader who is demoted loses the badges from their open board" {
   play(() => {
-    (lab, (ville, ville_id)) = (Lab(), invited("ville", :leader))
+    (lab, ville) = (Lab(), invited("ville", :leader))
     lab.ask(lab.cr2)
     tab = ville.open_tab("/")
     expect badges(tab) == ["Asked today", "", ""]
-    signed_in("admin").send(Server.people.set_role(ville_id, :researcher))
+    signed_in("admin").send(Server.people.set_role(id_of(lab.kaisa, "ville"), :researcher))
     expect badges(tab) == ["", "", ""]
   })
 }

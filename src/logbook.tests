@@ -1,24 +1,18 @@
 import sim
 import tasks
-import test_tabs { BrowserTab, css }
-import server/scenarios { TestClient, kill, move_clock, start, wait }
-import ../share/figure { figure }
-import ../share/readings { day }
-import ./account { joined, signed_in }
+import test_tabs { css }
+import server/scenarios { kill, move_clock, start, wait }
+import ../share/samples { day, figure }
 import ./board
+import ./helpers { details, enter, invited, run_with, seen_by, signed_in, steps_of }
 import ./main { play }
-import ./people { invited }
-import ./runs { details, run_with, seen_by }
+import ./runs
 
 with scenarios
 
-pub fn steps_of(member: TestClient, id: Str) -> List<Int> {
-  member.send(Server.board.one(id)).readings.map(reading => Int(reading.step))
-}
-
 test "a reading is refused unless its step rises and its day is possible" {
   play(() => {
-    aino = joined("aino")
+    aino = invited("aino")
     id = run_with(aino, "Ozone", "5 4", ending: -1)
     mistakes: [(Step, Int, Str)] = [
       (200, 0, "Steps must rise, unless you mark a restart. The reading before is at step 200."),
@@ -39,8 +33,8 @@ test "a reading is refused unless its step rises and its day is possible" {
 
 test "nobody else can record a reading, whatever their role" {
   play(() => {
-    id = run_with(joined("aino"), "Ozone", "")
-    for other in [joined("bo"), invited("kaisa", :leader).0, signed_in("admin")] {
+    id = run_with(invited("aino"), "Ozone", "")
+    for other in [invited("bo"), invited("kaisa", :leader), signed_in("admin")] {
       expect other.send(Server.logbook.record(id, 1, figure("3"))) fails e
         and e.message == "Only the run's owner can do that."
     }
@@ -49,7 +43,7 @@ test "nobody else can record a reading, whatever their role" {
 
 test "a run that reaches its target leaves the board, and takes no more readings" {
   play(() => {
-    aino = joined("aino")
+    aino = invited("aino")
     id = run_with(aino, "Ozone", "5 9e-9")
     expect aino.send(Server.board.running()).is_empty()
     expect aino.send(Server.logbook.record(id, 300, figure("3"))) fails e
@@ -59,7 +53,7 @@ test "a run that reaches its target leaves the board, and takes no more readings
 
 test "a run turns unwatched at midnight in Finland, and a reading brings it back" {
   play(() => {
-    aino = joined("aino")
+    aino = invited("aino")
     id = run_with(aino, "Ozone", "5 4")
     wait(60h)  // It's now Wednesday, just after 23:00 there.
     expect aino.send(Server.board.one(id)).label == :improving
@@ -74,7 +68,7 @@ test "a run turns unwatched at midnight in Finland, and a reading brings it back
 // A scene is so long that `simulate` alone gives it only a dozen orders. Each seed adds more.
 test "of several devices that send the same step at once, exactly one is heard" (_seed: sim.Seed) {
   play(() => {
-    aino = joined("aino")
+    aino = invited("aino")
     id = run_with(aino, "Ozone", "5")
     replies = simulate(only: [], () => {
       tasks.map_index(4, i => aino.post_call(Server.logbook.record(id, 200, figure("{i + 1}"))))
@@ -90,7 +84,7 @@ test "of several devices that send the same step at once, exactly one is heard" 
 
 test "a stop that races a reading and a removal either beats both or is refused" (_seed: sim.Seed) {
   play(() => {
-    aino = joined("aino")
+    aino = invited("aino")
     id = run_with(aino, "Ozone", "5 4")
     seen = aino.send(Server.board.one(id))
     replies = simulate(only: [], () => tasks.map_index(3, i => match i {
@@ -111,7 +105,7 @@ test "a stop that races a reading and a removal either beats both or is refused"
 
 test "a reading is saved once, through crashes, a repeat and a restart" {
   play(() => {
-    aino = joined("aino")
+    aino = invited("aino")
     id = run_with(aino, "Ozone", "5")
     same_call = aino.with_header("idempotency-key", "second-reading")
     _ = simulate(() => same_call.post_call(Server.logbook.record(id, 200, figure("4"))))
@@ -124,7 +118,7 @@ test "a reading is saved once, through crashes, a repeat and a restart" {
 
 test "a correction has to fit between its neighbors" {
   play(() => {
-    aino = joined("aino")
+    aino = invited("aino")
     id = run_with(aino, "Ozone", "5 4 3", ending: -1)
     middle = copy aino.send(Server.board.one(id)).readings[1]
     mistakes: [(Step, Int, Str)] = [
@@ -150,7 +144,7 @@ test "a correction has to fit between its neighbors" {
 
 test "a reading isn't changed by someone else, from a screen that's behind, or after a stop" {
   play(() => {
-    (aino, admin) = (joined("aino"), signed_in("admin"))
+    (aino, admin) = (invited("aino"), signed_in("admin"))
     id = run_with(aino, "Ozone", "5")
     seen = copy aino.send(Server.board.one(id)).readings[0]
     removing = Server.logbook.remove(id, Seen.of(seen))
@@ -174,7 +168,7 @@ test "a reading isn't changed by someone else, from a screen that's behind, or a
 
 test "a late change doesn't reach a reading that only looks like the one that was seen" {
   play(() => {
-    aino = joined("aino")
+    aino = invited("aino")
     id = run_with(aino, "Ozone", "5")
     seen = copy aino.send(Server.board.one(id)).readings[0]
     aino.send(Server.logbook.remove(id, Seen.of(seen)))
@@ -192,7 +186,7 @@ test "a late change doesn't reach a reading that only looks like the one that wa
 
 test "two readings that were dated by a fast clock can be mended once it's put right" {
   play(() => {
-    aino = joined("aino")
+    aino = invited("aino")
     id = run_with(aino, "Ozone", "5 4")
     move_clock(-48h)
     for reading in aino.send(Server.board.one(id)).readings {
@@ -207,7 +201,7 @@ test "two readings that were dated by a fast clock can be mended once it's put r
 // The run started on day -14, and its readings are from days -2 to 0.
 test "however far the clock goes back, an owner can stop a run, mend it and go on" {
   play(() => {
-    id = run_with(joined("aino"), "Ozone", "5 4 3")
+    id = run_with(invited("aino"), "Ozone", "5 4 3")
     (today, is_removing) = (each(-1, -3, -400), each(false, true))
     move_clock(24h * today)
     aino = signed_in("aino")  // A long jump ends her session.
@@ -242,15 +236,13 @@ test "a run that's full says so" {
 
 // ## Through the page
 
-pub fn enter(tab: BrowserTab, step: Str, error: Str) {
-  tab.type("Step count", step)
-  tab.type("Error", error)
-}
-
 test "a researcher sees what a reading will do, and then records it" with test_tabs {
   play(() => {
-    aino = joined("aino")
-    _ = (run_with(aino, "Ozone", "1e-4 3e-4 2e-4", ending: -1), run_with(joined("bo"), "Neon", "5"))
+    aino = invited("aino")
+    _ = (
+      run_with(aino, "Ozone", "1e-4 3e-4 2e-4", ending: -1),
+      run_with(invited("bo"), "Neon", "5"),
+    )
     tab = aino.open_tab("/mine")
     expect tab.texts(css(".run-card h2")) == ["Ozone"]
       and tab.is_visible("1 run needs today's reading")
@@ -266,7 +258,7 @@ test "a researcher sees what a reading will do, and then records it" with test_t
 
 test "the preview knows a tie and the target, and starts afresh after a save" with test_tabs {
   play(() => {
-    aino = joined("aino")
+    aino = invited("aino")
     _ = run_with(aino, "Ozone", "5 4", ending: -5)
     tab = aino.open_tab("/mine")
     expect tab.attribute("Step count", "placeholder") == "over 200"
@@ -287,7 +279,7 @@ test "the preview knows a tie and the target, and starts afresh after a save" wi
 
 test "only the runs with no reading today are counted as due" with test_tabs {
   play(() => {
-    aino = joined("aino")
+    aino = invited("aino")
     _ = (run_with(aino, "Ozone", "5"), run_with(aino, "Neon", "5", -1), run_with(aino, "Argon", ""))
     expect aino.open_tab("/mine").is_visible("2 runs need today's reading")
   })
@@ -295,7 +287,7 @@ test "only the runs with no reading today are counted as due" with test_tabs {
 
 test "a step that doesn't rise is explained at its field, and the typing stays" with test_tabs {
   play(() => {
-    aino = joined("aino")
+    aino = invited("aino")
     id = run_with(aino, "Ozone", "5", ending: -4)
     tab = aino.open_tab("/mine")
     enter(tab, "100", "4")
@@ -318,7 +310,7 @@ test "a step that doesn't rise is explained at its field, and the typing stays" 
 
 test "a reading is recorded once, whatever the network does" with test_tabs {
   play(() => {
-    aino = joined("aino")
+    aino = invited("aino")
     id = run_with(aino, "Ozone", "5")
     tab = aino.open_tab("/mine")
     enter(tab, "200", "4")
@@ -332,7 +324,7 @@ test "a reading is recorded once, whatever the network does" with test_tabs {
 
 test "a run that converges stays among its owner's for the rest of that day" with test_tabs {
   play(() => {
-    aino = joined("aino")
+    aino = invited("aino")
     _ = (run_with(aino, "Ozone", "5"), run_with(aino, "Neon", "1e-9", ending: -1))
     tab = aino.open_tab("/mine")
     enter(tab, "200", "9e-9")
@@ -344,7 +336,7 @@ test "a run that converges stays among its owner's for the rest of that day" wit
 
 test "mending a mistyped exponent puts the run back, and shows in its history" with test_tabs {
   play(() => {
-    aino = joined("aino")
+    aino = invited("aino")
     id = run_with(aino, "Ozone", "1e-3 2e-3 3e-3 4e-13")
     tab = aino.open_tab("/runs/{id}")
     tab.click("Correct step 400")
@@ -356,7 +348,7 @@ test "mending a mistyped exponent puts the run back, and shows in its history" w
     tab.click("Remove reading")
     expect steps_of(aino, id) == [100, 300, 410]
 
-    other = joined("bo").open_tab("/runs/{id}")
+    other = invited("bo").open_tab("/runs/{id}")
     expect not other.is_visible("Correct step 100")
     expect other.texts(css(".history p")) == [
       "Corrected 4×10⁻¹³ at step 400 (Mar 1, 2027) to 4×10⁻³ at step 410 (Mar 1, 2027)",
@@ -367,7 +359,7 @@ test "mending a mistyped exponent puts the run back, and shows in its history" w
 
 test "the history tells a changed figure from a changed note, and dates each" with test_tabs {
   play(() => {
-    aino = joined("aino")
+    aino = invited("aino")
     tab = aino.open_tab("/runs/{run_with(aino, "Ozone", "5")}")
     for (field, text) in [("Note (optional)", "More damping"), ("Error at that step", "4")] {
       tab.click("Correct step 100")
@@ -387,7 +379,7 @@ test "the history tells a changed figure from a changed note, and dates each" wi
 
 test "a note that's rewritten along with its figure can still be read" with test_tabs {
   play(() => {
-    aino = joined("aino")
+    aino = invited("aino")
     id = run_with(aino, "Ozone", "")
     aino.send(Server.logbook.record(id, 100, figure("5"), note: "Looks stuck"))
     tab = aino.open_tab("/runs/{id}")
@@ -402,7 +394,7 @@ test "a note that's rewritten along with its figure can still be read" with test
 
 test "a correction that was left open doesn't come back over a new reading" with test_tabs {
   play(() => {
-    aino = joined("aino")
+    aino = invited("aino")
     id = run_with(aino, "Ozone", "5 4")
     tab = aino.open_tab("/runs/{id}")
     tab.click("Correct step 200")

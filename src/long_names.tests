@@ -2,13 +2,12 @@
 import calls { Edit }
 import test_tabs { BrowserTab, css }
 import server/scenarios
-import ./account { joined }
-import ./logbook { enter }
+import ./account
+import ./helpers { details, enter, invited, position, run_with, seen_by }
 import ./main { play }
-import ./people { invited }
-import ./requests { position }
+import ./requests
 import ./run { Details }
-import ./runs { details, run_with, seen_by }
+import ./runs
 
 with scenarios, test_tabs
 
@@ -25,7 +24,7 @@ fn check_buttons(tab: BrowserTab, within: Str, count: Int) {
 
 test "Review shows each row's whole button beside long names" {
   play(() => {
-    (aino, (kaisa, _)) = (joined("aino"), invited("kaisa", :leader))
+    (aino, kaisa) = (invited("aino"), invited("kaisa", :leader))
     _ = run_with(aino, "Ozone", "1 2 3 4")
     for name in [Text(job_file), "W".repeat(80)] {
       kaisa.send(Server.requests.ask(position(kaisa, run_with(aino, name, "1 2 3 4"))))
@@ -41,7 +40,7 @@ test "Review shows each row's whole button beside long names" {
 
 test "on a phone, a long name is asked about, defended and stopped within the window" {
   play(() => {
-    (aino, (kaisa, _)) = (joined("aino"), invited("kaisa", :leader))
+    (aino, kaisa) = (invited("aino"), invited("kaisa", :leader))
     name = each(Text(job_file), "W".repeat(80))
     id = run_with(aino, name, "1 2 3 4")
     leader = kaisa.open_tab("/runs/{id}")
@@ -86,7 +85,7 @@ test "the widest names fit every screen, dialog and notice" {
   set_time_limit(120s)
   play(() => {
     (width, name) = (each(360, 1024, 1280), "W".repeat(80))
-    (aino, (kaisa, _)) = (joined("aino"), invited("kaisa", :leader))
+    (aino, kaisa) = (invited("aino"), invited("kaisa", :leader))
     _ = aino.send(Server.account.rename(Edit.of("aino", "M".repeat(100))))
     id = run_with(aino, name, "1 2 3 4")
     widest = Details { ..details(name), method: name, place: name }

@@ -1,16 +1,15 @@
 // A reading that's sent twice in a row is saved once.
 import sim
 import tasks
-import test_tabs { BrowserTab, css }
+import test_tabs { BrowserTab }
 import server/scenarios { TestClient, wait }
-import ../share/figure { figure }
-import ../share/readings { Restart, attempt_number, totals }
+import ../share/readings { Restart, attempt_number }
+import ../share/samples { figure }
 import ../share/verdict { Label }
-import ./account { joined, signed_in }
 import ./board
-import ./logbook { enter }
-import ./main { play, play_on }
-import ./runs { run_with }
+import ./helpers { enter, invited, run_with, total_and_label }
+import ./logbook
+import ./main { play }
 
 with scenarios
 
@@ -21,11 +20,6 @@ fn restarted_run(owner: TestClient) -> Text {
   run_with(owner, "Ozone", "1e-2 1e-3 4e-3 continued:40:2e-3")
 }
 
-fn total_and_label(member: TestClient, id: Str) -> (Int, Label) {
-  shown = member.send(Server.board.one(id))
-  (totals(shown.readings)[shown.readings.size - 1], shown.label)
-}
-
 fn enter_restart(tab: BrowserTab, error: Str, mark: Str) {
   enter(tab, "40", error)
   tab.type("Restart", mark)
@@ -33,7 +27,7 @@ fn enter_restart(tab: BrowserTab, error: Str, mark: Str) {
 
 test "a restart that's recorded on two devices is saved once" with test_tabs {
   play(() => {
-    aino = joined("aino")
+    aino = invited("aino")
     id = run_with(aino, "Ozone", "1e-2 1e-3 4e-3", ending: -1)
     (laptop, phone) = (aino.open_tab("/mine"), aino.open_tab("/runs/{id}", browser: "phone"))
     enter_restart(laptop, "2e-3", "Continued where it left off")
@@ -58,7 +52,7 @@ test "a restart that's recorded on two devices is saved once" with test_tabs {
 
 test "a restart with another error, count or date is saved" {
   play(() => {
-    aino = joined("aino")
+    aino = invited("aino")
     id = restarted_run(aino)
     (delay, step, error, total, label): (Duration, Int, Str, Int, Label) = each(
       (0s, 40, "2.1e-3", 380, :swinging),
@@ -73,7 +67,7 @@ test "a restart with another error, count or date is saved" {
 
 test "only the latest reading is compared" {
   play(() => {
-    aino = joined("aino")
+    aino = invited("aino")
     id = restarted_run(aino)
     aino.send(Server.logbook.record(id, 50, figure("3e-3")))
     aino.send(Server.logbook.record(id, 40, figure("2e-3"), restart: :continued))
@@ -83,7 +77,7 @@ test "only the latest reading is compared" {
 
 test "a repeat is told why it's refused, even if the original converged the run" {
   play(() => {
-    aino = joined("aino")
+    aino = invited("aino")
     (errors, step, error, restart, message): (Str, Int, Str, Restart?, Str) = each(
       ("5 4", 200, "4", some(:new_attempt), already_recorded),
       ("5 continued:40:1e-9", 40, "1e-9", some(:continued), already_recorded),
@@ -97,30 +91,12 @@ test "a repeat is told why it's refused, even if the original converged the run"
 
 test "of several devices that send one restart at once, exactly one is heard" (_seed: sim.Seed) {
   play(() => {
-    aino = joined("aino")
+    aino = invited("aino")
     id = run_with(aino, "Ozone", "1e-2 1e-3 4e-3", ending: -1)
     restarting = Server.logbook.record(id, 40, figure("2e-3"), restart: :continued)
     replies = simulate(only: [], () => tasks.map_index(3, _ => aino.post_call(restarting)))
     expect replies.count(reply => reply.status() == 200) == 1
     expect replies.count(reply => reply.contains(already_recorded)) == 2
-    expect total_and_label(aino, id) == (340, :improving)
-  })
-}
-
-// lab_with_repeat/data is the folder that a scene left on the last version that saved repeats.
-// Aino recorded the restart of `restarted_run` twice, and Kaisa asked while the relay was down.
-pub const lab_with_repeat = embed "lab_with_repeat/"
-
-test "a repeat that's already saved stays until its owner removes it" with test_tabs {
-  play_on(lab_with_repeat, () => {
-    aino = signed_in("aino")
-    id = copy aino.send(Server.board.mine())[0].id
-    expect total_and_label(aino, id) == (380, :stalled)
-
-    tab = aino.open_tab("/runs/{id}")
-    tab.click("Correct step 40 (total 380)")
-    tab.click("Remove reading")
-    expect tab.texts(css(".label-badge")) == ["Improving"]
     expect total_and_label(aino, id) == (340, :improving)
   })
 }

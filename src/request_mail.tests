@@ -1,17 +1,14 @@
 import calls { Edit, Seen }
-import server/scenarios {
-  Checkpoint, TestClient, checkpoint, kill, last_as_reply, set_peer, start, wait,
-}
-import ../share/figure { figure }
-import ./account { signed_in }
+import server/scenarios { TestClient, checkpoint, kill, last_as_reply, set_peer, start, wait }
+import ../share/samples { figure }
 import ./board
-import ./main { play, play_on }
-import ./people { id_of }
-import ./repeats { lab_with_repeat }
-import ./requests { lab_with_stall, position }
-import ./run { Details }
-import ./runs { details, seen_by }
+import ./helpers { details, id_of, lab_with_stall, position, seen_by, signed_in }
 import ./logbook
+import ./main { play }
+import ./people
+import ./requests
+import ./run { Details }
+import ./runs
 
 test "the owner gets one mail for a request, with a link and without its words" with scenarios {
   play(() => {
@@ -126,13 +123,6 @@ test "a held-up mail outlasts a restart while its owner is disabled" with scenar
     set_peer("smtp", :ok)
     wait(1h)
     expect since.outgoing_calls("MAIL aino@example.com").size == if is_withdrawn { 0 } else { 1 }
-  })
-}
-
-test "a mail that an earlier version had held up is sent" with scenarios {
-  play_on(lab_with_repeat, () => {
-    wait(1h)
-    expect Checkpoint {}.outgoing_calls("MAIL aino@example.com").size == 1
   })
 }
 

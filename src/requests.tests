@@ -2,30 +2,13 @@ import sim
 import tasks
 import test_tabs { css }
 import server/scenarios { TestClient, becomes_true, wait }
-import ../share/figure { figure }
-import ./account { joined, signed_in }
-import ./main { play }
-import ./people { invited }
-import ./requests
-import ./runs { run_with, seen_by }
+import ../share/samples { figure }
+import ./helpers { case_of, invited, lab_with_stall, position, run_with, seen_by, signed_in }
 import ./logbook
+import ./main { play }
+import ./runs
 
 with scenarios
-
-pub fn case_of(member: TestClient, id: Str) -> Case {
-  member.send(Server.requests.about(id)) else panic("they're only a colleague")
-}
-
-pub fn position(member: TestClient, id: Str) -> Seen<Position> {
-  Seen.of(case_of(member, id).position)
-}
-
-// Returns Kaisa, who leads the group, and Aino, with the id of her stalled run.
-pub fn lab_with_stall() -> (TestClient, TestClient, Text) {
-  aino = joined("aino")
-  id = run_with(aino, "Ozone", "1 2 3 4")
-  (invited("kaisa", :leader).0, aino, id)
-}
 
 test "a request changes nothing about a run, however long it waits, until the owner stops it" {
   play(() => {
@@ -45,7 +28,7 @@ test "a request changes nothing about a run, however long it waits, until the ow
 
 test "only a leader asks or withdraws, and only the owner answers" {
   play(() => {
-    ((kaisa, aino, id), bo) = (lab_with_stall(), joined("bo"))
+    ((kaisa, aino, id), bo) = (lab_with_stall(), invited("bo"))
     asking = Server.requests.ask(position(kaisa, id))
     for other in [copy aino, copy bo] { expect other.send(asking) fails e and e.kind is :forbidden }
     expect aino.send(Server.requests.defend(position(aino, id), "Unasked")) fails e
@@ -65,7 +48,7 @@ test "only a leader asks or withdraws, and only the owner answers" {
 
 test "a leader can't be rid of a request about their own run without answering" {
   play(() => {
-    (admin, (kaisa, _)) = (signed_in("admin"), invited("kaisa", :leader))
+    (admin, kaisa) = (signed_in("admin"), invited("kaisa", :leader))
     id = run_with(kaisa, "Neon", "")
     admin.send(Server.requests.ask(position(admin, id)))
     expect kaisa.send(Server.requests.withdraw(position(kaisa, id))) fails e
@@ -186,7 +169,7 @@ test "a leader asks, the owner defends, and each sees the other's words" with te
         "“It's leaving a saddle point”",
       ],
     )
-    expect not joined("bo").open_tab("/runs/{id}").is_visible("Stop or defend")
+    expect not invited("bo").open_tab("/runs/{id}").is_visible("Stop or defend")
   })
 }
 

@@ -4,52 +4,27 @@ import sim
 import tasks
 import test_tabs { css }
 import server/scenarios { TestClient, becomes_true, wait }
-import ../share/figure { figure }
-import ../share/readings { Reading, Restart, run_a, run_b, totals }
-import ./account { joined, signed_in }
-import ./board { column }
-import ./logbook { enter }
+import ../share/readings { Reading, Restart }
+import ../share/samples { continued_run, figure, second_attempt_run }
+import ./board
+import ./helpers {
+  case_of, column, correct_reading, enter, invited, outline, position, readings_of, remove_reading,
+  run_with, seen_by, signed_in,
+}
+import ./logbook
 import ./main { play }
-import ./people { invited }
-import ./requests { case_of, position }
+import ./requests
 import ./review
-import ./runs { run_with, seen_by }
+import ./runs
 
 with scenarios
-
-fn readings_of(member: TestClient, id: Str) -> List<Reading> {
-  copy member.send(Server.board.one(id)).readings
-}
-
-// Each reading's total, with its mark if it has one.
-fn outline(member: TestClient, id: Str) -> Text {
-  readings = readings_of(member, id)
-  sums = totals(readings)
-  List
-    .filled_by(readings.size, i => match readings[i].restart {
-      some(restart) => Text("{restart.name}:{sums[i]}")
-      none => Text("{sums[i]}")
-    })
-    .join(" ")
-}
-
-fn correct(owner: TestClient, id: Str, at: Size, make_edit: fn(edit Reading)) {
-  saved = copy readings_of(owner, id)[at]
-  var corrected = copy saved
-  make_edit(edit corrected)
-  _ = owner.send(Server.logbook.correct(id, saved.id, Edit.of(saved, corrected)))
-}
-
-fn remove(owner: TestClient, id: Str, at: Size) {
-  owner.send(Server.logbook.remove(id, Seen.of(readings_of(owner, id)[at])))
-}
 
 // Its last three readings differ only in their ids. Recording can't do that, but correcting can.
 fn run_with_twins(owner: TestClient) -> Text {
   id = run_with(owner, "Ozone", "5")
   for at in 1..=3 {
     owner.send(Server.logbook.record(id, 100, figure("6"), restart: :continued))
-    correct(owner, id, at, (edit it) => { it.error = figure("5") })
+    correct_reading(owner, id, at, (edit it) => { it.error = figure("5") })
   }
 
   id
@@ -59,8 +34,8 @@ const too_large = "That would take the run's total past a trillion steps."
 
 test "only a marked count may fall, and not to 0" {
   play(() => {
-    (aino, restart) = (joined("aino"), Restart.all[each(0..2)])
-    id = run_with(aino, "A", run_a)
+    (aino, restart) = (invited("aino"), Restart.all[each(0..2)])
+    id = run_with(aino, "Ozone", second_attempt_run)
     expect aino.send(Server.logbook.record(id, 100, figure("1e-5"))) fails e
       and e.message
         == "Steps must rise, unless you mark a restart. The reading before is at step 400."
@@ -73,52 +48,53 @@ test "only a marked count may fall, and not to 0" {
 
 test "a mark is refused on a first reading, from anyone but the owner, and on a stopped run" {
   play(() => {
-    aino = joined("aino")
-    (empty, id) = (run_with(aino, "Ozone", ""), run_with(aino, "A", run_a))
+    aino = invited("aino")
+    (empty, id) = (run_with(aino, "Ozone", ""), run_with(aino, "Ozone", second_attempt_run))
     expect aino.send(Server.logbook.record(empty, 5, figure("1"), restart: :continued)) fails e
       and e.message == "A run's first reading can't be marked as a restart."
-    expect correct(aino, id, 0, (edit it) => { it.restart = :new_attempt }) fails e
+    expect correct_reading(aino, id, 0, (edit it) => { it.restart = :new_attempt }) fails e
       and e.message == "A run's first reading can't be marked as a restart."
 
     restarting = Server.logbook.record(id, 5, figure("1"), restart: :new_attempt)
-    for other in [joined("bo"), invited("kaisa", :leader).0, signed_in("admin")] {
+    for other in [invited("bo"), invited("kaisa", :leader), signed_in("admin")] {
       expect other.send(restarting) fails e and e.kind is :forbidden
-      expect correct(other, id, 1, (edit it) => { it.restart = :continued }) fails e
+      expect correct_reading(other, id, 1, (edit it) => { it.restart = :continued }) fails e
         and e.kind is :forbidden
     }
 
     aino.send(Server.runs.stop(seen_by(aino, id)))
     expect aino.send(restarting) fails e and e.message == "This run has been stopped."
-    expect correct(aino, id, 1, (edit it) => { it.restart = :continued }) fails e
+    expect correct_reading(aino, id, 1, (edit it) => { it.restart = :continued }) fails e
       and e.message == "Resume this run to change its readings."
   })
 }
 
 test "no total passes a trillion, by a new reading or by a correction of any" {
   play(() => {
-    aino = joined("aino")
+    aino = invited("aino")
     id = run_with(aino, "Ozone", "999999999999:5")
     expect aino.send(Server.logbook.record(id, 2, figure("4"), restart: :continued)) fails e
       and e.message == too_large
     aino.send(Server.logbook.record(id, 1, figure("4"), restart: :continued))
     expect outline(aino, id) == "999999999999 continued:1000000000000"
     expect aino.send(Server.logbook.record(id, 2, figure("4"))) fails e and e.message == too_large
-    expect correct(aino, id, 0, (edit it) => { it.step += 1 }) fails e and e.message == too_large
+    expect correct_reading(aino, id, 0, (edit it) => { it.step += 1 }) fails e
+      and e.message == too_large
 
     // The marked reading's own total would fit, but not the last one's.
     other = run_with(aino, "Neon", "5 4 999999999901:3")
-    expect correct(aino, other, 1, (edit it) => { it.restart = :continued }) fails e
+    expect correct_reading(aino, other, 1, (edit it) => { it.restart = :continued }) fails e
       and e.message == too_large
   })
 }
 
 test "totals follow a corrected count, and a reading with the same count is left alone" {
   play(() => {
-    aino = joined("aino")
-    id = run_with(aino, "A", run_a)
-    correct(aino, id, 3, (edit it) => { it.step = 450 })
+    aino = invited("aino")
+    id = run_with(aino, "Ozone", second_attempt_run)
+    correct_reading(aino, id, 3, (edit it) => { it.step = 450 })
     expect outline(aino, id) == "100 200 300 450 new_attempt:550 650 750 850"
-    correct(aino, id, 5, (edit it) => { it.error = figure("5e-2") })
+    correct_reading(aino, id, 5, (edit it) => { it.error = figure("5e-2") })
     expect readings_of(aino, id).filter(it => it.step == 200).map(it => it.error)
       == [figure("1e-5"), figure("5e-2")]
   })
@@ -126,19 +102,19 @@ test "totals follow a corrected count, and a reading with the same count is left
 
 test "a correction adds, changes or clears a mark, if the counts allow it" {
   play(() => {
-    aino = joined("aino")
-    id = run_with(aino, "B", run_b)
-    expect correct(aino, id, 3, (edit it) => { it.restart = none }) fails e
+    aino = invited("aino")
+    id = run_with(aino, "Ozone", continued_run)
+    expect correct_reading(aino, id, 3, (edit it) => { it.restart = none }) fails e
       and e.message.ends_with("The reading before is at step 300.")
-    expect correct(aino, id, 3, (edit it) => { it.step = 0 }) fails e
+    expect correct_reading(aino, id, 3, (edit it) => { it.step = 0 }) fails e
       and e.message == "After a restart, the step count must be at least 1."
-    expect correct(aino, id, 3, (edit it) => { it.step = 150 }) fails e
+    expect correct_reading(aino, id, 3, (edit it) => { it.step = 150 }) fails e
       and e.message.ends_with("The reading after is at step 150, and isn't marked as a restart.")
 
-    correct(aino, id, 3, (edit it) => { it.restart = :new_attempt })
-    correct(aino, id, 1, (edit it) => { it.restart = :continued })
+    correct_reading(aino, id, 3, (edit it) => { it.restart = :new_attempt })
+    correct_reading(aino, id, 1, (edit it) => { it.restart = :continued })
     expect outline(aino, id) == "100 continued:300 400 new_attempt:450 550"
-    correct(aino, id, 1, (edit it) => { it.restart = none })
+    correct_reading(aino, id, 1, (edit it) => { it.restart = none })
     expect outline(aino, id) == "100 200 300 new_attempt:350 450"
   })
 }
@@ -147,19 +123,19 @@ test "a removed reading's mark passes on, and the history has each mark that cha
   play(() => {
     twice = "1e-3 new_attempt:50:1e-2 continued:20:2e-3"
     (errors, at, left, changes_next): (Str, Size, Str, Bool) = each(
-      (run_a, 4, "100 200 300 400 new_attempt:600 700 800", true),
-      (run_a, 3, "100 200 300 new_attempt:400 500 600 700", false),
+      (second_attempt_run, 4, "100 200 300 400 new_attempt:600 700 800", true),
+      (second_attempt_run, 3, "100 200 300 new_attempt:400 500 600 700", false),
       (twice, 1, "100 new_attempt:120", true),
       (twice, 0, "50 continued:70", true),
       (twice, 2, "100 new_attempt:150", false),
       ("5 continued:50:4 new_attempt:20:3", 1, "100 new_attempt:120", false),
       ("5 continued:50:4 continued:20:3", 1, "100 continued:120", false),
-      (run_b, 3, "100 200 300 continued:450", true),
+      (continued_run, 3, "100 200 300 continued:450", true),
     )
-    aino = joined("aino")
+    aino = invited("aino")
     id = run_with(aino, "Ozone", errors)
     (before, entry_count) = (readings_of(aino, id), aino.send(Server.board.history(id)).size)
-    remove(aino, id, at)
+    remove_reading(aino, id, at)
     expect outline(aino, id) == left
 
     added = aino.send(Server.board.history(id))[entry_count..].map(it => it.change)
@@ -172,10 +148,10 @@ test "a removed reading's mark passes on, and the history has each mark that cha
 
 test "a stale screen doesn't reach a twin that has taken a reading's place and total" {
   play(() => {
-    aino = joined("aino")
+    aino = invited("aino")
     id = run_with_twins(aino)
     seen = readings_of(aino, id)
-    remove(aino, id, 1)
+    remove_reading(aino, id, 1)
     expect aino.send(Server.logbook.remove(id, Seen.of(seen[1]))) fails e and e.kind is :invalid
     late = Edit.of(seen[1], Reading { ..seen[1], step: 7 })
     expect aino.send(Server.logbook.correct(id, seen[1].id, late)) fails e and e.kind is :invalid
@@ -191,7 +167,7 @@ test "devices that remove and correct twins at once each reach their own, or non
   _seed: sim.Seed,
 ) {
   play(() => {
-    aino = joined("aino")
+    aino = invited("aino")
     id = run_with_twins(aino)
     seen = readings_of(aino, id)
     moved = Reading { ..seen[2], step: 7 }
@@ -210,7 +186,7 @@ test "devices that remove and correct twins at once each reach their own, or non
 
 test "the preview follows the chosen mark, which clears once it's saved" with test_tabs {
   play(() => {
-    aino = joined("aino")
+    aino = invited("aino")
     id = run_with(aino, "Ozone", "1e-5 2e-5 3e-5 4e-5", ending: -1)
     tab = aino.open_tab(if each(true, false) { "/mine" } else { "/runs/{id}" })
     enter(tab, "10", "1e-1")
@@ -240,7 +216,7 @@ test "the preview follows the chosen mark, which clears once it's saved" with te
 
 test "a first reading isn't offered a mark" with test_tabs {
   play(() => {
-    aino = joined("aino")
+    aino = invited("aino")
     id = run_with(aino, "Ozone", "")
     tab = aino.open_tab("/mine")
     expect tab.count(css("select")) == 0
@@ -252,7 +228,7 @@ test "a first reading isn't offered a mark" with test_tabs {
 
 test "a restart is recorded once, whatever the network does" with test_tabs {
   play(() => {
-    aino = joined("aino")
+    aino = invited("aino")
     id = run_with(aino, "Ozone", "5")
     tab = aino.open_tab("/mine")
     enter(tab, "50", "4")
@@ -267,7 +243,7 @@ test "a restart is recorded once, whatever the network does" with test_tabs {
 
 test "the lab sees a restart and its note, but it doesn't answer a request" with test_tabs {
   play(() => {
-    (aino, bo, (kaisa, _)) = (joined("aino"), joined("bo"), invited("kaisa", :leader))
+    (aino, bo, kaisa) = (invited("aino"), invited("bo"), invited("kaisa", :leader))
     _ = (run_with(bo, "Neon", "1 2 3"), run_with(bo, "Argon", "1 2 3 4 5"))
     id = run_with(aino, "Ozone", "1e-5 2e-5 3e-5 4e-5")
     kaisa.send(Server.requests.ask(position(kaisa, id)))
@@ -292,8 +268,8 @@ test "the lab sees a restart and its note, but it doesn't answer a request" with
 
 test "an owner corrects a mark, and the label and the history follow" with test_tabs {
   play(() => {
-    aino = joined("aino")
-    tab = aino.open_tab("/runs/{run_with(aino, "B", run_b)}")
+    aino = invited("aino")
+    tab = aino.open_tab("/runs/{run_with(aino, "Ozone", continued_run)}")
     expect tab.texts(css(".label-badge")) == ["Swinging"] and tab.is_visible("3 days")
     tab.click("Correct step 50 (total 350)")
     expect tab.value("Restart mark") == "continued"
@@ -316,8 +292,8 @@ test "an owner corrects a mark, and the label and the history follow" with test_
 
 test "a restarted run's screen, table and CSV give totals and marks" with test_tabs {
   play(() => {
-    id = run_with(joined("aino"), "B", "{run_b} new_attempt:20:1e-2 30:1e-3")
-    tab = joined("bo").open_tab("/runs/{id}")
+    id = run_with(invited("aino"), "Ozone", "{continued_run} new_attempt:20:1e-2 30:1e-3")
+    tab = invited("bo").open_tab("/runs/{id}")
     expect tab.texts(css(".stats dd"))[..4]
       == ["1×10⁻³", "step 30 (total 480), today", "1×10⁻⁵", "step 200 (total 200)"]
     expect column(tab, 2) == ["30", "20", "150", "50", "300", "200", "100"]
@@ -339,14 +315,14 @@ test "a restarted run's screen, table and CSV give totals and marks" with test_t
 
 test "an open table stays newest first as a restart comes and goes" with test_tabs {
   play(() => {
-    aino = joined("aino")
+    aino = invited("aino")
     id = run_with(aino, "Ozone", "5 4")
     tab = aino.open_tab("/runs/{id}")
     for _ in 0..each(0, 2) { tab.click("Steps") }
     expect column(tab, 2) == ["200", "100"]
     aino.send(Server.logbook.record(id, 150, figure("3"), restart: :continued))
     expect becomes_true(5s, () => column(tab, 2) == ["150", "200", "100"])
-    remove(aino, id, 2)
+    remove_reading(aino, id, 2)
     expect becomes_true(5s, () => column(tab, 2) == ["200", "100"]) and not tab.is_visible("Total")
   })
 }
@@ -354,13 +330,13 @@ test "an open table stays newest first as a restart comes and goes" with test_ta
 test "an open correction stays with its reading while its total and its twins change"
     with test_tabs {
   play(() => {
-    aino = joined("aino")
+    aino = invited("aino")
     id = run_with(aino, "Ozone", "100:5 continued:100:4 continued:100:3")
     tab = aino.open_tab("/runs/{id}")
     tab.click("Correct step 100 (total 200)")
     tab.type("Note (optional)", "This one")
-    correct(aino, id, 0, (edit it) => { it.step = 50 })
-    remove(aino, id, 2)
+    correct_reading(aino, id, 0, (edit it) => { it.step = 50 })
+    remove_reading(aino, id, 2)
     wait(3s)
     tab.click("Save")
     expect readings_of(aino, id).map(it => it.note) == ["", "This one"]
@@ -372,10 +348,10 @@ test "an open correction stays with its reading while its total and its twins ch
 
 test "each chart shows the restarts, and no line joins one attempt to the next" with test_tabs {
   play(() => {
-    id = run_with(joined("aino"), "Ozone", "100:5 continued:100:4 new_attempt:100:9 200:8")
+    id = run_with(invited("aino"), "Ozone", "100:5 continued:100:4 new_attempt:100:9 200:8")
     (address, chart): (Text, Str) =
       each((Text("/"), ".plot"), (Text("/runs/{id}"), ".plot"), (Text("/review"), ".sparkline"))
-    tab = invited("kaisa", :leader).0.open_tab(address)
+    tab = invited("kaisa", :leader).open_tab(address)
     expect tab.count(css("{chart} .restart")) == 2 and tab.count(css("{chart} line")) == 2
     expect tab.attribute(css("{chart} .continued"), "style") == "left: 35%;"
     expect tab.attribute(css("{chart} .new_attempt"), "style") == "left: 65%;"
@@ -387,7 +363,7 @@ test "each chart shows the restarts, and no line joins one attempt to the next" 
 
 test "the close-up stays within the current attempt" with test_tabs {
   play(() => {
-    aino = joined("aino")
+    aino = invited("aino")
     id = run_with(aino, "Ozone", "5 4 3 new_attempt:10:9 20:8")
     tab = aino.open_tab("/runs/{id}")
     expect tab.texts(css(".key li"))[3..] == ["Continued", "New attempt"]
@@ -395,22 +371,22 @@ test "the close-up stays within the current attempt" with test_tabs {
       == "8 at step 20 (total 320), Mar 1"
     tab.click("Close-up")
     expect tab.texts(css(".step-tick")) == ["310", "320"]
-    correct(aino, id, 3, (edit it) => { it.restart = :continued })
+    correct_reading(aino, id, 3, (edit it) => { it.restart = :continued })
     expect becomes_true(5s, () => tab.count(css(".plot .dot")) == 4)
   })
 }
 
 test "a small chart has a dot for each attempt that's too short for a line" with test_tabs {
   play(() => {
-    _ = run_with(joined("aino"), "Ozone", "5 new_attempt:1:4 2:3 new_attempt:1:6")
-    expect invited("kaisa", :leader).0.open_tab("/review").count(css(".sparkline .dot")) == 2
+    _ = run_with(invited("aino"), "Ozone", "5 new_attempt:1:4 2:3 new_attempt:1:6")
+    expect invited("kaisa", :leader).open_tab("/review").count(css(".sparkline .dot")) == 2
   })
 }
 
 test "a second attempt is numbered, and its days count from the whole run's best" with test_tabs {
   play(() => {
-    (aino, (kaisa, _)) = (joined("aino"), invited("kaisa", :leader))
-    id = run_with(aino, "A", run_a)
+    (aino, kaisa) = (invited("aino"), invited("kaisa", :leader))
+    id = run_with(aino, "Ozone", second_attempt_run)
     for address in [Text("/"), "/mine", "/runs/{id}"] {
       shown = aino.open_tab(address)
       expect shown.texts(css(".label-badge, .attempt")) == ["Improving", "Attempt 2"]
@@ -445,14 +421,14 @@ fn reviewed(leader: TestClient) -> List<Text> {
 
 test "a continued run is still on its first attempt" with test_tabs {
   play(() => {
-    _ = run_with(joined("aino"), "B", run_b)
-    expect reviewed(invited("kaisa", :leader).0) == ["3 days", "3 readings since", "Swinging"]
+    _ = run_with(invited("aino"), "Ozone", continued_run)
+    expect reviewed(invited("kaisa", :leader)) == ["3 days", "3 readings since", "Swinging"]
   })
 }
 
 test "a new attempt can stall, and Review still says so once it's unwatched" with test_tabs {
   play(() => {
-    (aino, (kaisa, _)) = (joined("aino"), invited("kaisa", :leader))
+    (aino, kaisa) = (invited("aino"), invited("kaisa", :leader))
     id = run_with(aino, "Ozone", "1e-4 new_attempt:10:1e-2 20:2e-2 30:3e-2")
     expect reviewed(kaisa) == ["3 days", "3 readings and 1 attempt since", "Improving", "Attempt 2"]
     wait(24h)

@@ -1,19 +1,16 @@
 import test_tabs { css }
 import server/scenarios { becomes_true }
-import ./account { joined }
-import ./board { column, fill_lab }
+import ./helpers { column, fill_lab, invited, lab_with_stall, position, run_with, seen_by }
 import ./main { play }
-import ./people { invited }
-import ./requests { lab_with_stall, position }
-import ./runs { run_with, seen_by }
+import ./runs
 
 with scenarios, test_tabs
 
 test "the leader's list begins with the run that has gone longest without a new best" {
   play(() => {
-    tab = invited("kaisa", :leader).0.open_tab("/review")
+    tab = invited("kaisa", :leader).open_tab("/review")
     expect tab.is_visible("Nothing is running.")
-    fill_lab(joined("aino"), joined("bo"))
+    fill_lab(invited("aino"), invited("bo"))
     tab.reload()
     expect tab.texts(css("tbody a")) == ["Benzene", "Water", "Caffeine", "Ferrocene", "Ozone"]
     expect tab.texts(css("tbody strong")) == ["6 days", "5 days", "4 days", "3 days", "0 days"]
@@ -60,8 +57,8 @@ test "a leader asks and withdraws from the list, and reads the defense there" {
 
 test "the list counts an unread run from its start, and warns of one that's creeping" {
   play(() => {
-    (kaisa, _) = invited("kaisa", :leader)
-    id = run_with(joined("aino"), "Ozone", "5 4.999")
+    kaisa = invited("kaisa", :leader)
+    id = run_with(invited("aino"), "Ozone", "5 4.999")
     _ = run_with(kaisa, "Neon", "")
     tab = kaisa.open_tab("/review")
     expect tab.texts(css("tbody strong")) == ["14 days", "0 days"]
@@ -80,8 +77,8 @@ test "a run that has barely moved is drawn level, and one that fell a thousandfo
       ("1e-3 9.999e-4 9.998e-4 9.997e-4 9.996e-4", "49.99 50 50 50 50.01"),
       ("1e-2 1e-3 1e-4 5e-5 1e-5", "5 35 65 74.03 95"),
     )
-    id = run_with(joined("aino"), "Ozone", errors)
-    tab = invited("kaisa", :leader).0.open_tab("/review")
+    id = run_with(invited("aino"), "Ozone", errors)
+    tab = invited("kaisa", :leader).open_tab("/review")
     start = tab.attribute(css(".sparkline line:first-child"), "y1") else ""
     ends = [1, 2, 3, 4].map(n => tab.attribute(css(".sparkline line:nth-child({n})"), "y2") else "")
     expect "{start} {ends.join(" ")}" == heights
@@ -95,10 +92,10 @@ test "a run that has barely moved is drawn level, and one that fell a thousandfo
 
 test "a list that's too long for one page goes on to the next" {
   play(() => {
-    aino = joined("aino")
+    aino = invited("aino")
     _ = run_with(aino, "Ozone", "5")
     for i in 0..25 { _ = run_with(aino, "Scan {i}", "") }
-    tab = invited("kaisa", :leader).0.open_tab("/review")
+    tab = invited("kaisa", :leader).open_tab("/review")
     tab.click("Next page")
     expect tab.texts(css("tbody a")) == ["Ozone"]
   })
@@ -106,9 +103,9 @@ test "a list that's too long for one page goes on to the next" {
 
 test "a list that's shown ten at a time keeps its pages when it shrinks to 25" {
   play(() => {
-    aino = joined("aino")
+    aino = invited("aino")
     ids = List.filled_by(26, i => run_with(aino, "Scan {i}", ""))
-    tab = invited("kaisa", :leader).0.open_tab("/review")
+    tab = invited("kaisa", :leader).open_tab("/review")
     tab.type("Rows per page", "10")
     aino.send(Server.runs.stop(seen_by(aino, ids[0])))
     expect becomes_true(5s, () => not tab.is_visible("Scan 0"))
@@ -118,7 +115,7 @@ test "a list that's shown ten at a time keeps its pages when it shrinks to 25" {
 
 test "a researcher isn't offered the list, or given it" {
   play(() => {
-    tab = joined("aino").open_tab("/")
+    tab = invited("aino").open_tab("/")
     expect not tab.is_visible("Review")
     tab.visit("/review")
     expect tab.is_visible("This is only for group leaders.")

@@ -1,37 +1,14 @@
 import test_tabs { css }
-import server/scenarios { TestClient, anonymous, move_clock }
-import ../share/figure { figure }
-import ../share/readings { daily, day }
-import ./account { joined, signed_in }
-import ./board
+import server/scenarios { anonymous, move_clock }
+import ../share/samples { day, figure }
+import ./archive
+import ./helpers { column, details, invited, run_with, seen_by, signed_in }
 import ./logbook
 import ./main { play }
-import ./people { invited }
-import ./archive
-
-pub fn details(title: Str, started: Int = -14) -> Details {
-  Details { title, method: "", place: "", target: figure("1e-8"), started: day(started) }
-}
-
-// Adds a run with one of `errors` for each day up to `ending`, and returns its id.
-pub fn run_with(owner: TestClient, title: Str, errors: Str, ending: Int = 0) -> Text {
-  id = owner.send(Server.runs.start(details(title)))
-  for reading in daily(errors, ending) {
-    owner.send(
-      Server.logbook.record(id, reading.step, reading.error, reading.day, restart: reading.restart)
-    )
-  }
-
-  id
-}
-
-pub fn seen_by(member: TestClient, id: Str) -> Seen<Standing> {
-  Seen.of(member.send(Server.board.one(id)).standing)
-}
 
 test "a run that one researcher adds is on everyone's board" with scenarios, test_tabs {
   play(() => {
-    tab = joined("aino").open_tab("/")
+    tab = invited("aino").open_tab("/")
     tab.click("New run")
     tab.type("Name", "Ferrocene")
     tab.type("Started", "2027-02-27")
@@ -40,7 +17,7 @@ test "a run that one researcher adds is on everyone's board" with scenarios, tes
     expect tab.has_text(css(".field-error"), "a figure above zero, such as 3.2e-5")
     tab.type("Target error", "0,5D-07")
     tab.click("Add to the board")
-    bo = joined("bo")
+    bo = invited("bo")
     expect bo.open_tab("/").is_visible("No readings yet. It started 2 days ago.")
     added = copy bo.send(Server.board.running())[0]
     expect (added.owner, added.details.title, added.details.target)
@@ -51,7 +28,7 @@ test "a run that one researcher adds is on everyone's board" with scenarios, tes
 test "what's typed about a new run shows on its screen, and then in the archive"
     with scenarios, test_tabs {
   play(() => {
-    tab = joined("aino").open_tab("/")
+    tab = invited("aino").open_tab("/")
     tab.click("New run")
     tab.type("Name", "Ferrocene")
     tab.type("Method (optional)", "CCSD")
@@ -65,13 +42,13 @@ test "what's typed about a new run shows on its screen, and then in the archive"
     tab.click("Stop the run")
     expect tab.texts(css(".history p")) == ["Stopped"]
     tab.click("Archive")
-    expect board.column(tab, 2) == ["CCSD"]
+    expect column(tab, 2) == ["CCSD"]
   })
 }
 
 test "a run can't start in the future, and a visitor can't add or see one" with scenarios {
   play(() => {
-    expect joined("aino").send(Server.runs.start(details("Ozone", started: 1))) fails e
+    expect invited("aino").send(Server.runs.start(details("Ozone", started: 1))) fails e
       and e.message == "That day hasn't come yet."
     expect anonymous().send(Server.runs.start(details("Ozone"))) fails e and e.kind is :signed_out
     expect anonymous().send(Server.board.running()) fails e and e.kind is :signed_out
@@ -80,7 +57,7 @@ test "a run can't start in the future, and a visitor can't add or see one" with 
 
 test "an owner stops a run and resumes it, and the lab can see both" with scenarios, test_tabs {
   play(() => {
-    (aino, bo) = (joined("aino"), joined("bo"))
+    (aino, bo) = (invited("aino"), invited("bo"))
     id = run_with(aino, "Ozone", "1 2 3 4")
     tab = aino.open_tab("/runs/{id}")
     tab.click("Mark stopped")
@@ -100,9 +77,9 @@ test "an owner stops a run and resumes it, and the lab can see both" with scenar
 
 test "nobody else can stop or resume a run, whatever their role" with scenarios {
   play(() => {
-    aino = joined("aino")
+    aino = invited("aino")
     id = run_with(aino, "Ozone", "1 2 3 4")
-    for other in [joined("bo"), invited("kaisa", :leader).0, signed_in("admin")] {
+    for other in [invited("bo"), invited("kaisa", :leader), signed_in("admin")] {
       expect other.send(Server.runs.stop(seen_by(other, id))) fails e and e.kind is :forbidden
       aino.send(Server.runs.stop(seen_by(aino, id)))
       expect other.send(Server.runs.resume(seen_by(other, id))) fails e and e.kind is :forbidden
@@ -113,7 +90,7 @@ test "nobody else can stop or resume a run, whatever their role" with scenarios 
 
 test "a late stop doesn't undo a resume, or pass over a new reading" with scenarios {
   play(() => {
-    aino = joined("aino")
+    aino = invited("aino")
     id = run_with(aino, "Ozone", "1 2 3 4")
     late_stop = Server.runs.stop(seen_by(aino, id))
     if each(true, false) {
@@ -129,7 +106,7 @@ test "a late stop doesn't undo a resume, or pass over a new reading" with scenar
 
 test "a late resume doesn't undo a second stop, or a late edit a newer one" with scenarios {
   play(() => {
-    aino = joined("aino")
+    aino = invited("aino")
     id = run_with(aino, "Ozone", "5")
     aino.send(Server.runs.stop(seen_by(aino, id)))
     late_resume = Server.runs.resume(seen_by(aino, id))
@@ -147,7 +124,7 @@ test "a late resume doesn't undo a second stop, or a late edit a newer one" with
 
 test "a run's history has only its own entries" with scenarios {
   play(() => {
-    aino = joined("aino")
+    aino = invited("aino")
     ids = ["Ozone", "Neon", "Argon"].map(title => run_with(aino, title, ""))
     for i, id in ids { aino.send(Server.runs.stop(seen_by(aino, id), "Reason {i}")) }
     expect aino.send(Server.board.history(ids[1])).map(it => it.change) == [:stopped("Reason 1")]
@@ -156,7 +133,7 @@ test "a run's history has only its own entries" with scenarios {
 
 test "just after midnight in Finland, a run starts and stops on the new day" with scenarios {
   play(() => {
-    aino = joined("aino")
+    aino = invited("aino")
     move_clock(13h)  // It's still Monday in UTC.
     expect aino.send(Server.board.today()) == day(1)
     id = aino.send(Server.runs.start(details("Ozone", started: 1)))
@@ -167,7 +144,7 @@ test "just after midnight in Finland, a run starts and stops on the new day" wit
 
 test "loosening a target can converge a run, but not in secret" with scenarios, test_tabs {
   play(() => {
-    aino = joined("aino")
+    aino = invited("aino")
     tab = aino.open_tab("/runs/{run_with(aino, "Ozone", "1e-3 2e-6")}")
     tab.click("Edit")
     tab.type("Target error", "1e-5")
@@ -189,7 +166,7 @@ test "loosening a target can converge a run, but not in secret" with scenarios, 
 test "only its owner can edit or delete a run, and one with a record stays"
     with scenarios, test_tabs {
   play(() => {
-    (aino, admin) = (joined("aino"), signed_in("admin"))
+    (aino, admin) = (invited("aino"), signed_in("admin"))
     (mistake, real) = (run_with(aino, "Ozone", ""), run_with(aino, "Neon", "5"))
     renaming = Server.runs.update(mistake, Edit.of(details("Ozone"), details("Mine now")))
     expect admin.send(renaming) fails e and e.kind is :forbidden

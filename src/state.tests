@@ -1,7 +1,8 @@
 // These tests break each rule in `State.rules` on purpose. The mutations never do, so nothing else
 // would notice if a rule were weakened or removed.
-import ../share/readings { Restart, daily, day }
-import ./runs { details }
+import ../share/readings { Restart }
+import ../share/samples { daily, day }
+import ./helpers { details }
 import ./thread { Message }
 
 fn run_of(owner_id: Str) -> Run { Run { owner_id, details: details("Ozone") } }

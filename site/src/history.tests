@@ -1,6 +1,5 @@
 import messages
-import ../../share/figure { figure }
-import ../../share/readings { day }
+import ../../share/samples { day, figure }
 
 with Intl = messages.English {}
 

@@ -1,5 +1,4 @@
-import ../../share/figure { figure }
-import ../../share/readings { daily, day, run_a }
+import ../../share/samples { daily, day, figure, second_attempt_run }
 
 fn pace_with(errors: Str) -> Pace? { pace_of(daily(errors), figure("1e-8")) }
 
@@ -27,7 +26,7 @@ test "there's no pace without a gain, or once the target is met" {
 }
 
 test "a new attempt has its own pace, and a continued one keeps what it had" {
-  expect pace_with(run_a) == :days_left(4)
+  expect pace_with(second_attempt_run) == :days_left(4)
   expect pace_with("1e-7 new_attempt:10:1e-2 20:1e-3") == :days_left(5)
   expect pace_with("1e-2 continued:10:1e-3") == :days_left(5)
   expect pace_with(each("1e-2 new_attempt:10:1e-3", "1e-4 new_attempt:10:1e-2 20:2e-2 30:3e-2"))

@@ -1,5 +1,4 @@
-import ../../share/figure { figure }
-import ../../share/readings { daily, run_a, run_b }
+import ../../share/samples { continued_run, daily, figure, second_attempt_run }
 
 test "steps are spaced by their counts, and errors by their powers of ten" {
   var readings = daily("1e-2 1e-4 1e-3")
@@ -26,7 +25,7 @@ test "a restarted run is spaced and labeled by its totals" {
 }
 
 test "the last three are shaded once their attempt has a fourth" {
-  (a, b) = (Plot(daily(run_a), 0, none), Plot(daily(run_b), 0, none))
+  (a, b) = (Plot(daily(second_attempt_run), 0, none), Plot(daily(continued_run), 0, none))
   expect a.judged_x == a.points[5].x and b.judged_x == b.points[2].x
   expect Plot(daily(each("1 2 3", "1 2 3 4 new_attempt:1:5 2:6 3:7")), 0, none).judged_x is none
 }

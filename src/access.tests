@@ -1,14 +1,13 @@
-import calls { Edit }
 import server/access_test { Customer }
 import server/scenarios { TestClient, anonymous }
 import server/two_worlds
-import ./board
-import ./helpers { id_of, invited, lab_with_stall, position, run_with, seen_by, signed_in }
-import ./logbook
+import ./helpers {
+  ask_about, correct_reading, defend_run, id_of, invited, lab_with_stall, position, readings_of,
+  resume_run, run_with, signed_in, stop_run, withdraw_request,
+}
 import ./main { play }
 import ./people
 import ./requests
-import ./runs
 
 // This fails if a user can see or change what's another's, or use what's only for staff. It finds
 // each export by itself. What the whole lab is meant to share is listed here.
@@ -45,7 +44,7 @@ test "a colleague can't tell that an owner has been asked, or what they answered
   two_worlds.run(play, worlds => {
     ((kaisa, aino, id), bo) = (lab_with_stall(), invited("bo"))
     _ = worlds.secretly(owner: aino, outsiders: [bo, anonymous()], () => {
-      kaisa.send(Server.requests.ask(position(kaisa, id), "Is it stuck?"))
+      ask_about(kaisa, id, "Is it stuck?")
       aino.post_call(Server.requests.defend(position(aino, id), "It will turn"))
     })
   })
@@ -66,11 +65,11 @@ fn set_up_users(name: Str) -> Customer {
   leaver_id = id_of(admin, "left-{name}")
   id = run_with(user, "Ozone", "5 continued:50:4")
   correct_stop_and_resume(user, id)
-  leader.send(Server.requests.ask(position(leader, id)))
-  leader.send(Server.requests.withdraw(position(leader, id)))
-  leader.send(Server.requests.ask(position(leader, id)))
-  user.send(Server.requests.defend(position(user, id), "It will turn"))
-  leader.send(Server.requests.ask(position(leader, id)))
+  ask_about(leader, id)
+  withdraw_request(leader, id)
+  ask_about(leader, id)
+  defend_run(user, id, "It will turn")
+  ask_about(leader, id)
   Customer {
     people: [user],
     staff: [copy admin, copy leader],  // They may see every user's data.
@@ -83,8 +82,7 @@ fn set_up_users(name: Str) -> Customer {
 }
 
 fn correct_stop_and_resume(owner: TestClient, id: Str) {
-  reading = copy (owner.send(Server.board.one(id)).readings.last() else panic("it has none"))
-  _ = owner.send(Server.logbook.correct(id, reading.id, Edit.of(reading, reading)))
-  owner.send(Server.runs.stop(seen_by(owner, id)))
-  owner.send(Server.runs.resume(seen_by(owner, id)))
+  correct_reading(owner, id, readings_of(owner, id).size - 1, (edit _) => {})
+  stop_run(owner, id)
+  resume_run(owner, id)
 }

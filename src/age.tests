@@ -1,20 +1,17 @@
 // Every screen gives a message the same age. A scene starts on Monday at 11:00, Finnish time.
 import test_tabs { BrowserTab, css, open_blank_tab }
 import server/scenarios { move_clock, wait }
-import ./helpers { lab_with_stall, position, sign_in_by_form }
+import ./helpers { ask_about, badges, defend_run, lab_with_stall, sign_in_by_form }
 import ./main { play }
-import ./requests
 
 with scenarios, test_tabs
-
-fn badge(tab: BrowserTab) -> Text { tab.texts(css(".request-badge")).join(" ") }
 
 fn ages(tab: BrowserTab) -> List<Text> { tab.texts(css("time")) }
 
 test "screens that are left open give a request the same age" {
   play(() => {
     (kaisa, aino, id) = lab_with_stall()
-    kaisa.send(Server.requests.ask(position(kaisa, id)))
+    ask_about(kaisa, id)
     tabs = [aino.open_tab("/mine"), aino.open_tab("/runs/{id}"), kaisa.open_tab("/review")]
     steps: [(Duration, Str, Str)] = [
       (23h + 30m, "Asked yesterday", "23 hours ago"),  // Tuesday at 10:30
@@ -24,7 +21,7 @@ test "screens that are left open give a request the same age" {
     for (time, on_badge, age) in steps {
       move_clock(time)  // Open pages would call the server all through a `wait`.
       wait(1m)
-      expect badge(tabs[0]) == on_badge and tabs.flat_map(tab => ages(tab)) == [age, age, age]
+      expect badges(tabs[0]) == [on_badge] and tabs.flat_map(tab => ages(tab)) == [age, age, age]
     }
   })
 }
@@ -32,7 +29,7 @@ test "screens that are left open give a request the same age" {
 test "a reader in Tokyo gets Finland's days" {
   play(() => {
     (kaisa, _, id) = lab_with_stall()
-    kaisa.send(Server.requests.ask(position(kaisa, id)))
+    ask_about(kaisa, id)
 
     // It's Wednesday in Tokyo at both of these times.
     (time, age): (Duration, Str) = each((36h + 30m, "yesterday"), (38h, "2 days ago"))
@@ -41,7 +38,7 @@ test "a reader in Tokyo gets Finland's days" {
     tab.set_time_zone("Asia/Tokyo")
     tab.visit("/mine")
     sign_in_by_form(tab, "aino", "a-password")
-    expect badge(tab) == "Asked {age}" and ages(tab) == [age]
+    expect badges(tab) == ["Asked {age}"] and ages(tab) == [age]
     tab.visit("/runs/{id}")
     expect ages(tab) == [age]
     tab.click("Account menu")
@@ -55,15 +52,15 @@ test "a reader in Tokyo gets Finland's days" {
 test "a screen that's offline doesn't age a request past its own card" {
   play(() => {
     (kaisa, aino, id) = lab_with_stall()
-    kaisa.send(Server.requests.ask(position(kaisa, id)))
+    ask_about(kaisa, id)
     tab = aino.open_tab("/mine")
     tab.set_network(:offline)
     move_clock(38h)
     wait(2m)
-    expect badge(tab) == "Asked today" and ages(tab) == ["now"]
+    expect badges(tab) == ["Asked today"] and ages(tab) == ["now"]
     tab.set_network(:ok)
     wait(2m)
-    expect badge(tab) == "Asked 2 days ago" and ages(tab) == ["2 days ago"]
+    expect badges(tab) == ["Asked 2 days ago"] and ages(tab) == ["2 days ago"]
   })
 }
 
@@ -104,20 +101,20 @@ test "every message has its true age on every screen" (gaps: (Gap, Gap, Gap)) {
     (kaisa, aino, id) = lab_with_stall()
     var minute = 11 * 60
     asked = gaps.0.pass(edit minute)
-    kaisa.send(Server.requests.ask(position(kaisa, id)))
+    ask_about(kaisa, id)
     defended = gaps.1.pass(edit minute)
     owner = aino.open_tab("/mine")
     expect ages(owner) == [expected_age(asked, defended)]
-    expect badge(owner) == "Asked {expected_days(asked, defended)}"
+    expect badges(owner) == ["Asked {expected_days(asked, defended)}"]
     owner.close()
 
-    aino.send(Server.requests.defend(position(aino, id), "It will turn"))
+    defend_run(aino, id, "It will turn")
     now = gaps.2.pass(edit minute)
     leader = kaisa.open_tab("/runs/{id}")
     expect ages(leader) == [expected_age(asked, now), expected_age(defended, now)]
     leader.click("Review")
     expect ages(leader) == [expected_age(defended, now)]
     leader.click("Board")
-    expect badge(leader) == "Defended {expected_days(defended, now)}"
+    expect badges(leader) == ["Defended {expected_days(defended, now)}"]
   })
 }

@@ -1,12 +1,10 @@
 import test_tabs
 import server/scenarios
 import ./board
-import ./helpers { case_of, column, id_of, invited, position, run_with, seen_by, signed_in }
+import ./helpers { ask_about, case_of, column, id_of, invited, run_with, signed_in, stop_run }
 import ./main { play }
 import ./people
-import ./requests
 import ./review
-import ./runs
 
 test "the archive says how each run ended, latest first" with scenarios, test_tabs {
   play(() => {
@@ -15,7 +13,7 @@ test "the archive says how each run ended, latest first" with scenarios, test_ta
     expect tab.is_visible("No run has ended yet.")
 
     _ = (run_with(aino, "Ozone", "5 3e-9", ending: -2), run_with(aino, "Water", "5"))
-    aino.send(Server.runs.stop(seen_by(aino, run_with(aino, "Neon", "2 1 3", ending: -5))))
+    stop_run(aino, run_with(aino, "Neon", "2 1 3", ending: -5))
     _ = run_with(bo, "Argon", "7", ending: -4)
     admin.send(Server.people.set_disabled(id_of(admin, "bo"), true))
     tab.reload()
@@ -38,8 +36,7 @@ test "disabling someone takes their runs off the board, but doesn't stop them" w
     expect admin.send(Server.board.running()).is_empty()
       and admin.send(Server.review.queue()).is_empty()
     expect admin.send(Server.board.one(id)).label == :stalled and not case_of(admin, id).may_ask
-    expect admin.send(Server.requests.ask(position(admin, id))) fails e
-      and e.message == "Its owner has left the lab."
+    expect ask_about(admin, id) fails e and e.message == "Its owner has left the lab."
 
     admin.send(Server.people.set_disabled(bo_id, false))
     expect admin.send(Server.board.running()).size == 1

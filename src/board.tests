@@ -1,12 +1,12 @@
-import calls { Edit, Seen }
 import test_tabs { css }
 import server/scenarios { becomes_true, wait }
-import ../share/readings { Reading }
 import ../share/samples { figure }
-import ./helpers { column, details, fill_lab, invited, lab_with_stall, position, run_with, seen_by }
+import ./helpers {
+  ask_about, column, correct_reading, details, fill_lab, invited, lab_with_stall, remove_reading,
+  resume_run, run_with, stop_run, withdraw_request,
+}
 import ./logbook
 import ./main { play }
-import ./requests
 import ./runs
 
 with scenarios, test_tabs
@@ -127,7 +127,7 @@ test "a run's screen gives each label its reason, and offers the owner what fits
     )
     aino = invited("aino")
     id = run_with(aino, "Ozone", errors)
-    if label == "Stopped" { aino.send(Server.runs.stop(seen_by(aino, id))) }
+    if label == "Stopped" { stop_run(aino, id) }
     tab = aino.open_tab("/runs/{id}")
     expect tab.texts(css(".label-badge")) == [label] and tab.is_visible(reason)
 
@@ -190,16 +190,15 @@ test "every row of a table can be reached as the table shrinks, whatever the siz
     for step in 101..=125 { aino.send(Server.logbook.record(ids[0], step, figure("5"))) }
     kind = PagedTable.all[each(0..PagedTable.all.size)]
     if kind is :archive {
-      for id in ids { aino.send(Server.runs.stop(seen_by(aino, id))) }
+      for id in ids { stop_run(aino, id) }
     }
 
     tab = kaisa.open_tab(if kind is :readings { "/runs/{ids[0]}" } else { "/{kind.name}" })
     tab.type("Rows per page", each("10", "25", "100"))
-    first = copy aino.send(Server.board.one(ids[0])).readings[0]
     match kind {
-      :readings => aino.send(Server.logbook.remove(ids[0], Seen.of(first)))
-      :review => aino.send(Server.runs.stop(seen_by(aino, ids[0])))
-      :archive => aino.send(Server.runs.resume(seen_by(aino, ids[0])))
+      :readings => remove_reading(aino, ids[0], 0)
+      :review => stop_run(aino, ids[0])
+      :archive => resume_run(aino, ids[0])
     }
 
     wait(3s)
@@ -219,7 +218,7 @@ type Interruption = removal | new_step | stop | withdrawal
 test "a dialog that closes because its subject has gone stays closed when that's back" {
   play(() => {
     (kaisa, aino, id) = lab_with_stall()
-    kaisa.send(Server.requests.ask(position(kaisa, id)))
+    ask_about(kaisa, id)
     (button, interruption): (Str, Interruption) = each(
       ("Correct step 400", :removal),
       ("Correct step 400", :new_step),
@@ -231,21 +230,19 @@ test "a dialog that closes because its subject has gone stays closed when that's
     tab.click(button)
     expect tab.count(css("dialog")) == 1
 
-    last = copy aino.send(Server.board.one(id)).readings[3]
-    moved = Reading { ..last, step: 450 }
     match interruption {
-      :removal => aino.send(Server.logbook.remove(id, Seen.of(last)))
-      :new_step => _ = aino.send(Server.logbook.correct(id, last.id, Edit.of(last, moved)))
-      :stop => aino.send(Server.runs.stop(seen_by(aino, id)))
-      :withdrawal => kaisa.send(Server.requests.withdraw(position(kaisa, id)))
+      :removal => remove_reading(aino, id, 3)
+      :new_step => correct_reading(aino, id, 3, (edit it) => { it.step = 450 })
+      :stop => stop_run(aino, id)
+      :withdrawal => withdraw_request(kaisa, id)
     }
 
     expect becomes_true(5s, () => tab.count(css("dialog")) == 0)
     match interruption {
-      :removal => aino.send(Server.logbook.record(id, 400, last.error))
-      :new_step => _ = aino.send(Server.logbook.correct(id, last.id, Edit.of(moved, last)))
-      :stop => aino.send(Server.runs.resume(seen_by(aino, id)))
-      :withdrawal => kaisa.send(Server.requests.ask(position(kaisa, id)))
+      :removal => aino.send(Server.logbook.record(id, 400, figure("4")))
+      :new_step => correct_reading(aino, id, 3, (edit it) => { it.step = 400 })
+      :stop => resume_run(aino, id)
+      :withdrawal => ask_about(kaisa, id)
     }
 
     expect becomes_true(5s, () => tab.is_visible(button))

@@ -11,10 +11,10 @@ import ./account
 import ./board { Standing }
 import ./logbook
 import ./people
-import ./requests { Case, Position }
+import ./requests { Case, Defense, Position }
 import ./reset
 import ./roles { Role }
-import ./run { Details }
+import ./run { Details, Remark }
 import ./runs
 
 // ## People
@@ -68,6 +68,12 @@ pub fn seen_by(member: TestClient, id: Str) -> Seen<Standing> {
   Seen.of(member.send(Server.board.one(id)).standing)
 }
 
+pub fn stop_run(owner: TestClient, id: Str, remark: Remark = "") {
+  owner.send(Server.runs.stop(seen_by(owner, id), remark))
+}
+
+pub fn resume_run(owner: TestClient, id: Str) { owner.send(Server.runs.resume(seen_by(owner, id))) }
+
 // ## Readings
 
 pub fn readings_of(member: TestClient, id: Str) -> List<Reading> {
@@ -75,7 +81,7 @@ pub fn readings_of(member: TestClient, id: Str) -> List<Reading> {
 }
 
 pub fn steps_of(member: TestClient, id: Str) -> List<Int> {
-  member.send(Server.board.one(id)).readings.map(reading => Int(reading.step))
+  readings_of(member, id).map(reading => Int(reading.step))
 }
 
 // Each reading's total, with its mark if it has one.
@@ -93,6 +99,11 @@ pub fn outline(member: TestClient, id: Str) -> Text {
 pub fn total_and_label(member: TestClient, id: Str) -> (Int, Label) {
   shown = member.send(Server.board.one(id))
   (totals(shown.readings)[shown.readings.size - 1], shown.label)
+}
+
+// Gives a run of up to four readings one that's below its target.
+pub fn converge(owner: TestClient, id: Str) {
+  owner.send(Server.logbook.record(id, 500, figure("1e-9")))
 }
 
 pub fn correct_reading(owner: TestClient, id: Str, at: Size, make_edit: fn(edit Reading)) {
@@ -114,6 +125,18 @@ pub fn case_of(member: TestClient, id: Str) -> Case {
 
 pub fn position(member: TestClient, id: Str) -> Seen<Position> {
   Seen.of(case_of(member, id).position)
+}
+
+pub fn ask_about(leader: TestClient, id: Str, text: Remark = "") {
+  leader.send(Server.requests.ask(position(leader, id), text))
+}
+
+pub fn withdraw_request(leader: TestClient, id: Str) {
+  leader.send(Server.requests.withdraw(position(leader, id)))
+}
+
+pub fn defend_run(owner: TestClient, id: Str, text: Defense) {
+  owner.send(Server.requests.defend(position(owner, id), text))
 }
 
 // ## Whole labs

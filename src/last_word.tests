@@ -1,16 +1,14 @@
-import calls { Edit }
 import test_tabs { BrowserTab, css }
 import server/scenarios { TestClient, move_clock, wait }
-import ../share/readings { Reading }
 import ../share/samples { figure }
 import ./board
-import ./helpers { badges, id_of, invited, position, run_with, seen_by, signed_in }
+import ./helpers {
+  ask_about, badges, converge, correct_reading, defend_run, id_of, invited, resume_run, run_with,
+  signed_in, stop_run, withdraw_request,
+}
 import ./logbook
 import ./main { play }
 import ./people
-import ./requests { Defense }
-import ./run { Remark }
-import ./runs
 
 with scenarios, test_tabs
 
@@ -37,16 +35,6 @@ fn Lab.go_to_day(self, number: Int) {
   @aino.send(Server.logbook.record(@ferrocene, step, figure("1e-{4 + number}")))
 }
 
-fn Lab.ask(self, id: Str, text: Remark = "") {
-  @kaisa.send(Server.requests.ask(position(@kaisa, id), text))
-}
-
-fn Lab.withdraw(self, id: Str) { @kaisa.send(Server.requests.withdraw(position(@kaisa, id))) }
-
-fn Lab.defend(self, id: Str, text: Defense) {
-  @aino.send(Server.requests.defend(position(@aino, id), text))
-}
-
 // Improving, swinging, stalled, unwatched and asked.
 fn tallies(tab: BrowserTab) -> Text { tab.texts(css(".tally strong")).join(" ") }
 
@@ -61,7 +49,7 @@ test "an open board follows a request, its defense, a second request and its wit
   play(() => {
     lab = Lab()
     tab = lab.kaisa.open_tab("/")
-    lab.ask(lab.cr2, "Is the active space too small?")
+    ask_about(lab.kaisa, lab.cr2, "Is the active space too small?")
     expect badges(tab) == ["Asked today", "", ""]
     expect tallies(tab) == "1 1 1 0 1"
     expect badges(lab.aino.open_tab("/mine")) == ["Asked today", "", ""]
@@ -79,16 +67,16 @@ test "an open board follows a request, its defense, a second request and its wit
     lab.go_to_day(1)
     lab.go_to_day(2)
     expect badges(tab) == ["Asked 2 days ago", "", ""]
-    lab.defend(lab.cr2, "Trying a level shift")
+    defend_run(lab.aino, lab.cr2, "Trying a level shift")
     expect badges(tab) == ["Defended today", "", ""] and tallies(tab) == "1 1 1 0 0"
     expect found(tab, "shift") == ["Cr2"] and found(tab, "active").is_empty()
     tab.type("Search", "")
 
     lab.go_to_day(3)
     expect badges(tab) == ["Defended yesterday", "", ""]
-    lab.ask(lab.cr2)
+    ask_about(lab.kaisa, lab.cr2)
     expect badges(tab) == ["Asked today", "", ""]
-    lab.withdraw(lab.cr2)
+    withdraw_request(lab.kaisa, lab.cr2)
     expect badges(tab) == ["", "", ""]
     expect tab.texts(css(".label-badge")) == ["Swinging", "Stalled", "Improving"]
     expect found(tab, "shift").is_empty()
@@ -99,7 +87,7 @@ test "a badge ages at midnight in Finland, outlasts a restart, and goes with a s
   play(() => {
     lab = Lab()
     wait(12h + 50m)  // It's now 23:50 there.
-    lab.ask(lab.femoco)
+    ask_about(lab.kaisa, lab.femoco)
     tab = lab.kaisa.open_tab("/")
     expect badges(tab) == ["", "Asked today", ""]
     wait(20m)
@@ -109,8 +97,8 @@ test "a badge ages at midnight in Finland, outlasts a restart, and goes with a s
     expect badges(tab) == ["", "Asked yesterday", ""]
     expect tab.texts(css(".run-card:nth-child(2) .attempt")) == ["Attempt 2"]
 
-    lab.aino.send(Server.runs.stop(seen_by(lab.aino, lab.femoco)))
-    lab.aino.send(Server.runs.resume(seen_by(lab.aino, lab.femoco)))
+    stop_run(lab.aino, lab.femoco)
+    resume_run(lab.aino, lab.femoco)
     expect badges(tab) == ["", "", ""]
   })
 }
@@ -119,9 +107,9 @@ test "Review gives hours at first, and then the same days as the badge" {
   play(() => {
     lab = Lab()
     wait(12h + 50m)  // It's now 23:50 in Finland.
-    lab.ask(lab.cr2)
-    lab.ask(lab.femoco)
-    lab.defend(lab.femoco, "Soon")
+    ask_about(lab.kaisa, lab.cr2)
+    ask_about(lab.kaisa, lab.femoco)
+    defend_run(lab.aino, lab.femoco, "Soon")
     (time, on_review, on_badge): (Duration, Str, Str) = each(
       (20m + 5s, "20 minutes ago", "yesterday"),
       (23h + 55m, "23 hours ago", "yesterday"),
@@ -142,14 +130,12 @@ test "a run has no badge while it has converged" {
   play(() => {
     lab = Lab()
     (board, mine) = (lab.kaisa.open_tab("/"), lab.aino.open_tab("/mine"))
-    lab.ask(lab.ferrocene)
-    lab.aino.send(Server.logbook.record(lab.ferrocene, 500, figure("1e-9")))
+    ask_about(lab.kaisa, lab.ferrocene)
+    converge(lab.aino, lab.ferrocene)
     expect badges(mine) == ["", "", ""] and badges(board) == ["", ""]
     expect tallies(board) == "0 1 1 0 0"
 
-    typo = copy lab.aino.send(Server.board.one(lab.ferrocene)).readings[4]
-    mended = Edit.of(typo, Reading { ..typo, error: figure("1e-5") })
-    _ = lab.aino.send(Server.logbook.correct(lab.ferrocene, typo.id, mended))
+    correct_reading(lab.aino, lab.ferrocene, 4, (edit it) => { it.error = figure("1e-5") })
     expect badges(mine) == ["", "", "Asked today"] and badges(board) == ["", "", "Asked today"]
   })
 }
@@ -157,12 +143,12 @@ test "a run has no badge while it has converged" {
 test "a link to a tally opens with it on, and a defended run drops out of Asked" {
   play(() => {
     lab = Lab()
-    lab.ask(lab.ferrocene)
-    lab.ask(lab.cr2)
+    ask_about(lab.kaisa, lab.ferrocene)
+    ask_about(lab.kaisa, lab.cr2)
     expect titles(lab.kaisa.open_tab("/?only=stalled")) == ["FeMoco"]
     tab = lab.kaisa.open_tab("/?only=asked")
     expect titles(tab) == ["Cr2", "Ferrocene"]
-    lab.defend(lab.cr2, "It will turn")
+    defend_run(lab.aino, lab.cr2, "It will turn")
     expect badges(tab) == ["Asked today"] and titles(tab) == ["Ferrocene"]
     tab.click(css(".tally.is-asked"))
     expect titles(tab) == ["Cr2", "FeMoco", "Ferrocene"]
@@ -172,11 +158,11 @@ test "a link to a tally opens with it on, and a defended run drops out of Asked"
 test "a defense's badge comes back when its run is resumed" {
   play(() => {
     lab = Lab()
-    lab.ask(lab.cr2)
-    lab.defend(lab.cr2, "It will turn")
-    lab.aino.send(Server.runs.stop(seen_by(lab.aino, lab.cr2)))
+    ask_about(lab.kaisa, lab.cr2)
+    defend_run(lab.aino, lab.cr2, "It will turn")
+    stop_run(lab.aino, lab.cr2)
     expect lab.aino.send(Server.board.one(lab.cr2)).last_word is none
-    lab.aino.send(Server.runs.resume(seen_by(lab.aino, lab.cr2)))
+    resume_run(lab.aino, lab.cr2)
     expect badges(lab.aino.open_tab("/")) == ["Defended today", "", ""]
   })
 }
@@ -185,10 +171,10 @@ test "a researcher's board shows only the requests about their own runs" {
   play(() => {
     (lab, bo) = (Lab(), invited("bo"))
     tab = bo.open_tab("/")
-    lab.ask(run_with(bo, "Neon", "5"), "Is the basis too small?")
-    lab.ask(lab.cr2, "Is the active space too small?")
-    lab.ask(lab.femoco)
-    lab.defend(lab.femoco, "Trying a level shift")
+    ask_about(lab.kaisa, run_with(bo, "Neon", "5"), "Is the basis too small?")
+    ask_about(lab.kaisa, lab.cr2, "Is the active space too small?")
+    ask_about(lab.kaisa, lab.femoco)
+    defend_run(lab.aino, lab.femoco, "Trying a level shift")
     expect badges(tab) == ["", "", "", "Asked today"] and tallies(tab) == "2 1 1 0 1"
     expect found(tab, "SMALL") == ["Neon"] and found(tab, "shift").is_empty()
     received = tab.received_text()
@@ -202,7 +188,7 @@ test "a researcher's board shows only the requests about their own runs" {
 test "a leader who is demoted loses the badges from their open board" {
   play(() => {
     (lab, ville) = (Lab(), invited("ville", :leader))
-    lab.ask(lab.cr2)
+    ask_about(lab.kaisa, lab.cr2)
     tab = ville.open_tab("/")
     expect badges(tab) == ["Asked today", "", ""]
     signed_in("admin").send(Server.people.set_role(id_of(lab.kaisa, "ville"), :researcher))
@@ -213,8 +199,8 @@ test "a leader who is demoted loses the badges from their open board" {
 test "a long badge fits beside the attempt's number on a small phone" {
   play(() => {
     lab = Lab()
-    lab.ask(lab.femoco)
-    lab.defend(lab.femoco, "It will turn")
+    ask_about(lab.kaisa, lab.femoco)
+    defend_run(lab.aino, lab.femoco, "It will turn")
     move_clock(24h * 12)
     for step in 1..=10 {
       lab.aino.send(Server.logbook.record(lab.femoco, step, figure("5"), restart: :new_attempt))

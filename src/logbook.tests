@@ -4,7 +4,10 @@ import test_tabs { css }
 import server/scenarios { kill, move_clock, start, wait }
 import ../share/samples { day, figure }
 import ./board
-import ./helpers { details, enter, invited, run_with, seen_by, signed_in, steps_of }
+import ./helpers {
+  correct_reading, details, enter, invited, readings_of, remove_reading, resume_run, run_with,
+  signed_in, steps_of, stop_run,
+}
 import ./main { play }
 import ./runs
 
@@ -78,7 +81,7 @@ test "of several devices that send the same step at once, exactly one is heard" 
     expect replies.count(reply => reply.contains("The reading before is at step 200.")) == 3
     expect steps_of(aino, id) == [100, 200]
     winner = replies.find_where(reply => reply.status() == 200) else panic("one was heard")
-    expect aino.send(Server.board.one(id)).readings[1].error == figure("{winner + 1}")
+    expect readings_of(aino, id)[1].error == figure("{winner + 1}")
   })
 }
 
@@ -120,7 +123,6 @@ test "a correction has to fit between its neighbors" {
   play(() => {
     aino = invited("aino")
     id = run_with(aino, "Ozone", "5 4 3", ending: -1)
-    middle = copy aino.send(Server.board.one(id)).readings[1]
     mistakes: [(Step, Int, Str)] = [
       (100, -2, "Steps must rise, unless you mark a restart. The reading before is at step 100."),
       (
@@ -132,12 +134,12 @@ test "a correction has to fit between its neighbors" {
       (200, 0, "Dates can't go back. The reading after is from 2027-02-28."),
     ]
     for (step, number, message) in mistakes {
-      change = Edit.of(middle, Reading { ..middle, step, day: day(number) })
-      expect aino.send(Server.logbook.correct(id, middle.id, change)) fails e
-        and e.message == message
+      expect correct_reading(aino, id, 1, (edit it) => {
+        (it.step, it.day) = (step, day(number))
+      }) fails e and e.message == message
     }
 
-    _ = aino.send(Server.logbook.correct(id, middle.id, Edit.of(middle, middle)))
+    correct_reading(aino, id, 1, (edit _) => {})
     expect aino.send(Server.board.history(id)).is_empty()
   })
 }
@@ -146,22 +148,18 @@ test "a reading isn't changed by someone else, from a screen that's behind, or a
   play(() => {
     (aino, admin) = (invited("aino"), signed_in("admin"))
     id = run_with(aino, "Ozone", "5")
-    seen = copy aino.send(Server.board.one(id)).readings[0]
+    seen = copy readings_of(aino, id)[0]
     removing = Server.logbook.remove(id, Seen.of(seen))
     correcting =
       Server.logbook.correct(id, seen.id, Edit.of(seen, Reading { ..seen, error: figure("6") }))
     expect admin.send(removing) fails e and e.kind is :forbidden
     expect admin.send(correcting) fails e and e.kind is :forbidden
 
-    _ = aino.send(Server.logbook.correct(id, seen.id, Edit.of(seen, Reading {
-      ..seen,
-      error: figure("7"),
-    })))
-
+    correct_reading(aino, id, 0, (edit it) => { it.error = figure("7") })
     expect aino.send(removing) fails e and e.code == "changed_elsewhere"
     expect aino.send(correcting) fails e and e.code == "changed_elsewhere"
 
-    aino.send(Server.runs.stop(seen_by(aino, id)))
+    stop_run(aino, id)
     expect aino.send(removing) fails e and e.message == "Resume this run to change its readings."
   })
 }
@@ -170,8 +168,8 @@ test "a late change doesn't reach a reading that only looks like the one that wa
   play(() => {
     aino = invited("aino")
     id = run_with(aino, "Ozone", "5")
-    seen = copy aino.send(Server.board.one(id)).readings[0]
-    aino.send(Server.logbook.remove(id, Seen.of(seen)))
+    seen = copy readings_of(aino, id)[0]
+    remove_reading(aino, id, 0)
     aino.send(Server.logbook.record(id, seen.step, seen.error))
     gone = "That reading has been changed or removed since you saw it."
     expect aino.send(Server.logbook.remove(id, Seen.of(seen))) fails e and e.message == gone
@@ -179,7 +177,7 @@ test "a late change doesn't reach a reading that only looks like the one that wa
     expect aino.send(Server.logbook.correct(id, seen.id, change)) fails e and e.message == gone
 
     // Nor can a correction give the new reading the old one's id.
-    twin = copy aino.send(Server.board.one(id)).readings[0]
+    twin = copy readings_of(aino, id)[0]
     expect aino.send(Server.logbook.correct(id, twin.id, Edit.of(twin, seen))) == twin
   })
 }
@@ -189,12 +187,11 @@ test "two readings that were dated by a fast clock can be mended once it's put r
     aino = invited("aino")
     id = run_with(aino, "Ozone", "5 4")
     move_clock(-48h)
-    for reading in aino.send(Server.board.one(id)).readings {
-      mending = Edit.of(reading, Reading { ..reading, day: day(-2) })
-      _ = aino.send(Server.logbook.correct(id, reading.id, mending))
+    for at in 0..2 {
+      correct_reading(aino, id, at, (edit it) => { it.day = day(-2) })
     }
 
-    expect aino.send(Server.board.one(id)).readings.map(it => it.day) == [day(-2), day(-2)]
+    expect readings_of(aino, id).map(it => it.day) == [day(-2), day(-2)]
   })
 }
 
@@ -205,12 +202,12 @@ test "however far the clock goes back, an owner can stop a run, mend it and go o
     (today, is_removing) = (each(-1, -3, -400), each(false, true))
     move_clock(24h * today)
     aino = signed_in("aino")  // A long jump ends her session.
-    aino.send(Server.runs.stop(seen_by(aino, id)))
-    aino.send(Server.runs.resume(seen_by(aino, id)))
+    stop_run(aino, id)
+    resume_run(aino, id)
 
     moving_start = Edit.of(details("Ozone"), details("Ozone", started: today - 14))
     _ = aino.send(Server.runs.update(id, moving_start))
-    for reading in aino.send(Server.board.one(id)).readings {
+    for reading in readings_of(aino, id) {
       if reading.day <= day(today) { continue }
       if is_removing {
         aino.send(Server.logbook.remove(id, Seen.of(reading)))
@@ -301,7 +298,7 @@ test "a step that doesn't rise is explained at its field, and the typing stays" 
       == ["Steps must rise, unless you mark a restart. The reading before is at step 100."]
     tab.type("Step count", "101")
     tab.click("Record")
-    saved = copy aino.send(Server.board.one(id)).readings[1]
+    saved = copy readings_of(aino, id)[1]
     expect saved
       == Reading { id: saved.id, step: 101, error: figure("4"), day: day(-1), note: "More damping" }
     expect tab.is_visible("Today's reading is due")
@@ -398,7 +395,7 @@ test "a correction that was left open doesn't come back over a new reading" with
     id = run_with(aino, "Ozone", "5 4")
     tab = aino.open_tab("/runs/{id}")
     tab.click("Correct step 200")
-    aino.send(Server.logbook.remove(id, Seen.of(aino.send(Server.board.one(id)).readings[1])))
+    remove_reading(aino, id, 1)
     wait(3s)
     enter(tab, "200", "3")
     tab.click("Record")

@@ -3,9 +3,8 @@ import calls { Edit }
 import test_tabs { BrowserTab, css }
 import server/scenarios
 import ./account
-import ./helpers { details, enter, invited, position, run_with, seen_by }
+import ./helpers { ask_about, defend_run, details, enter, invited, run_with, stop_run }
 import ./main { play }
-import ./requests
 import ./run { Details }
 import ./runs
 
@@ -27,7 +26,7 @@ test "Review shows each row's whole button beside long names" {
     (aino, kaisa) = (invited("aino"), invited("kaisa", :leader))
     _ = run_with(aino, "Ozone", "1 2 3 4")
     for name in [Text(job_file), "W".repeat(80)] {
-      kaisa.send(Server.requests.ask(position(kaisa, run_with(aino, name, "1 2 3 4"))))
+      ask_about(kaisa, run_with(aino, name, "1 2 3 4"))
     }
 
     tab = kaisa.open_tab("/review")
@@ -94,7 +93,7 @@ test "the widest names fit every screen, dialog and notice" {
     leader = kaisa.open_tab("/review")
     leader.resize(width, 800)
     check_dialog(leader, width, "Ask about {name}")
-    kaisa.send(Server.requests.ask(position(kaisa, id), name))
+    ask_about(kaisa, id, name)
     owner = aino.open_tab("/mine")
     owner.resize(width, 800)
     for button in [Text("Defend it"), "Stop it"] { check_dialog(owner, width, button) }
@@ -103,7 +102,7 @@ test "the widest names fit every screen, dialog and notice" {
     expect owner.is_visible("Reading saved for {name}.")
     check_fit(owner, width)
 
-    aino.send(Server.requests.defend(position(aino, id), name))
+    defend_run(aino, id, name)
     for address in [Text("/"), "/review", "/runs/{id}", "/people"] {
       leader.visit(address)
       check_fit(leader, width)
@@ -111,7 +110,7 @@ test "the widest names fit every screen, dialog and notice" {
 
     owner.visit("/runs/{run_with(aino, name, "")}")
     for button in [Text("Edit"), "Delete"] { check_dialog(owner, width, button) }
-    aino.send(Server.runs.stop(seen_by(aino, id)))
+    stop_run(aino, id)
     owner.visit("/archive")
     check_fit(owner, width)
     owner.click(css("button:not(th *)", showing: "Owner"))

@@ -7,7 +7,7 @@ import ../share/readings { Restart, attempt_number }
 import ../share/samples { figure }
 import ../share/verdict { Label }
 import ./board
-import ./helpers { enter, invited, run_with, total_and_label }
+import ./helpers { enter, invited, readings_of, run_with, total_and_label }
 import ./logbook
 import ./main { play }
 
@@ -43,7 +43,7 @@ test "a restart that's recorded on two devices is saved once" with test_tabs {
     laptop.click("Record")
     expect laptop.is_visible(already_recorded)
 
-    saved = aino.send(Server.board.one(id)).readings
+    saved = readings_of(aino, id)
     expect saved.size == 4 and attempt_number(saved) == 1
     expect total_and_label(aino, id) == (340, :improving)
     expect aino.send(Server.board.history(id)).map(it => it.change) == [:restarted(saved[3])]

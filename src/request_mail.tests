@@ -1,9 +1,10 @@
-import calls { Edit, Seen }
+import calls { Edit }
 import server/scenarios { TestClient, checkpoint, kill, last_as_reply, set_peer, start, wait }
 import ../share/samples { figure }
-import ./board
-import ./helpers { details, id_of, lab_with_stall, position, seen_by, signed_in }
-import ./logbook
+import ./helpers {
+  ask_about, converge, defend_run, details, id_of, lab_with_stall, position, remove_reading,
+  resume_run, signed_in, stop_run, withdraw_request,
+}
 import ./main { play }
 import ./people
 import ./requests
@@ -18,7 +19,7 @@ test "the owner gets one mail for a request, with a link and without its words" 
     kaisa.send(asking)
     expect kaisa.send(asking) fails e and e.message == "Its owner has already been asked."
     wait(1m)
-    aino.send(Server.requests.defend(position(aino, id), "It will turn"))
+    defend_run(aino, id, "It will turn")
     wait(1m)
 
     mails = since.outgoing_calls("MAIL aino@example.com")
@@ -35,19 +36,19 @@ test "a mail that's held up is sent later only if it still needs an answer" with
   play(() => {
     (kaisa, aino, id) = lab_with_stall()
     set_peer("smtp", :down)
-    kaisa.send(Server.requests.ask(position(kaisa, id)))
+    ask_about(kaisa, id)
     wait(1s)
 
     meanwhile = Meanwhile.all[each(0..Meanwhile.all.size)]
     match meanwhile {
       :nothing => {}
-      :withdrawn => kaisa.send(Server.requests.withdraw(position(kaisa, id)))
-      :defended => aino.send(Server.requests.defend(position(aino, id), "It will turn"))
-      :converged => aino.send(Server.logbook.record(id, 500, figure("1e-9")))
-      :stopped => aino.send(Server.runs.stop(seen_by(aino, id)))
+      :withdrawn => withdraw_request(kaisa, id)
+      :defended => defend_run(aino, id, "It will turn")
+      :converged => converge(aino, id)
+      :stopped => stop_run(aino, id)
       :stopped_and_resumed => {
-        aino.send(Server.runs.stop(seen_by(aino, id)))
-        aino.send(Server.runs.resume(seen_by(aino, id)))
+        stop_run(aino, id)
+        resume_run(aino, id)
       }
       :left => kaisa.send(Server.people.set_disabled(id_of(kaisa, "aino"), true))
     }
@@ -63,7 +64,7 @@ test "an owner is still mailed after the relay has been down for a long weekend"
   play(() => {
     (kaisa, _, id) = lab_with_stall()
     set_peer("smtp", :down)
-    kaisa.send(Server.requests.ask(position(kaisa, id)))
+    ask_about(kaisa, id)
     wait(96h)
 
     since = checkpoint()
@@ -73,20 +74,11 @@ test "an owner is still mailed after the relay has been down for a long weekend"
   })
 }
 
-fn converge(owner: TestClient, id: Str) {
-  owner.send(Server.logbook.record(id, 500, figure("1e-9")))
-}
-
-fn remove_latest(owner: TestClient, id: Str) {
-  readings = owner.send(Server.board.one(id)).readings
-  owner.send(Server.logbook.remove(id, Seen.of(readings[readings.size - 1])))
-}
-
 test "a held-up mail waits while its run has converged, and then goes once" with scenarios {
   play(() => {
     (kaisa, aino, id) = lab_with_stall()
     set_peer("smtp", :down)
-    kaisa.send(Server.requests.ask(position(kaisa, id)))
+    ask_about(kaisa, id)
     converge(aino, id)
     wait(10m)
 
@@ -94,13 +86,13 @@ test "a held-up mail waits while its run has converged, and then goes once" with
     set_peer("smtp", :ok)
     wait(24h)
     expect since.outgoing_calls("MAIL").is_empty()
-    remove_latest(aino, id)
+    remove_reading(aino, id, 4)
     wait(1h)
     expect since.outgoing_calls("MAIL aino@example.com").size == 1
 
     converge(aino, id)
     wait(10m)
-    remove_latest(aino, id)
+    remove_reading(aino, id, 4)
     wait(5h)
     expect since.outgoing_calls("MAIL").size == 1
   })
@@ -111,13 +103,13 @@ test "a held-up mail outlasts a restart while its owner is disabled" with scenar
     (kaisa, _, id) = lab_with_stall()
     (owner_id, is_withdrawn) = (id_of(kaisa, "aino"), each(false, true))
     set_peer("smtp", :down)
-    kaisa.send(Server.requests.ask(position(kaisa, id)))
+    ask_about(kaisa, id)
     kaisa.send(Server.people.set_disabled(owner_id, true))
     kill()
     start([])
     wait(10m)
     kaisa.send(Server.people.set_disabled(owner_id, false))
-    if is_withdrawn { kaisa.send(Server.requests.withdraw(position(kaisa, id))) }
+    if is_withdrawn { withdraw_request(kaisa, id) }
 
     since = checkpoint()
     set_peer("smtp", :ok)
@@ -149,7 +141,7 @@ fn Model.check(edit self, turn: Turn, kaisa: TestClient, edit aino: TestClient, 
   is_on_board = is_running and not @is_disabled
   match turn {
     :slip if not @is_disabled and (@has_slip or is_running) => {
-      if @has_slip { remove_latest(aino, id) } else { converge(aino, id) }
+      if @has_slip { remove_reading(aino, id, 4) } else { converge(aino, id) }
       @has_slip = not @has_slip
     }
     :loosen if not @is_disabled => {
@@ -172,20 +164,20 @@ fn Model.check(edit self, turn: Turn, kaisa: TestClient, edit aino: TestClient, 
       start([])
     }
     :ask if is_on_board and not @is_waiting => {
-      kaisa.send(Server.requests.ask(position(kaisa, id)))
+      ask_about(kaisa, id)
       (@is_waiting, @is_mailed) = (true, false)
     }
     :withdraw if is_running and @is_waiting => {
-      kaisa.send(Server.requests.withdraw(position(kaisa, id)))
+      withdraw_request(kaisa, id)
       @is_waiting = false
     }
     :defend if is_on_board and @is_waiting => {
-      aino.send(Server.requests.defend(position(aino, id), "It will turn"))
+      defend_run(aino, id, "It will turn")
       @is_waiting = false
     }
     :stop_and_resume if is_on_board => {
-      aino.send(Server.runs.stop(seen_by(aino, id)))
-      aino.send(Server.runs.resume(seen_by(aino, id)))
+      stop_run(aino, id)
+      resume_run(aino, id)
       @is_waiting = false
     }
     else => {}
@@ -205,7 +197,7 @@ test "whatever happens, a request is mailed once, when it needs an answer and th
   play(() => {
     (kaisa, owner, id) = lab_with_stall()
     set_peer("smtp", :down, optional: true)
-    kaisa.send(Server.requests.ask(position(kaisa, id)))
+    ask_about(kaisa, id)
     wait(1s)
 
     var model = Model {}, aino = owner

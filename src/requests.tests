@@ -3,7 +3,10 @@ import tasks
 import test_tabs { css }
 import server/scenarios { TestClient, becomes_true, wait }
 import ../share/samples { figure }
-import ./helpers { case_of, invited, lab_with_stall, position, run_with, seen_by, signed_in }
+import ./helpers {
+  ask_about, case_of, converge, defend_run, enter, invited, lab_with_stall, position,
+  remove_reading, run_with, seen_by, signed_in, stop_run, withdraw_request,
+}
 import ./logbook
 import ./main { play }
 import ./runs
@@ -13,14 +16,14 @@ with scenarios
 test "a request changes nothing about a run, however long it waits, until the owner stops it" {
   play(() => {
     (kaisa, aino, id) = lab_with_stall()
-    kaisa.send(Server.requests.ask(position(kaisa, id)))
+    ask_about(kaisa, id)
     wait(100h)
-    expect kaisa.send(Server.runs.stop(seen_by(kaisa, id))) fails e and e.kind is :forbidden
+    expect stop_run(kaisa, id) fails e and e.kind is :forbidden
     expect case_of(aino, id).run.label == :unwatched
 
     aino.send(Server.logbook.record(id, 500, figure("0.5")))
     expect aino.send(Server.requests.to_answer()).size == 1
-    aino.send(Server.runs.stop(seen_by(aino, id), "Fair enough"))
+    stop_run(aino, id, "Fair enough")
     expect case_of(kaisa, id).messages.map(it => (it.author, it.act, it.text))
       == [("kaisa", :asked, ""), ("aino", :stopped, "Fair enough")]
   })
@@ -31,7 +34,7 @@ test "only a leader asks or withdraws, and only the owner answers" {
     ((kaisa, aino, id), bo) = (lab_with_stall(), invited("bo"))
     asking = Server.requests.ask(position(kaisa, id))
     for other in [copy aino, copy bo] { expect other.send(asking) fails e and e.kind is :forbidden }
-    expect aino.send(Server.requests.defend(position(aino, id), "Unasked")) fails e
+    expect defend_run(aino, id, "Unasked") fails e
       and e.message.starts_with("No request is waiting.")
 
     kaisa.send(asking)
@@ -50,9 +53,8 @@ test "a leader can't be rid of a request about their own run without answering" 
   play(() => {
     (admin, kaisa) = (signed_in("admin"), invited("kaisa", :leader))
     id = run_with(kaisa, "Neon", "")
-    admin.send(Server.requests.ask(position(admin, id)))
-    expect kaisa.send(Server.requests.withdraw(position(kaisa, id))) fails e
-      and e.kind is :forbidden
+    ask_about(admin, id)
+    expect withdraw_request(kaisa, id) fails e and e.kind is :forbidden
     expect kaisa.send(Server.runs.delete(id)) fails e and e.message.contains("has a record now")
   })
 }
@@ -69,10 +71,10 @@ test "a leader can't ask without having seen the latest reading" {
 test "a defense isn't taken as the answer to a later request" {
   play(() => {
     (kaisa, aino, id) = lab_with_stall()
-    kaisa.send(Server.requests.ask(position(kaisa, id), "Is it stuck?"))
+    ask_about(kaisa, id, "Is it stuck?")
     late_answer = Server.requests.defend(position(aino, id), "No")
-    kaisa.send(Server.requests.withdraw(position(kaisa, id)))
-    kaisa.send(Server.requests.ask(position(kaisa, id), "Do you still need it?"))
+    withdraw_request(kaisa, id)
+    ask_about(kaisa, id, "Do you still need it?")
     expect aino.send(late_answer) fails e and e.code == "changed_elsewhere"
   })
 }
@@ -80,12 +82,11 @@ test "a defense isn't taken as the answer to a later request" {
 test "a run that converges needs no answer, unless that reading is taken back" {
   play(() => {
     (kaisa, aino, id) = lab_with_stall()
-    kaisa.send(Server.requests.ask(position(kaisa, id)))
-    aino.send(Server.logbook.record(id, 500, figure("1e-9")))
+    ask_about(kaisa, id)
+    converge(aino, id)
     expect aino.send(Server.requests.to_answer()).is_empty()
-    expect aino.send(Server.requests.defend(position(aino, id), "See?")) fails e
-      and e.message == "This run has already converged."
-    aino.send(Server.logbook.remove(id, Seen.of(case_of(aino, id).run.readings[4])))
+    expect defend_run(aino, id, "See?") fails e and e.message == "This run has already converged."
+    remove_reading(aino, id, 4)
     expect aino.send(Server.requests.to_answer()).size == 1
   })
 }
@@ -100,13 +101,13 @@ test "nobody is offered a way to ask, withdraw or answer once a run has ended" {
   play(() => {
     (kaisa, aino, id) = lab_with_stall()
     is_asked = each(true, false)
-    if is_asked { kaisa.send(Server.requests.ask(position(kaisa, id))) }
+    if is_asked { ask_about(kaisa, id) }
     expect offers(kaisa, id) == (not is_asked, is_asked, false)
     expect offers(aino, id) == (false, false, is_asked)
 
     match each("converged", "stopped") {
-      "converged" => aino.send(Server.logbook.record(id, 500, figure("1e-9")))
-      else => aino.send(Server.runs.stop(seen_by(aino, id)))
+      "converged" => converge(aino, id)
+      else => stop_run(aino, id)
     }
 
     expect offers(kaisa, id) == (false, false, false) and offers(aino, id) == (false, false, false)
@@ -176,10 +177,9 @@ test "a leader asks, the owner defends, and each sees the other's words" with te
 test "an owner enters the day's reading, and then answers by stopping" with test_tabs {
   play(() => {
     (kaisa, aino, id) = lab_with_stall()
-    kaisa.send(Server.requests.ask(position(kaisa, id)))
+    ask_about(kaisa, id)
     tab = aino.open_tab("/mine")
-    tab.type("Step count", "500")
-    tab.type("Error", "5")
+    enter(tab, "500", "5")
     tab.click("Record")
     tab.click("Stop it")
     tab.click("Stop the run")
@@ -191,10 +191,10 @@ test "an owner enters the day's reading, and then answers by stopping" with test
 test "an owner with two requests answers one on its run's screen" with test_tabs {
   play(() => {
     (kaisa, aino, id) = lab_with_stall()
-    kaisa.send(Server.requests.ask(position(kaisa, run_with(aino, "Neon", ""))))
-    kaisa.send(Server.requests.ask(position(kaisa, id)))
-    kaisa.send(Server.requests.withdraw(position(kaisa, id)))
-    kaisa.send(Server.requests.ask(position(kaisa, id)))
+    ask_about(kaisa, run_with(aino, "Neon", ""))
+    ask_about(kaisa, id)
+    withdraw_request(kaisa, id)
+    ask_about(kaisa, id)
     tab = aino.open_tab("/mine")
     expect tab.texts(css("nav .badge")) == ["2 to answer"]
 

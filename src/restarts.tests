@@ -8,14 +8,12 @@ import ../share/readings { Reading, Restart }
 import ../share/samples { continued_run, figure, second_attempt_run }
 import ./board
 import ./helpers {
-  case_of, column, correct_reading, enter, invited, outline, position, readings_of, remove_reading,
-  run_with, seen_by, signed_in,
+  ask_about, case_of, column, correct_reading, enter, invited, outline, readings_of, remove_reading,
+  run_with, signed_in, stop_run,
 }
 import ./logbook
 import ./main { play }
-import ./requests
 import ./review
-import ./runs
 
 with scenarios
 
@@ -62,7 +60,7 @@ test "a mark is refused on a first reading, from anyone but the owner, and on a 
         and e.kind is :forbidden
     }
 
-    aino.send(Server.runs.stop(seen_by(aino, id)))
+    stop_run(aino, id)
     expect aino.send(restarting) fails e and e.message == "This run has been stopped."
     expect correct_reading(aino, id, 1, (edit it) => { it.restart = :continued }) fails e
       and e.message == "Resume this run to change its readings."
@@ -246,7 +244,7 @@ test "the lab sees a restart and its note, but it doesn't answer a request" with
     (aino, bo, kaisa) = (invited("aino"), invited("bo"), invited("kaisa", :leader))
     _ = (run_with(bo, "Neon", "1 2 3"), run_with(bo, "Argon", "1 2 3 4 5"))
     id = run_with(aino, "Ozone", "1e-5 2e-5 3e-5 4e-5")
-    kaisa.send(Server.requests.ask(position(kaisa, id)))
+    ask_about(kaisa, id)
     tab = aino.open_tab("/mine")
     enter(tab, "10", "1e-1")
     tab.type("Restart", "New attempt")

@@ -1,8 +1,7 @@
 import test_tabs { css }
 import server/scenarios { becomes_true }
-import ./helpers { column, fill_lab, invited, lab_with_stall, position, run_with, seen_by }
+import ./helpers { column, defend_run, fill_lab, invited, lab_with_stall, run_with, stop_run }
 import ./main { play }
-import ./runs
 
 with scenarios, test_tabs
 
@@ -50,7 +49,7 @@ test "a leader asks and withdraws from the list, and reads the defense there" {
     tab.click("Send the request")
     expect aino.open_tab("/mine").texts(css(".request p"))
       == ["kaisa asked: stop or defend?", "“On second thoughts”"]
-    aino.send(Server.requests.defend(position(aino, id), "Two more days"))
+    defend_run(aino, id, "Two more days")
     expect becomes_true(5s, () => tab.is_visible("now: “Two more days”"))
   })
 }
@@ -107,7 +106,7 @@ test "a list that's shown ten at a time keeps its pages when it shrinks to 25" {
     ids = List.filled_by(26, i => run_with(aino, "Scan {i}", ""))
     tab = invited("kaisa", :leader).open_tab("/review")
     tab.type("Rows per page", "10")
-    aino.send(Server.runs.stop(seen_by(aino, ids[0])))
+    stop_run(aino, ids[0])
     expect becomes_true(5s, () => not tab.is_visible("Scan 0"))
     expect tab.count(css("tbody a")) == 10 and tab.is_visible("Next page")
   })

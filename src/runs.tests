@@ -2,7 +2,9 @@ import test_tabs { css }
 import server/scenarios { anonymous, move_clock }
 import ../share/samples { day, figure }
 import ./archive
-import ./helpers { column, details, invited, run_with, seen_by, signed_in }
+import ./helpers {
+  column, details, invited, remove_reading, resume_run, run_with, seen_by, signed_in, stop_run,
+}
 import ./logbook
 import ./main { play }
 
@@ -80,10 +82,10 @@ test "nobody else can stop or resume a run, whatever their role" with scenarios 
     aino = invited("aino")
     id = run_with(aino, "Ozone", "1 2 3 4")
     for other in [invited("bo"), invited("kaisa", :leader), signed_in("admin")] {
-      expect other.send(Server.runs.stop(seen_by(other, id))) fails e and e.kind is :forbidden
-      aino.send(Server.runs.stop(seen_by(aino, id)))
-      expect other.send(Server.runs.resume(seen_by(other, id))) fails e and e.kind is :forbidden
-      aino.send(Server.runs.resume(seen_by(aino, id)))
+      expect stop_run(other, id) fails e and e.kind is :forbidden
+      stop_run(aino, id)
+      expect resume_run(other, id) fails e and e.kind is :forbidden
+      resume_run(aino, id)
     }
   })
 }
@@ -96,8 +98,8 @@ test "a late stop doesn't undo a resume, or pass over a new reading" with scenar
     if each(true, false) {
       aino.send(Server.logbook.record(id, 500, figure("0.1")))
     } else {
-      aino.send(Server.runs.stop(seen_by(aino, id)))
-      aino.send(Server.runs.resume(seen_by(aino, id)))
+      stop_run(aino, id)
+      resume_run(aino, id)
     }
 
     expect aino.send(late_stop) fails e and e.code == "changed_elsewhere"
@@ -108,10 +110,10 @@ test "a late resume doesn't undo a second stop, or a late edit a newer one" with
   play(() => {
     aino = invited("aino")
     id = run_with(aino, "Ozone", "5")
-    aino.send(Server.runs.stop(seen_by(aino, id)))
+    stop_run(aino, id)
     late_resume = Server.runs.resume(seen_by(aino, id))
-    aino.send(Server.runs.resume(seen_by(aino, id)))
-    aino.send(Server.runs.stop(seen_by(aino, id)))
+    resume_run(aino, id)
+    stop_run(aino, id)
     expect aino.send(late_resume) fails e and e.code == "changed_elsewhere"
 
     _ = aino.send(Server.runs.update(id, Edit.of(details("Ozone"), details("Neon"))))
@@ -126,7 +128,7 @@ test "a run's history has only its own entries" with scenarios {
   play(() => {
     aino = invited("aino")
     ids = ["Ozone", "Neon", "Argon"].map(title => run_with(aino, title, ""))
-    for i, id in ids { aino.send(Server.runs.stop(seen_by(aino, id), "Reason {i}")) }
+    for i, id in ids { stop_run(aino, id, "Reason {i}") }
     expect aino.send(Server.board.history(ids[1])).map(it => it.change) == [:stopped("Reason 1")]
   })
 }
@@ -137,7 +139,7 @@ test "just after midnight in Finland, a run starts and stops on the new day" wit
     move_clock(13h)  // It's still Monday in UTC.
     expect aino.send(Server.board.today()) == day(1)
     id = aino.send(Server.runs.start(details("Ozone", started: 1)))
-    aino.send(Server.runs.stop(seen_by(aino, id)))
+    stop_run(aino, id)
     expect aino.send(Server.archive.list()).map(it => (it.last_day, it.days)) == [(day(1), 0)]
   })
 }
@@ -179,7 +181,7 @@ test "only its owner can edit or delete a run, and one with a record stays"
 
     tab.click("Neon")
     expect not tab.is_visible("Delete")
-    aino.send(Server.logbook.remove(real, Seen.of(aino.send(Server.board.one(real)).readings[0])))
+    remove_reading(aino, real, 0)
     expect aino.send(Server.runs.delete(real)) fails e and e.message.contains("has a record now")
   })
 }

@@ -5,7 +5,7 @@ import server/scenarios { Checkpoint, TestClient, kill, start, wait }
 import ../share/readings { Reading, totals }
 import ../share/samples { figure }
 import ./board
-import ./helpers { column, signed_in, total_and_label }
+import ./helpers { column, readings_of, signed_in, total_and_label }
 import ./logbook
 import ./main { play_on }
 
@@ -59,7 +59,7 @@ test "each of its readings can be told from the others" {
     (last, moved) = (ozone.readings[2], Reading { ..ozone.readings[2], step: 200 })
     _ = with_key(aino, "correction")
       .send(Server.logbook.correct(ozone.id, last.id, Edit.of(last, moved)))
-    expect aino.send(Server.board.one(ozone.id)).readings == [ozone.readings[0], moved]
+    expect readings_of(aino, ozone.id) == [ozone.readings[0], moved]
   })
 }
 

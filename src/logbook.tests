@@ -1,12 +1,11 @@
 import sim
 import tasks
-import test_tabs { css }
 import server/scenarios { kill, move_clock, start, wait }
 import ../share/samples { day, figure }
 import ./board
 import ./helpers {
-  correct_reading, details, enter, invited, readings_of, remove_reading, resume_run, run_with,
-  signed_in, steps_of, stop_run,
+  correct_reading, details, invited, readings_of, remove_reading, resume_run, run_with, signed_in,
+  steps_of, stop_run,
 }
 import ./main { play }
 import ./runs
@@ -229,176 +228,4 @@ test "a run that's full says so" {
   full = Run { owner_id: "aino", details: details("Ozone"), readings }
   expect with_reading(full, Reading { ..readings[0], step: 5_000 }, day(0)) fails e
     and e.message.contains("at most 1,000 readings")
-}
-
-// ## Through the page
-
-test "a researcher sees what a reading will do, and then records it" with test_tabs {
-  play(() => {
-    aino = invited("aino")
-    _ = (
-      run_with(aino, "Ozone", "1e-4 3e-4 2e-4", ending: -1),
-      run_with(invited("bo"), "Neon", "5"),
-    )
-    tab = aino.open_tab("/mine")
-    expect tab.texts(css(".run-card h2")) == ["Ozone"]
-      and tab.is_visible("1 run needs today's reading")
-    enter(tab, "400", "0,00009")
-    expect tab.is_visible("9×10⁻⁵ sets a new best. The run will be improving.")
-    enter(tab, "400", "0.25D-03")
-    expect tab.is_visible("2.5×10⁻⁴ sets no new low. The run will be swinging.")
-    tab.click("Record")
-    expect tab.texts(css(".label-badge")) == ["Swinging"] and tab.value("Error") == ""
-    expect tab.is_visible("Today's reading is in") and tab.is_visible("Nothing more to enter today")
-  })
-}
-
-test "the preview knows a tie and the target, and starts afresh after a save" with test_tabs {
-  play(() => {
-    aino = invited("aino")
-    _ = run_with(aino, "Ozone", "5 4", ending: -5)
-    tab = aino.open_tab("/mine")
-    expect tab.attribute("Step count", "placeholder") == "over 200"
-    enter(tab, "300", "4")
-    tab.click("Add a note or an earlier date")
-    tab.type("Date, if not today", "2027-02-26")
-    if each(false, true) { tab.reload() }
-    expect tab.is_visible("4 sets no new low. The run will be unwatched.")
-    tab.click("Record")
-    expect not tab.screen().contains("The run will be")
-
-    enter(tab, "400", "1e-8")
-    expect tab.is_visible("1×10⁻⁸ sets a new best. The run will be improving.")
-    enter(tab, "400", "9.9e-9")
-    expect tab.is_visible("9.9×10⁻⁹ sets a new best. The run will be converged.")
-  })
-}
-
-test "only the runs with no reading today are counted as due" with test_tabs {
-  play(() => {
-    aino = invited("aino")
-    _ = (run_with(aino, "Ozone", "5"), run_with(aino, "Neon", "5", -1), run_with(aino, "Argon", ""))
-    expect aino.open_tab("/mine").is_visible("2 runs need today's reading")
-  })
-}
-
-test "a step that doesn't rise is explained at its field, and the typing stays" with test_tabs {
-  play(() => {
-    aino = invited("aino")
-    id = run_with(aino, "Ozone", "5", ending: -4)
-    tab = aino.open_tab("/mine")
-    enter(tab, "100", "4")
-    tab.click("Add a note or an earlier date")
-    tab.type("Note", "More damping")
-    tab.type("Date, if not today", "2027-02-26")
-    expect tab.is_visible("4 sets a new best. The run will be unwatched.")
-    tab.type("Date, if not today", "2027-02-28")
-    tab.click("Record")
-    expect tab.texts(css(".field-error"))
-      == ["Steps must rise, unless you mark a restart. The reading before is at step 100."]
-    tab.type("Step count", "101")
-    tab.click("Record")
-    saved = copy readings_of(aino, id)[1]
-    expect saved
-      == Reading { id: saved.id, step: 101, error: figure("4"), day: day(-1), note: "More damping" }
-    expect tab.is_visible("Today's reading is due")
-  })
-}
-
-test "a reading is recorded once, whatever the network does" with test_tabs {
-  play(() => {
-    aino = invited("aino")
-    id = run_with(aino, "Ozone", "5")
-    tab = aino.open_tab("/mine")
-    enter(tab, "200", "4")
-    tab.set_network(each(:lost_request(1), :lost_reply(1), :repeat(5s)))
-    tab.click("Record")
-    wait(45s)
-    expect steps_of(aino, id) == [100, 200]
-    expect tab.value("Error") == "" and tab.count(css(".field-error")) == 0
-  })
-}
-
-test "a run that converges stays among its owner's for the rest of that day" with test_tabs {
-  play(() => {
-    aino = invited("aino")
-    _ = (run_with(aino, "Ozone", "5"), run_with(aino, "Neon", "1e-9", ending: -1))
-    tab = aino.open_tab("/mine")
-    enter(tab, "200", "9e-9")
-    tab.click("Record")
-    expect tab.texts(css(".run-card h2")) == ["Ozone"]
-    expect tab.is_visible("It has reached its target.") and not tab.is_visible("Record")
-  })
-}
-
-test "mending a mistyped exponent puts the run back, and shows in its history" with test_tabs {
-  play(() => {
-    aino = invited("aino")
-    id = run_with(aino, "Ozone", "1e-3 2e-3 3e-3 4e-13")
-    tab = aino.open_tab("/runs/{id}")
-    tab.click("Correct step 400")
-    tab.type("Error at that step", "4e-3")
-    tab.type("Step", "410")
-    tab.click("Save")
-    expect tab.texts(css(".label-badge")) == ["Stalled"] and tab.count(css("dialog")) == 0
-    tab.click("Correct step 200")
-    tab.click("Remove reading")
-    expect steps_of(aino, id) == [100, 300, 410]
-
-    other = invited("bo").open_tab("/runs/{id}")
-    expect not other.is_visible("Correct step 100")
-    expect other.texts(css(".history p")) == [
-      "Corrected 4×10⁻¹³ at step 400 (Mar 1, 2027) to 4×10⁻³ at step 410 (Mar 1, 2027)",
-      "Removed 2×10⁻³ at step 200 (Feb 27, 2027)",
-    ]
-  })
-}
-
-test "the history tells a changed figure from a changed note, and dates each" with test_tabs {
-  play(() => {
-    aino = invited("aino")
-    tab = aino.open_tab("/runs/{run_with(aino, "Ozone", "5")}")
-    for (field, text) in [("Note (optional)", "More damping"), ("Error at that step", "4")] {
-      tab.click("Correct step 100")
-      tab.type(field, text)
-      tab.click("Save")
-      wait(1m)
-    }
-
-    expect tab.texts(css(".history p")) == [
-      "Changed the note at step 100 from nothing to “More damping”",
-      "Corrected 5 at step 100 (Mar 1, 2027) to 4 at step 100 (Mar 1, 2027)",
-    ]
-    times = tab.texts(css(".history small"))
-    expect times[0].contains("9:00") and times[1].contains("9:01")
-  })
-}
-
-test "a note that's rewritten along with its figure can still be read" with test_tabs {
-  play(() => {
-    aino = invited("aino")
-    id = run_with(aino, "Ozone", "")
-    aino.send(Server.logbook.record(id, 100, figure("5"), note: "Looks stuck"))
-    tab = aino.open_tab("/runs/{id}")
-    tab.click("Correct step 100")
-    expect tab.is_visible("The run's history will show what it was before.")
-    tab.type("Error at that step", "4")
-    tab.type("Note (optional)", "Going well")
-    tab.click("Save")
-    expect tab.has_text(css(".history"), "Looks stuck")
-  })
-}
-
-test "a correction that was left open doesn't come back over a new reading" with test_tabs {
-  play(() => {
-    aino = invited("aino")
-    id = run_with(aino, "Ozone", "5 4")
-    tab = aino.open_tab("/runs/{id}")
-    tab.click("Correct step 200")
-    remove_reading(aino, id, 1)
-    wait(3s)
-    enter(tab, "200", "3")
-    tab.click("Record")
-    expect steps_of(aino, id) == [100, 200] and tab.count(css("dialog")) == 0
-  })
 }

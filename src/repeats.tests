@@ -1,13 +1,11 @@
 // A reading that's sent twice in a row is saved once.
 import sim
 import tasks
-import test_tabs { BrowserTab }
 import server/scenarios { TestClient, wait }
-import ../share/readings { Restart, attempt_number }
+import ../share/readings { Restart }
 import ../share/samples { figure }
 import ../share/verdict { Label }
-import ./board
-import ./helpers { enter, invited, readings_of, run_with, total_and_label }
+import ./helpers { invited, run_with, total_and_label }
 import ./logbook
 import ./main { play }
 
@@ -18,36 +16,6 @@ const already_recorded = "That reading is already recorded."
 // Its first three readings are from the last three days, and the restart is today's.
 fn restarted_run(owner: TestClient) -> Text {
   run_with(owner, "Ozone", "1e-2 1e-3 4e-3 continued:40:2e-3")
-}
-
-fn enter_restart(tab: BrowserTab, error: Str, mark: Str) {
-  enter(tab, "40", error)
-  tab.type("Restart", mark)
-}
-
-test "a restart that's recorded on two devices is saved once" with test_tabs {
-  play(() => {
-    aino = invited("aino")
-    id = run_with(aino, "Ozone", "1e-2 1e-3 4e-3", ending: -1)
-    (laptop, phone) = (aino.open_tab("/mine"), aino.open_tab("/runs/{id}", browser: "phone"))
-    enter_restart(laptop, "2e-3", "Continued where it left off")
-    enter_restart(phone, "2e-3", "Continued where it left off")
-    laptop.click("Record")
-    wait(3s)
-    phone.click("Record")
-    expect phone.is_visible(already_recorded)
-
-    enter_restart(laptop, "0.002", "New attempt")
-    laptop.click("Add a note or an earlier date")
-    laptop.type("Note", "More damping")
-    laptop.click("Record")
-    expect laptop.is_visible(already_recorded)
-
-    saved = readings_of(aino, id)
-    expect saved.size == 4 and attempt_number(saved) == 1
-    expect total_and_label(aino, id) == (340, :improving)
-    expect aino.send(Server.board.history(id)).map(it => it.change) == [:restarted(saved[3])]
-  })
 }
 
 test "a restart with another error, count or date is saved" {

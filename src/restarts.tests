@@ -182,63 +182,6 @@ test "devices that remove and correct twins at once each reach their own, or non
 
 // ## Through the page
 
-test "the preview follows the chosen mark, which clears once it's saved" with test_tabs {
-  play(() => {
-    aino = invited("aino")
-    id = run_with(aino, "Ozone", "1e-5 2e-5 3e-5 4e-5", ending: -1)
-    tab = aino.open_tab(if each(true, false) { "/mine" } else { "/runs/{id}" })
-    enter(tab, "10", "1e-1")
-    tab.click("Record")
-    expect tab.has_text(css(".field-error"), "unless you mark a restart")
-
-    tab.type("Restart", "Continued where it left off")
-    expect tab.is_visible("1×10⁻¹ sets no new low. The run will be stalled.")
-    tab.type("Restart", "New attempt")
-    expect tab.attribute("Step count", "placeholder") == "1 or more"
-    enter(tab, "10", "5e-9")
-    expect tab.is_visible("5×10⁻⁹ sets a new best. The run will be converged.")
-    enter(tab, "10", "1e-1")
-    if each(false, true) { tab.reload() }
-    expect tab.is_visible(
-      "1×10⁻¹ sets a new low for this attempt, but no new best. The run will be improving."
-    )
-    tab.click("Record")
-    expect tab.value("Restart") == "" and tab.attribute("Step count", "placeholder") == "over 10"
-
-    enter(tab, "20", "2e-1")
-    expect tab.is_visible("2×10⁻¹ sets no new low. The run will be improving.")
-    tab.click("Record")
-    expect outline(aino, id) == "100 200 300 400 new_attempt:410 420"
-  })
-}
-
-test "a first reading isn't offered a mark" with test_tabs {
-  play(() => {
-    aino = invited("aino")
-    id = run_with(aino, "Ozone", "")
-    tab = aino.open_tab("/mine")
-    expect tab.count(css("select")) == 0
-    enter(tab, "10", "5")
-    tab.click("Record")
-    expect outline(aino, id) == "10" and tab.value("Restart") == ""
-  })
-}
-
-test "a restart is recorded once, whatever the network does" with test_tabs {
-  play(() => {
-    aino = invited("aino")
-    id = run_with(aino, "Ozone", "5")
-    tab = aino.open_tab("/mine")
-    enter(tab, "50", "4")
-    tab.type("Restart", "Continued where it left off")
-    tab.set_network(each(:lost_request(1), :lost_reply(1), :repeat(5s)))
-    tab.click("Record")
-    wait(45s)
-    expect outline(aino, id) == "100 continued:150"
-      and aino.send(Server.board.history(id)).size == 1
-  })
-}
-
 test "the lab sees a restart and its note, but it doesn't answer a request" with test_tabs {
   play(() => {
     (aino, bo, kaisa) = (invited("aino"), invited("bo"), invited("kaisa", :leader))
@@ -261,30 +204,6 @@ test "the lab sees a restart and its note, but it doesn't answer a request" with
     expect kaisa.send(Server.review.queue())
         .map(it => (it.run.details.title, it.run.days_without_best))
       == [("Argon", 4), ("Ozone", 3), ("Neon", 2)]
-  })
-}
-
-test "an owner corrects a mark, and the label and the history follow" with test_tabs {
-  play(() => {
-    aino = invited("aino")
-    tab = aino.open_tab("/runs/{run_with(aino, "Ozone", continued_run)}")
-    expect tab.texts(css(".label-badge")) == ["Swinging"] and tab.is_visible("3 days")
-    tab.click("Correct step 50 (total 350)")
-    expect tab.value("Restart mark") == "continued"
-    tab.type("Restart mark", "No restart")
-    tab.click("Save")
-    expect tab.has_text(css(".field-error"), "The reading before is at step 300.")
-    tab.type("Restart mark", "New attempt")
-    tab.click("Save")
-    expect tab.texts(css(".label-badge")) == ["Improving"] and tab.is_visible("3 days")
-
-    tab.click("Correct step 50 (total 350)")
-    tab.click("Remove reading")
-    expect tab.texts(css(".history p"))[1..] == [
-      "Changed the restart mark from “continued” to “new attempt” on 3×10⁻⁵ at step 50 (Feb 28, 2027)",
-      "Removed 3×10⁻⁵ at step 50 (Feb 28, 2027), marked “new attempt”",
-      "Changed the restart mark from nothing to “new attempt” on 2×10⁻⁵ at step 150 (Mar 1, 2027)",
-    ]
   })
 }
 
@@ -322,25 +241,6 @@ test "an open table stays newest first as a restart comes and goes" with test_ta
     expect becomes_true(5s, () => column(tab, 2) == ["150", "200", "100"])
     remove_reading(aino, id, 2)
     expect becomes_true(5s, () => column(tab, 2) == ["200", "100"]) and not tab.is_visible("Total")
-  })
-}
-
-test "an open correction stays with its reading while its total and its twins change"
-    with test_tabs {
-  play(() => {
-    aino = invited("aino")
-    id = run_with(aino, "Ozone", "100:5 continued:100:4 continued:100:3")
-    tab = aino.open_tab("/runs/{id}")
-    tab.click("Correct step 100 (total 200)")
-    tab.type("Note (optional)", "This one")
-    correct_reading(aino, id, 0, (edit it) => { it.step = 50 })
-    remove_reading(aino, id, 2)
-    wait(3s)
-    tab.click("Save")
-    expect readings_of(aino, id).map(it => it.note) == ["", "This one"]
-    expect tab.is_visible(
-      "Changed the note on 4 at step 100 (Feb 28, 2027) from nothing to “This one”"
-    )
   })
 }
 

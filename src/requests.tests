@@ -9,6 +9,7 @@ import ./helpers {
 }
 import ./logbook
 import ./main { play }
+import ./review
 import ./runs
 
 with scenarios
@@ -223,5 +224,30 @@ test "a leader who is writing a request is told if a new reading comes in" with 
     expect tab.has_text(css("dialog"), "has changed since")
       and tab.has_text(css("dialog"), "It's improving")
     expect case_of(aino, id).messages.is_empty()
+  })
+}
+
+test "the lab sees a restart and its note, but it doesn't answer a request" with test_tabs {
+  play(() => {
+    (aino, bo, kaisa) = (invited("aino"), invited("bo"), invited("kaisa", :leader))
+    _ = (run_with(bo, "Neon", "1 2 3"), run_with(bo, "Argon", "1 2 3 4 5"))
+    id = run_with(aino, "Ozone", "1e-5 2e-5 3e-5 4e-5")
+    ask_about(kaisa, id)
+    tab = aino.open_tab("/mine")
+    enter(tab, "10", "1e-1")
+    tab.type("Restart", "New attempt")
+    tab.click("Add a note or an earlier date")
+    tab.type("Note", "level shift 0.3")
+    tab.click("Record")
+    expect tab.texts(css(".label-badge")) == ["Improving"] and tab.is_visible("Defend it")
+
+    expect bo.open_tab("/runs/{id}").texts(css(".history p")) == [
+      "Restarted, with 1×10⁻¹ at step 10 (Mar 1, 2027), marked “new attempt”, "
+        + "whose note was “level shift 0.3”",
+    ]
+    expect case_of(kaisa, id).messages.map(it => it.act) == [:asked]
+    expect kaisa.send(Server.review.queue())
+        .map(it => (it.run.details.title, it.run.days_without_best))
+      == [("Argon", 4), ("Ozone", 3), ("Neon", 2)]
   })
 }

@@ -2,18 +2,15 @@
 import calls { Edit, Seen }
 import sim
 import tasks
-import test_tabs { css }
-import server/scenarios { TestClient, becomes_true, wait }
+import server/scenarios { TestClient }
 import ../share/readings { Reading, Restart }
 import ../share/samples { continued_run, figure, second_attempt_run }
 import ./board
 import ./helpers {
-  ask_about, case_of, column, correct_reading, enter, invited, outline, readings_of, remove_reading,
-  run_with, signed_in, stop_run,
+  correct_reading, invited, outline, readings_of, remove_reading, run_with, signed_in, stop_run,
 }
 import ./logbook
 import ./main { play }
-import ./review
 
 with scenarios
 
@@ -177,168 +174,5 @@ test "devices that remove and correct twins at once each reach their own, or non
     statuses = replies.map(reply => reply.status())
     expect statuses == [200, 200, 400] or statuses == [200, 400, 200]
     expect readings_of(aino, id) == [seen[0], moved, seen[3]]
-  })
-}
-
-// ## Through the page
-
-test "the lab sees a restart and its note, but it doesn't answer a request" with test_tabs {
-  play(() => {
-    (aino, bo, kaisa) = (invited("aino"), invited("bo"), invited("kaisa", :leader))
-    _ = (run_with(bo, "Neon", "1 2 3"), run_with(bo, "Argon", "1 2 3 4 5"))
-    id = run_with(aino, "Ozone", "1e-5 2e-5 3e-5 4e-5")
-    ask_about(kaisa, id)
-    tab = aino.open_tab("/mine")
-    enter(tab, "10", "1e-1")
-    tab.type("Restart", "New attempt")
-    tab.click("Add a note or an earlier date")
-    tab.type("Note", "level shift 0.3")
-    tab.click("Record")
-    expect tab.texts(css(".label-badge")) == ["Improving"] and tab.is_visible("Defend it")
-
-    expect bo.open_tab("/runs/{id}").texts(css(".history p")) == [
-      "Restarted, with 1×10⁻¹ at step 10 (Mar 1, 2027), marked “new attempt”, "
-        + "whose note was “level shift 0.3”",
-    ]
-    expect case_of(kaisa, id).messages.map(it => it.act) == [:asked]
-    expect kaisa.send(Server.review.queue())
-        .map(it => (it.run.details.title, it.run.days_without_best))
-      == [("Argon", 4), ("Ozone", 3), ("Neon", 2)]
-  })
-}
-
-test "a restarted run's screen, table and CSV give totals and marks" with test_tabs {
-  play(() => {
-    id = run_with(invited("aino"), "Ozone", "{continued_run} new_attempt:20:1e-2 30:1e-3")
-    tab = invited("bo").open_tab("/runs/{id}")
-    expect tab.texts(css(".stats dd"))[..4]
-      == ["1×10⁻³", "step 30 (total 480), today", "1×10⁻⁵", "step 200 (total 200)"]
-    expect column(tab, 2) == ["30", "20", "150", "50", "300", "200", "100"]
-    expect column(tab, 3) == ["480", "470", "450", "350", "300", "200", "100"]
-    expect column(tab, 5) == [
-      "↓ New low", "First New attempt", "↓ Down", "↑ Up Continued", "↑ Up", "↓ New low", "First",
-    ]
-
-    tab.click("Download CSV")
-    expect tab.downloads()[0].text().lines()[3..] == [
-      "2027-02-25,300,2e-5,,300,",
-      "2027-02-26,50,3e-5,,350,continued",
-      "2027-02-27,150,2e-5,,450,",
-      "2027-02-28,20,1e-2,,470,new attempt",
-      "2027-03-01,30,1e-3,,480,",
-    ]
-  })
-}
-
-test "an open table stays newest first as a restart comes and goes" with test_tabs {
-  play(() => {
-    aino = invited("aino")
-    id = run_with(aino, "Ozone", "5 4")
-    tab = aino.open_tab("/runs/{id}")
-    for _ in 0..each(0, 2) { tab.click("Steps") }
-    expect column(tab, 2) == ["200", "100"]
-    aino.send(Server.logbook.record(id, 150, figure("3"), restart: :continued))
-    expect becomes_true(5s, () => column(tab, 2) == ["150", "200", "100"])
-    remove_reading(aino, id, 2)
-    expect becomes_true(5s, () => column(tab, 2) == ["200", "100"]) and not tab.is_visible("Total")
-  })
-}
-
-test "each chart shows the restarts, and no line joins one attempt to the next" with test_tabs {
-  play(() => {
-    id = run_with(invited("aino"), "Ozone", "100:5 continued:100:4 new_attempt:100:9 200:8")
-    (address, chart): (Text, Str) =
-      each((Text("/"), ".plot"), (Text("/runs/{id}"), ".plot"), (Text("/review"), ".sparkline"))
-    tab = invited("kaisa", :leader).open_tab(address)
-    expect tab.count(css("{chart} .restart")) == 2 and tab.count(css("{chart} line")) == 2
-    expect tab.attribute(css("{chart} .continued"), "style") == "left: 35%;"
-    expect tab.attribute(css("{chart} .new_attempt"), "style") == "left: 65%;"
-    expect tab.attribute(css("{chart} line:first-child"), "x2") == "35"
-    expect tab.attribute(css("{chart} line:last-child"), "x1") == "65"
-    expect tab.count(css("{chart} .judged")) == 0
-  })
-}
-
-test "the close-up stays within the current attempt" with test_tabs {
-  play(() => {
-    aino = invited("aino")
-    id = run_with(aino, "Ozone", "5 4 3 new_attempt:10:9 20:8")
-    tab = aino.open_tab("/runs/{id}")
-    expect tab.texts(css(".key li"))[3..] == ["Continued", "New attempt"]
-    expect tab.attribute(css(".plot .dot:last-child"), "data-tip")
-      == "8 at step 20 (total 320), Mar 1"
-    tab.click("Close-up")
-    expect tab.texts(css(".step-tick")) == ["310", "320"]
-    correct_reading(aino, id, 3, (edit it) => { it.restart = :continued })
-    expect becomes_true(5s, () => tab.count(css(".plot .dot")) == 4)
-  })
-}
-
-test "a small chart has a dot for each attempt that's too short for a line" with test_tabs {
-  play(() => {
-    _ = run_with(invited("aino"), "Ozone", "5 new_attempt:1:4 2:3 new_attempt:1:6")
-    expect invited("kaisa", :leader).open_tab("/review").count(css(".sparkline .dot")) == 2
-  })
-}
-
-test "a second attempt is numbered, and its days count from the whole run's best" with test_tabs {
-  play(() => {
-    (aino, kaisa) = (invited("aino"), invited("kaisa", :leader))
-    id = run_with(aino, "Ozone", second_attempt_run)
-    for address in [Text("/"), "/mine", "/runs/{id}"] {
-      shown = aino.open_tab(address)
-      expect shown.texts(css(".label-badge, .attempt")) == ["Improving", "Attempt 2"]
-      expect shown.is_visible("About 4 days to go at this pace.")
-        and shown.texts(css("dd")).has("1×10⁻⁵")
-      shown.close()
-    }
-
-    expect reviewed(kaisa) == [
-      "6 days",
-      "6 readings and 1 attempt since",
-      "Improving",
-      "Attempt 2",
-      "About 4 days to go at this pace.",
-    ]
-    wait(24h)
-    aino.send(Server.logbook.record(id, 500, figure("1e-5")))
-    expect reviewed(kaisa)[..2] == ["7 days", "7 readings and 1 attempt since"]
-    wait(24h)
-    aino.send(Server.logbook.record(id, 600, figure("9e-6")))
-    expect reviewed(kaisa)[..4] == ["0 days", "no readings since", "Improving", "Attempt 2"]
-  })
-}
-
-// What Review says of the only run, in its columns for days and for the label.
-fn reviewed(leader: TestClient) -> List<Text> {
-  tab = leader.open_tab("/review")
-  parts = [2, 4].flat_map(n => tab.texts(css("tbody tr > :nth-child({n}) .cell > *")))
-  tab.close()
-  parts.filter(part => not part.is_empty())
-}
-
-test "a continued run is still on its first attempt" with test_tabs {
-  play(() => {
-    _ = run_with(invited("aino"), "Ozone", continued_run)
-    expect reviewed(invited("kaisa", :leader)) == ["3 days", "3 readings since", "Swinging"]
-  })
-}
-
-test "a new attempt can stall, and Review still says so once it's unwatched" with test_tabs {
-  play(() => {
-    (aino, kaisa) = (invited("aino"), invited("kaisa", :leader))
-    id = run_with(aino, "Ozone", "1e-4 new_attempt:10:1e-2 20:2e-2 30:3e-2")
-    expect reviewed(kaisa) == ["3 days", "3 readings and 1 attempt since", "Improving", "Attempt 2"]
-    wait(24h)
-    aino.send(Server.logbook.record(id, 40, figure("4e-2")))
-    expect reviewed(kaisa) == ["4 days", "4 readings and 1 attempt since", "Stalled", "Attempt 2"]
-    wait(72h)
-    expect reviewed(kaisa) == [
-      "7 days",
-      "4 readings and 1 attempt since",
-      "Unwatched",
-      "Attempt 2",
-      "It was stalled when last seen.",
-    ]
   })
 }

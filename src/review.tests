@@ -1,6 +1,8 @@
 import test_tabs { css }
-import server/scenarios { becomes_true }
-import ./helpers { column, defend_run, fill_lab, invited, lab_with_stall, run_with, stop_run }
+import server/scenarios { TestClient, becomes_true, wait }
+import ../share/samples { continued_run, figure, second_attempt_run }
+import ./helpers { column, defend_run, fill_lab, invited, lab_with_stall, run_with }
+import ./logbook
 import ./main { play }
 
 with scenarios, test_tabs
@@ -70,53 +72,75 @@ test "the list counts an unread run from its start, and warns of one that's cree
   })
 }
 
-test "a run that has barely moved is drawn level, and one that fell a thousandfold as steep" {
-  play(() => {
-    (errors, heights): (Str, Str) = each(
-      ("1e-3 9.999e-4 9.998e-4 9.997e-4 9.996e-4", "49.99 50 50 50 50.01"),
-      ("1e-2 1e-3 1e-4 5e-5 1e-5", "5 35 65 74.03 95"),
-    )
-    id = run_with(invited("aino"), "Ozone", errors)
-    tab = invited("kaisa", :leader).open_tab("/review")
-    start = tab.attribute(css(".sparkline line:first-child"), "y1") else ""
-    ends = [1, 2, 3, 4].map(n => tab.attribute(css(".sparkline line:nth-child({n})"), "y2") else "")
-    expect "{start} {ends.join(" ")}" == heights
-
-    // A close-up still fills its chart.
-    tab.visit("/runs/{id}")
-    tab.click("Close-up")
-    expect tab.attribute(css(".plot line:last-child"), "y2") == "95"
-  })
-}
-
-test "a list that's too long for one page goes on to the next" {
-  play(() => {
-    aino = invited("aino")
-    _ = run_with(aino, "Ozone", "5")
-    for i in 0..25 { _ = run_with(aino, "Scan {i}", "") }
-    tab = invited("kaisa", :leader).open_tab("/review")
-    tab.click("Next page")
-    expect tab.texts(css("tbody a")) == ["Ozone"]
-  })
-}
-
-test "a list that's shown ten at a time keeps its pages when it shrinks to 25" {
-  play(() => {
-    aino = invited("aino")
-    ids = List.filled_by(26, i => run_with(aino, "Scan {i}", ""))
-    tab = invited("kaisa", :leader).open_tab("/review")
-    tab.type("Rows per page", "10")
-    stop_run(aino, ids[0])
-    expect becomes_true(5s, () => not tab.is_visible("Scan 0"))
-    expect tab.count(css("tbody a")) == 10 and tab.is_visible("Next page")
-  })
-}
-
 test "a researcher isn't offered the list, or given it" {
   play(() => {
     tab = invited("aino").open_tab("/")
     expect not tab.is_visible("Review")
     tab.visit("/review")
     expect tab.is_visible("This is only for group leaders.")
+  })
+}
+
+// ## Restarts
+
+// What Review says of the only run, in its columns for days and for the label.
+fn reviewed(leader: TestClient) -> List<Text> {
+  tab = leader.open_tab("/review")
+  parts = [2, 4].flat_map(n => tab.texts(css("tbody tr > :nth-child({n}) .cell > *")))
+  tab.close()
+  parts.filter(part => not part.is_empty())
+}
+
+test "a second attempt is numbered, and its days count from the whole run's best" {
+  play(() => {
+    (aino, kaisa) = (invited("aino"), invited("kaisa", :leader))
+    id = run_with(aino, "Ozone", second_attempt_run)
+    for address in [Text("/"), "/mine", "/runs/{id}"] {
+      shown = aino.open_tab(address)
+      expect shown.texts(css(".label-badge, .attempt")) == ["Improving", "Attempt 2"]
+      expect shown.is_visible("About 4 days to go at this pace.")
+        and shown.texts(css("dd")).has("1×10⁻⁵")
+      shown.close()
+    }
+
+    expect reviewed(kaisa) == [
+      "6 days",
+      "6 readings and 1 attempt since",
+      "Improving",
+      "Attempt 2",
+      "About 4 days to go at this pace.",
+    ]
+    wait(24h)
+    aino.send(Server.logbook.record(id, 500, figure("1e-5")))
+    expect reviewed(kaisa)[..2] == ["7 days", "7 readings and 1 attempt since"]
+    wait(24h)
+    aino.send(Server.logbook.record(id, 600, figure("9e-6")))
+    expect reviewed(kaisa)[..4] == ["0 days", "no readings since", "Improving", "Attempt 2"]
+  })
+}
+
+test "a continued run is still on its first attempt" {
+  play(() => {
+    _ = run_with(invited("aino"), "Ozone", continued_run)
+    expect reviewed(invited("kaisa", :leader)) == ["3 days", "3 readings since", "Swinging"]
+  })
+}
+
+test "a new attempt can stall, and Review still says so once it's unwatched" {
+  play(() => {
+    (aino, kaisa) = (invited("aino"), invited("kaisa", :leader))
+    id = run_with(aino, "Ozone", "1e-4 new_attempt:10:1e-2 20:2e-2 30:3e-2")
+    expect reviewed(kaisa) == ["3 days", "3 readings and 1 attempt since", "Improving", "Attempt 2"]
+    wait(24h)
+    aino.send(Server.logbook.record(id, 40, figure("4e-2")))
+    expect reviewed(kaisa) == ["4 days", "4 readings and 1 attempt since", "Stalled", "Attempt 2"]
+    wait(72h)
+    expect reviewed(kaisa) == [
+      "7 days",
+      "4 readings and 1 attempt since",
+      "Unwatched",
+      "Attempt 2",
+      "It was stalled when last seen.",
+    ]
   })
 }

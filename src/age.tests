@@ -1,12 +1,48 @@
 // Every screen gives a message the same age. A scene starts on Monday at 11:00, Finnish time.
 import test_tabs { BrowserTab, css, open_blank_tab }
 import server/scenarios { move_clock, wait }
-import ./helpers { ask_about, badges, defend_run, lab_with_stall, sign_in_by_form }
+import ./helpers { ask_about, badges, defend_run, lab_with_stall, run_with, sign_in_by_form }
 import ./main { play }
 
 with scenarios, test_tabs
 
 fn ages(tab: BrowserTab) -> List<Text> { tab.texts(css("time")) }
+
+test "a badge ages at midnight in Finland" {
+  play(() => {
+    (kaisa, _, id) = lab_with_stall()
+    wait(12h + 50m)  // It's now 23:50 there.
+    ask_about(kaisa, id)
+    tab = kaisa.open_tab("/")
+    expect badges(tab) == ["Asked today"]
+    wait(20m)
+    expect badges(tab) == ["Asked yesterday"]
+  })
+}
+
+test "Review gives hours at first, and then the same days as the badge" {
+  play(() => {
+    (kaisa, aino, waiting) = lab_with_stall()
+    (defended, _) = (run_with(aino, "Neon", "1 2 2 2"), run_with(aino, "Argon", "5 4"))
+    wait(12h + 50m)  // It's now 23:50 in Finland.
+    ask_about(kaisa, waiting)
+    ask_about(kaisa, defended)
+    defend_run(aino, defended, "Soon")
+    (time, on_review, on_badge): (Duration, Str, Str) = each(
+      (20m + 5s, "20 minutes ago", "yesterday"),
+      (23h + 55m, "23 hours ago", "yesterday"),
+      (24h + 5m, "yesterday", "yesterday"),
+      (24h + 20m, "2 days ago", "2 days ago"),
+      (24h * 8 + 20m, "9 days ago", "9 days ago"),
+    )
+    wait(time)
+    tab = kaisa.open_tab("/review")
+    expect tab.texts(css("tbody .status")) == ["Waiting", "Defended"]
+    expect tab.texts(css("tbody .status + small")) == ["asked {on_review}", "{on_review}: “Soon”"]
+    tab.click("Board")
+    expect badges(tab) == ["Asked {on_badge}", "Defended {on_badge}", ""]
+  })
+}
 
 test "screens that are left open give a request the same age" {
   play(() => {

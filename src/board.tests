@@ -1,6 +1,6 @@
 import test_tabs { css }
 import server/scenarios
-import ./helpers { details, fill_lab, invited }
+import ./helpers { card_titles, details, fill_lab, invited, tallies }
 import ./main { play }
 import ./runs
 
@@ -12,8 +12,8 @@ test "the board shows each running calculation's label and figures" {
     fill_lab(aino, bo)
     tab = bo.open_tab("/")
     expect tab.is_visible("5 calculations running")
-    expect tab.texts(css(".tally strong")) == ["1", "1", "2", "1", "0"]
-    expect tab.texts(css(".run-card h2")) == ["Ozone", "Ferrocene", "Caffeine", "Benzene", "Water"]
+    expect tallies(tab) == "1 1 2 1 0"
+    expect card_titles(tab) == ["Ozone", "Ferrocene", "Caffeine", "Benzene", "Water"]
     expect tab.texts(css(".label-badge"))
       == ["Improving", "Swinging", "Stalled", "Unwatched", "Stalled"]
     expect [1, 2, 3, 4].map(n => tab.name_of(css(".run-card:nth-child({n}) .chart"))) == [
@@ -25,7 +25,7 @@ test "the board shows each running calculation's label and figures" {
     expect tab.texts(css(".forecast")) == ["About 2 days to go at this pace."]
 
     tab.click(css(".tally.is-stalled"))
-    expect tab.texts(css(".run-card h2")) == ["Caffeine", "Water"]
+    expect card_titles(tab) == ["Caffeine", "Water"]
     tab.type("Search", "BO")
     expect tab.texts(css(".run-card dt")) == ["Latest, yesterday", "Best, 4 days ago"]
     expect tab.texts(css(".run-card dd")) == ["4×10⁻³", "1×10⁻³"]
@@ -42,13 +42,13 @@ test "a search needs all of its words, and the tallies follow it" {
     tab = aino.open_tab("/")
     for search in ["neon", "ccsd", "lumi", "bo ccsd"] {
       tab.type("Search", search)
-      expect tab.texts(css(".run-card h2")) == ["Neon"] and tab.is_visible("bo · CCSD")
-      expect tab.texts(css(".tally strong")) == ["0", "0", "0", "1", "0"]
+      expect card_titles(tab) == ["Neon"] and tab.is_visible("bo · CCSD")
+      expect tallies(tab) == "0 0 0 1 0"
     }
 
     tab.click(css(".tally.is-stalled"))
     expect tab.is_visible("No run matches.")
     tab.click(css(".tally.is-stalled"))
-    expect tab.texts(css(".run-card h2")) == ["Neon"]
+    expect card_titles(tab) == ["Neon"]
   })
 }

@@ -166,7 +166,7 @@ pub fn sign_in_by_form(tab: BrowserTab, name: Str, password: Str) {
   tab.click("Sign in")
 }
 
-pub fn enter(tab: BrowserTab, step: Str, error: Str) {
+pub fn enter_reading(tab: BrowserTab, step: Str, error: Str) {
   tab.type("Step count", step)
   tab.type("Error", error)
 }
@@ -174,6 +174,11 @@ pub fn enter(tab: BrowserTab, step: Str, error: Str) {
 pub fn column(tab: BrowserTab, number: Int) -> List<Text> {
   tab.texts(css("tbody tr > :nth-child({number})"))
 }
+
+pub fn card_titles(tab: BrowserTab) -> List<Text> { tab.texts(css(".run-card h2")) }
+
+// Improving, swinging, stalled, unwatched and asked.
+pub fn tallies(tab: BrowserTab) -> Text { tab.texts(css(".tally strong")).join(" ") }
 
 // Each card's request badge, or "" if it has none, once an open page has had time to catch up.
 pub fn badges(tab: BrowserTab) -> List<Text> {

@@ -1,10 +1,11 @@
+// A request's badge, the Asked tally and the search of messages. Ages are tested in age.tests.
 import test_tabs { BrowserTab, css }
-import server/scenarios { TestClient, move_clock, wait }
+import server/scenarios { TestClient, move_clock }
 import ../share/samples { figure }
 import ./board
 import ./helpers {
-  ask_about, badges, converge, correct_reading, defend_run, id_of, invited, resume_run, run_with,
-  signed_in, stop_run, withdraw_request,
+  ask_about, badges, card_titles, converge, correct_reading, defend_run, id_of, invited, resume_run,
+  run_with, signed_in, stop_run, tallies, withdraw_request,
 }
 import ./logbook
 import ./main { play }
@@ -35,14 +36,9 @@ fn Lab.go_to_day(self, number: Int) {
   @aino.send(Server.logbook.record(@ferrocene, step, figure("1e-{4 + number}")))
 }
 
-// Improving, swinging, stalled, unwatched and asked.
-fn tallies(tab: BrowserTab) -> Text { tab.texts(css(".tally strong")).join(" ") }
-
-fn titles(tab: BrowserTab) -> List<Text> { tab.texts(css(".run-card h2")) }
-
 fn found(tab: BrowserTab, search: Str) -> List<Text> {
   tab.type("Search", search)
-  titles(tab)
+  card_titles(tab)
 }
 
 test "an open board follows a request, its defense, a second request and its withdrawal" {
@@ -55,9 +51,10 @@ test "an open board follows a request, its defense, a second request and its wit
     expect badges(lab.aino.open_tab("/mine")) == ["Asked today", "", ""]
 
     tab.click(css(".tally", showing: "Asked"))
-    expect titles(tab) == ["Cr2"] and tab.texts(css(".tally[aria-pressed=true] span")) == ["Asked"]
+    expect card_titles(tab) == ["Cr2"]
+      and tab.texts(css(".tally[aria-pressed=true] span")) == ["Asked"]
     tab.click(css(".tally", showing: "Stalled"))
-    expect titles(tab) == ["FeMoco"]
+    expect card_titles(tab) == ["FeMoco"]
     expect tab.texts(css(".tally[aria-pressed=true] span")) == ["Stalled"]
     tab.click(css(".tally", showing: "Stalled"))
     expect found(tab, "cr2 active") == ["Cr2"] and tallies(tab) == "0 1 0 0 1"
@@ -83,16 +80,12 @@ test "an open board follows a request, its defense, a second request and its wit
   })
 }
 
-test "a badge ages at midnight in Finland, outlasts a restart, and goes with a stop" {
+test "a badge outlasts a restart, and goes with a stop" {
   play(() => {
     lab = Lab()
-    wait(12h + 50m)  // It's now 23:50 there.
     ask_about(lab.kaisa, lab.femoco)
+    lab.go_to_day(1)
     tab = lab.kaisa.open_tab("/")
-    expect badges(tab) == ["", "Asked today", ""]
-    wait(20m)
-    expect badges(tab) == ["", "Asked yesterday", ""]
-
     lab.aino.send(Server.logbook.record(lab.femoco, 10, figure("5"), restart: :new_attempt))
     expect badges(tab) == ["", "Asked yesterday", ""]
     expect tab.texts(css(".run-card:nth-child(2) .attempt")) == ["Attempt 2"]
@@ -100,29 +93,6 @@ test "a badge ages at midnight in Finland, outlasts a restart, and goes with a s
     stop_run(lab.aino, lab.femoco)
     resume_run(lab.aino, lab.femoco)
     expect badges(tab) == ["", "", ""]
-  })
-}
-
-test "Review gives hours at first, and then the same days as the badge" {
-  play(() => {
-    lab = Lab()
-    wait(12h + 50m)  // It's now 23:50 in Finland.
-    ask_about(lab.kaisa, lab.cr2)
-    ask_about(lab.kaisa, lab.femoco)
-    defend_run(lab.aino, lab.femoco, "Soon")
-    (time, on_review, on_badge): (Duration, Str, Str) = each(
-      (20m + 5s, "20 minutes ago", "yesterday"),
-      (23h + 55m, "23 hours ago", "yesterday"),
-      (24h + 5m, "yesterday", "yesterday"),
-      (24h + 20m, "2 days ago", "2 days ago"),
-      (24h * 8 + 20m, "9 days ago", "9 days ago"),
-    )
-    wait(time)
-    tab = lab.kaisa.open_tab("/review")
-    expect tab.texts(css("tbody .status")) == ["Waiting", "Defended"]
-    expect tab.texts(css("tbody .status + small")) == ["asked {on_review}", "{on_review}: “Soon”"]
-    tab.click("Board")
-    expect badges(tab) == ["Asked {on_badge}", "Defended {on_badge}", ""]
   })
 }
 
@@ -145,13 +115,13 @@ test "a link to a tally opens with it on, and a defended run drops out of Asked"
     lab = Lab()
     ask_about(lab.kaisa, lab.ferrocene)
     ask_about(lab.kaisa, lab.cr2)
-    expect titles(lab.kaisa.open_tab("/?only=stalled")) == ["FeMoco"]
+    expect card_titles(lab.kaisa.open_tab("/?only=stalled")) == ["FeMoco"]
     tab = lab.kaisa.open_tab("/?only=asked")
-    expect titles(tab) == ["Cr2", "Ferrocene"]
+    expect card_titles(tab) == ["Cr2", "Ferrocene"]
     defend_run(lab.aino, lab.cr2, "It will turn")
-    expect badges(tab) == ["Asked today"] and titles(tab) == ["Ferrocene"]
+    expect badges(tab) == ["Asked today"] and card_titles(tab) == ["Ferrocene"]
     tab.click(css(".tally.is-asked"))
-    expect titles(tab) == ["Cr2", "FeMoco", "Ferrocene"]
+    expect card_titles(tab) == ["Cr2", "FeMoco", "Ferrocene"]
   })
 }
 

@@ -3,7 +3,7 @@ import calls { Edit }
 import test_tabs { BrowserTab, css }
 import server/scenarios
 import ./account
-import ./helpers { ask_about, defend_run, details, enter, invited, run_with, stop_run }
+import ./helpers { ask_about, defend_run, details, enter_reading, invited, run_with, stop_run }
 import ./main { play }
 import ./run { Details }
 import ./runs
@@ -97,7 +97,7 @@ test "the widest names fit every screen, dialog and notice" {
     owner = aino.open_tab("/mine")
     owner.resize(width, 800)
     for button in [Text("Defend it"), "Stop it"] { check_dialog(owner, width, button) }
-    enter(owner, "500", "5")
+    enter_reading(owner, "500", "5")
     owner.click("Record")
     expect owner.is_visible("Reading saved for {name}.")
     check_fit(owner, width)

@@ -1,7 +1,7 @@
 // Which runs are in the daily round. Its form is tested in reading_form.tests.
-import test_tabs { css }
+import test_tabs
 import server/scenarios
-import ./helpers { enter, invited, run_with }
+import ./helpers { card_titles, enter_reading, invited, run_with }
 import ./main { play }
 
 with scenarios, test_tabs
@@ -19,9 +19,9 @@ test "a run that converges stays among its owner's for the rest of that day" {
     aino = invited("aino")
     _ = (run_with(aino, "Ozone", "5"), run_with(aino, "Neon", "1e-9", ending: -1))
     tab = aino.open_tab("/mine")
-    enter(tab, "200", "9e-9")
+    enter_reading(tab, "200", "9e-9")
     tab.click("Record")
-    expect tab.texts(css(".run-card h2")) == ["Ozone"]
+    expect card_titles(tab) == ["Ozone"]
     expect tab.is_visible("It has reached its target.") and not tab.is_visible("Record")
   })
 }

@@ -3,7 +3,7 @@ import test_tabs { css }
 import server/scenarios { wait }
 import ../share/samples { continued_run, figure }
 import ./helpers {
-  correct_reading, enter, invited, readings_of, remove_reading, run_with, steps_of,
+  correct_reading, enter_reading, invited, readings_of, remove_reading, run_with, steps_of,
 }
 import ./logbook
 import ./main { play }
@@ -102,7 +102,7 @@ test "a correction that was left open doesn't come back over a new reading" {
     tab.click("Correct step 200")
     remove_reading(aino, id, 1)
     wait(3s)
-    enter(tab, "200", "3")
+    enter_reading(tab, "200", "3")
     tab.click("Record")
     expect steps_of(aino, id) == [100, 200] and tab.count(css("dialog")) == 0
   })

@@ -4,7 +4,9 @@ import server/scenarios { wait }
 import ../share/readings { Reading, attempt_number }
 import ../share/samples { day, figure }
 import ./board
-import ./helpers { enter, invited, outline, readings_of, run_with, steps_of, total_and_label }
+import ./helpers {
+  card_titles, enter_reading, invited, outline, readings_of, run_with, steps_of, total_and_label,
+}
 import ./main { play }
 
 with scenarios, test_tabs
@@ -17,11 +19,10 @@ test "a researcher sees what a reading will do, and then records it" {
       run_with(invited("bo"), "Neon", "5"),
     )
     tab = aino.open_tab("/mine")
-    expect tab.texts(css(".run-card h2")) == ["Ozone"]
-      and tab.is_visible("1 run needs today's reading")
-    enter(tab, "400", "0,00009")
+    expect card_titles(tab) == ["Ozone"] and tab.is_visible("1 run needs today's reading")
+    enter_reading(tab, "400", "0,00009")
     expect tab.is_visible("9×10⁻⁵ sets a new best. The run will be improving.")
-    enter(tab, "400", "0.25D-03")
+    enter_reading(tab, "400", "0.25D-03")
     expect tab.is_visible("2.5×10⁻⁴ sets no new low. The run will be swinging.")
     tab.click("Record")
     expect tab.texts(css(".label-badge")) == ["Swinging"] and tab.value("Error") == ""
@@ -35,7 +36,7 @@ test "the preview knows a tie and the target, and starts afresh after a save" {
     _ = run_with(aino, "Ozone", "5 4", ending: -5)
     tab = aino.open_tab("/mine")
     expect tab.attribute("Step count", "placeholder") == "over 200"
-    enter(tab, "300", "4")
+    enter_reading(tab, "300", "4")
     tab.click("Add a note or an earlier date")
     tab.type("Date, if not today", "2027-02-26")
     if each(false, true) { tab.reload() }
@@ -43,9 +44,9 @@ test "the preview knows a tie and the target, and starts afresh after a save" {
     tab.click("Record")
     expect not tab.screen().contains("The run will be")
 
-    enter(tab, "400", "1e-8")
+    enter_reading(tab, "400", "1e-8")
     expect tab.is_visible("1×10⁻⁸ sets a new best. The run will be improving.")
-    enter(tab, "400", "9.9e-9")
+    enter_reading(tab, "400", "9.9e-9")
     expect tab.is_visible("9.9×10⁻⁹ sets a new best. The run will be converged.")
   })
 }
@@ -55,7 +56,7 @@ test "a step that doesn't rise is explained at its field, and the typing stays" 
     aino = invited("aino")
     id = run_with(aino, "Ozone", "5", ending: -4)
     tab = aino.open_tab("/mine")
-    enter(tab, "100", "4")
+    enter_reading(tab, "100", "4")
     tab.click("Add a note or an earlier date")
     tab.type("Note", "More damping")
     tab.type("Date, if not today", "2027-02-26")
@@ -78,7 +79,7 @@ test "a reading is recorded once, whatever the network does" {
     aino = invited("aino")
     id = run_with(aino, "Ozone", "5")
     tab = aino.open_tab("/mine")
-    enter(tab, "200", "4")
+    enter_reading(tab, "200", "4")
     tab.set_network(each(:lost_request(1), :lost_reply(1), :repeat(5s)))
     tab.click("Record")
     wait(45s)
@@ -94,7 +95,7 @@ test "the preview follows the chosen mark, which clears once it's saved" {
     aino = invited("aino")
     id = run_with(aino, "Ozone", "1e-5 2e-5 3e-5 4e-5", ending: -1)
     tab = aino.open_tab(if each(true, false) { "/mine" } else { "/runs/{id}" })
-    enter(tab, "10", "1e-1")
+    enter_reading(tab, "10", "1e-1")
     tab.click("Record")
     expect tab.has_text(css(".field-error"), "unless you mark a restart")
 
@@ -102,9 +103,9 @@ test "the preview follows the chosen mark, which clears once it's saved" {
     expect tab.is_visible("1×10⁻¹ sets no new low. The run will be stalled.")
     tab.type("Restart", "New attempt")
     expect tab.attribute("Step count", "placeholder") == "1 or more"
-    enter(tab, "10", "5e-9")
+    enter_reading(tab, "10", "5e-9")
     expect tab.is_visible("5×10⁻⁹ sets a new best. The run will be converged.")
-    enter(tab, "10", "1e-1")
+    enter_reading(tab, "10", "1e-1")
     if each(false, true) { tab.reload() }
     expect tab.is_visible(
       "1×10⁻¹ sets a new low for this attempt, but no new best. The run will be improving."
@@ -112,7 +113,7 @@ test "the preview follows the chosen mark, which clears once it's saved" {
     tab.click("Record")
     expect tab.value("Restart") == "" and tab.attribute("Step count", "placeholder") == "over 10"
 
-    enter(tab, "20", "2e-1")
+    enter_reading(tab, "20", "2e-1")
     expect tab.is_visible("2×10⁻¹ sets no new low. The run will be improving.")
     tab.click("Record")
     expect outline(aino, id) == "100 200 300 400 new_attempt:410 420"
@@ -125,7 +126,7 @@ test "a first reading isn't offered a mark" {
     id = run_with(aino, "Ozone", "")
     tab = aino.open_tab("/mine")
     expect tab.count(css("select")) == 0
-    enter(tab, "10", "5")
+    enter_reading(tab, "10", "5")
     tab.click("Record")
     expect outline(aino, id) == "10" and tab.value("Restart") == ""
   })
@@ -136,7 +137,7 @@ test "a restart is recorded once, whatever the network does" {
     aino = invited("aino")
     id = run_with(aino, "Ozone", "5")
     tab = aino.open_tab("/mine")
-    enter(tab, "50", "4")
+    enter_reading(tab, "50", "4")
     tab.type("Restart", "Continued where it left off")
     tab.set_network(each(:lost_request(1), :lost_reply(1), :repeat(5s)))
     tab.click("Record")
@@ -147,7 +148,7 @@ test "a restart is recorded once, whatever the network does" {
 }
 
 fn enter_restart(tab: BrowserTab, error: Str, mark: Str) {
-  enter(tab, "40", error)
+  enter_reading(tab, "40", error)
   tab.type("Restart", mark)
 }
 

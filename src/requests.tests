@@ -4,7 +4,7 @@ import test_tabs { css }
 import server/scenarios { TestClient, becomes_true, wait }
 import ../share/samples { figure }
 import ./helpers {
-  ask_about, case_of, converge, defend_run, enter, invited, lab_with_stall, position,
+  ask_about, case_of, converge, defend_run, enter_reading, invited, lab_with_stall, position,
   remove_reading, run_with, seen_by, signed_in, stop_run, withdraw_request,
 }
 import ./logbook
@@ -180,7 +180,7 @@ test "an owner enters the day's reading, and then answers by stopping" with test
     (kaisa, aino, id) = lab_with_stall()
     ask_about(kaisa, id)
     tab = aino.open_tab("/mine")
-    enter(tab, "500", "5")
+    enter_reading(tab, "500", "5")
     tab.click("Record")
     tab.click("Stop it")
     tab.click("Stop the run")
@@ -234,7 +234,7 @@ test "the lab sees a restart and its note, but it doesn't answer a request" with
     id = run_with(aino, "Ozone", "1e-5 2e-5 3e-5 4e-5")
     ask_about(kaisa, id)
     tab = aino.open_tab("/mine")
-    enter(tab, "10", "1e-1")
+    enter_reading(tab, "10", "1e-1")
     tab.type("Restart", "New attempt")
     tab.click("Add a note or an earlier date")
     tab.type("Note", "level shift 0.3")

@@ -3,7 +3,8 @@ import server/scenarios { anonymous, move_clock }
 import ../share/samples { day, figure }
 import ./archive
 import ./helpers {
-  column, details, invited, remove_reading, resume_run, run_with, seen_by, signed_in, stop_run,
+  card_titles, column, details, invited, remove_reading, resume_run, run_with, seen_by, signed_in,
+  stop_run,
 }
 import ./logbook
 import ./main { play }
@@ -177,7 +178,7 @@ test "only its owner can edit or delete a run, and one with a record stays"
     tab = aino.open_tab("/runs/{mistake}")
     tab.click("Delete")
     tab.click("Delete it")
-    expect tab.address() == "/mine" and tab.texts(css(".run-card h2")) == ["Neon"]
+    expect tab.address() == "/mine" and card_titles(tab) == ["Neon"]
 
     tab.click("Neon")
     expect not tab.is_visible("Delete")

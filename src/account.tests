@@ -1,6 +1,6 @@
 import test_tabs { css, open_tab }
 import server/scenarios { anonymous, checkpoint, wait }
-import ./helpers { invited, sign_in_by_form, signed_in }
+import ./helpers { ask_about, defend_run, invited, lab_with_stall, sign_in_by_form, signed_in }
 import ./main { play }
 
 test "signing in takes the right password, which its owner can change" with scenarios, test_tabs {
@@ -44,5 +44,22 @@ test "a member changes the name that the lab sees" with scenarios, test_tabs {
     tab.type("Your name on the board", "Kaisa Lehtonen")
     tab.click("Save name")
     expect admin.send(Server.account.my_name()) == "Kaisa Lehtonen"
+  })
+}
+
+test "a new name shows on its owner's card, in Review and on what they said earlier"
+    with scenarios, test_tabs {
+  play(() => {
+    (kaisa, aino, id) = lab_with_stall()
+    ask_about(kaisa, id)
+    defend_run(aino, id, "It will turn")
+    _ = aino.send(Server.account.rename(Edit.of("aino", "Aino Virtanen")))
+    tab = kaisa.open_tab("/")
+    expect tab.texts(css(".run-card .byline"))[0] == "Aino Virtanen"
+    tab.click("Review")
+    expect tab.texts(css("tbody a + small")) == ["Aino Virtanen"]
+    tab.click("Ozone")
+    expect tab.texts(css(".messages p"))
+      == ["kaisa asked: stop or defend?", "Aino Virtanen defended the run", "“It will turn”"]
   })
 }

@@ -51,6 +51,32 @@ test "the preview knows a tie and the target, and starts afresh after a save" {
   })
 }
 
+test "the preview reads a power of ten however it's written, from 1e-30 to 1e30" {
+  play(() => {
+    aino = invited("aino")
+    id = run_with(aino, "Ozone", "1e-2 1e-3")
+    tab = aino.open_tab("/mine")
+    improving = "3.2×10⁻⁵ sets a new best. The run will be improving."
+    previews: [(Str, Str)] = [
+      ("3.2*10^-5", improving),
+      ("3,2·10^-5", improving),
+      ("3.2 x 10^-5", improving),
+      ("1e30", "1×10³⁰ sets no new low. The run will be improving."),
+      ("1e-30", "1×10⁻³⁰ sets a new best. The run will be converged."),
+    ]
+    for (typed, preview) in previews {
+      enter_reading(tab, "300", typed)
+      expect tab.is_visible(preview)
+    }
+
+    enter_reading(tab, "300", "1e31")
+    expect not tab.screen().contains("The run will be")
+    tab.click("Record")
+    expect tab.has_text(css(".field-error"), "must be a figure above zero")
+    expect steps_of(aino, id) == [100, 200]
+  })
+}
+
 test "a step that doesn't rise is explained at its field, and the typing stays" {
   play(() => {
     aino = invited("aino")
@@ -117,6 +143,15 @@ test "the preview follows the chosen mark, which clears once it's saved" {
     expect tab.is_visible("2×10⁻¹ sets no new low. The run will be improving.")
     tab.click("Record")
     expect outline(aino, id) == "100 200 300 400 new_attempt:410 420"
+  })
+}
+
+test "a later reading is offered no restart, or either kind" {
+  play(() => {
+    aino = invited("aino")
+    tab = aino.open_tab("/runs/{run_with(aino, "Ozone", "5")}")
+    expect tab.texts(css("select[name=restart] option"))
+      == ["No restart", "Continued where it left off", "New attempt"]
   })
 }
 

@@ -4,11 +4,13 @@ import test_tabs { css }
 import server/scenarios { TestClient, becomes_true, wait }
 import ../share/samples { figure }
 import ./helpers {
-  ask_about, case_of, converge, defend_run, enter_reading, invited, lab_with_stall, position,
-  remove_reading, run_with, seen_by, signed_in, stop_run, withdraw_request,
+  ask_about, badges, card_titles, case_of, converge, defend_run, enter_reading, id_of, invited,
+  lab_with_stall, position, remove_reading, run_with, seen_by, signed_in, stop_run,
+  withdraw_request,
 }
 import ./logbook
 import ./main { play }
+import ./people
 import ./review
 import ./runs
 
@@ -249,5 +251,23 @@ test "the lab sees a restart and its note, but it doesn't answer a request" with
     expect kaisa.send(Server.review.queue())
         .map(it => (it.run.details.title, it.run.days_without_best))
       == [("Argon", 4), ("Ozone", 3), ("Neon", 2)]
+  })
+}
+
+test "while an owner is disabled, a request can be withdrawn but not made" with test_tabs {
+  play(() => {
+    ((kaisa, _, id), admin) = (lab_with_stall(), signed_in("admin"))
+    ask_about(kaisa, id)
+    kaisa.send(Server.people.set_disabled(id_of(kaisa, "aino"), true))
+    tab = admin.open_tab("/runs/{id}")
+    tab.click("Withdraw the request about Ozone")
+    expect not tab.is_visible("Ask about Ozone")
+
+    kaisa.send(Server.people.set_disabled(id_of(kaisa, "aino"), false))
+    expect becomes_true(5s, () => tab.is_visible("Ask about Ozone"))
+    expect tab.texts(css(".messages p"))
+      == ["kaisa asked: stop or defend?", "Admin withdrew the request"]
+    tab.click("Board")
+    expect card_titles(tab) == ["Ozone"] and badges(tab) == [""]
   })
 }

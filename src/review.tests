@@ -1,7 +1,7 @@
 import test_tabs { css }
 import server/scenarios { TestClient, becomes_true, wait }
 import ../share/samples { continued_run, figure, second_attempt_run }
-import ./helpers { column, defend_run, fill_lab, invited, lab_with_stall, run_with }
+import ./helpers { ask_about, column, defend_run, fill_lab, invited, lab_with_stall, run_with }
 import ./logbook
 import ./main { play }
 
@@ -31,6 +31,17 @@ test "the leader's list begins with the run that has gone longest without a new 
     tab.click("Label")
     expect tab.texts(css(".label-badge"))
       == ["Improving", "Swinging", "Stalled", "Stalled", "Unwatched"]
+  })
+}
+
+test "runs that tie are listed as they were added, whichever has been asked about" {
+  play(() => {
+    (aino, kaisa) = (invited("aino"), invited("kaisa", :leader))
+    ids = ["Ozone", "Neon", "Argon"].map(title => run_with(aino, title, "1 2 3 4"))
+    ask_about(kaisa, ids[1])
+    tab = kaisa.open_tab("/review")
+    expect tab.texts(css("tbody a")) == ["Ozone", "Neon", "Argon"]
+    expect tab.texts(css("tbody strong")) == ["3 days", "3 days", "3 days"]
   })
 }
 

@@ -104,6 +104,34 @@ test "a restarted run's screen, table and CSV give totals and marks" {
   })
 }
 
+test "a second attempt that was continued is judged, paced and drawn as one" {
+  play(() => {
+    aino = invited("aino")
+    errors = "1e-1 1e-2 new_attempt:50:1 100:1e-1 continued:20:1e-2 40:1e-3 60:1e-4"
+    tab = aino.open_tab("/runs/{run_with(aino, "Ozone", errors)}")
+    expect tab.texts(css(".label-badge, .attempt")) == ["Improving", "Attempt 2"]
+    expect tab.is_visible("About 4 days to go at this pace.")
+    expect tab.is_visible("step 60 (total 360), today") and tab.is_visible("Error by total steps")
+    tab.click("Close-up")
+    expect tab.texts(css(".step-tick")) == ["300", "320", "340", "360"]
+    expect tab.count(css(".plot .restart")) == 1 and tab.count(css(".plot line")) == 3
+  })
+}
+
+test "a run that loses its only mark shows no totals, but its history names readings in full" {
+  play(() => {
+    aino = invited("aino")
+    id = run_with(aino, "Ozone", "5 4 continued:50:3")
+    remove_reading(aino, id, 2)
+    correct_reading(aino, id, 1, (edit it) => { it.note = "Damped" })
+    tab = aino.open_tab("/runs/{id}")
+    expect tab.is_visible("Error by step") and not tab.is_visible("Total")
+    expect tab.is_visible("step 200, yesterday")
+    expect tab.texts(css(".history p")).last()
+      == "Changed the note on 4 at step 200 (Feb 28, 2027) from nothing to “Damped”"
+  })
+}
+
 // Each of these takes away what a dialog is about, and can be undone.
 type Interruption = removal | new_step | stop | withdrawal
 

@@ -36,11 +36,26 @@ fn add_event(edit current: State, id: Str) {
   current.history.put(("1", id), Event { at: Moment.epoch(), change: :stopped("") })
 }
 
+fn set_thread(edit current: State, said: [(Str, Act)]) {
+  messages =
+    said.map(((author_id, act)) => Message { author_id, at: Moment.epoch(), act, text: "" })
+  current.threads.put("1", Private("ann", Thread { messages }))
+}
+
+// ## People
+
 test "only a leader can set someone else's name" {
   expect is_allowed("ann", current => current.names.put("ann", "Ann"))
   expect not is_allowed("bo", current => current.names.put("ann", "Ann"))
   expect is_allowed("bo", Role.leader.rank(), current => current.names.put("ann", "Ann"))
 }
+
+test "only a leader can say that someone has left" {
+  expect is_allowed("kaisa", 1, current => current.departures.put("ann", Moment.epoch()))
+  expect not is_allowed("ann", current => current.departures.put("ann", Moment.epoch()))
+}
+
+// ## Runs
 
 test "only its owner can start, change or remove a run, whatever anyone's role" {
   role = each(0, 1, 5)
@@ -51,6 +66,11 @@ test "only its owner can start, change or remove a run, whatever anyone's role" 
   expect not is_allowed(each("ann", "bo"), role, current => {
     _ = current.runs.update("1", run => { run.owner_id = "bo" })
   })
+}
+
+test "only its owner can mark a run stopped" {
+  expect is_allowed("ann", current => stop(edit current))
+  expect not is_allowed(each("bo", ""), each(0, 1, 5), current => stop(edit current))
 }
 
 test "a reading is dated between its run's start and today" {
@@ -97,10 +117,35 @@ test "a date that's already in the future may stay, but doesn't let in another" 
     == if change == "mend" { none } else { some("no change makes a run's dates impossible") }
 }
 
-test "only its owner can mark a run stopped" {
-  expect is_allowed("ann", current => stop(edit current))
-  expect not is_allowed(each("bo", ""), each(0, 1, 5), current => stop(edit current))
+test "the latest reading isn't added again, whatever its mark and note" {
+  (restart, note) = (Restart.all[each(0..2)], each("", "Again"))
+  repeating = broken_rule(sample(), "ann", 0, current => {
+    _ = current.runs.update("1", run => {
+      run.readings.push(Reading { ..run.readings[1], id: "2", note, restart })
+    })
+
+    add_event(edit current, "first")
+  })
+
+  expect repeating == "a reading that's sent twice in a row is saved once"
 }
+
+test "a run that has a record isn't deleted" {
+  expect not is_allowed("ann", current => current.runs.remove("1"))
+
+  var saved = State {}
+  saved.runs.insert("1", run_of("ann"))
+  match each("reading", "history", "request") {
+    "reading" => saved.runs.put("1", Run { ..run_of("ann"), readings: daily("5") })
+    "history" => add_event(edit saved, "first")
+    else => set_thread(edit saved, [("kaisa", :asked), ("kaisa", :withdrew)])
+  }
+
+  expect broken_rule(saved, "ann", 0, current => current.runs.remove("1"))
+    == "a run that has a record isn't deleted"
+}
+
+// ## The history
 
 test "a change to a run's past shows in its history" {
   (change, is_recorded) = (each("stop", "target", "start", "correct", "remove"), each(true, false))
@@ -131,17 +176,14 @@ test "a restart isn't recorded in secret" {
   })
 }
 
-test "the latest reading isn't added again, whatever its mark and note" {
-  (restart, note) = (Restart.all[each(0..2)], each("", "Again"))
-  repeating = broken_rule(sample(), "ann", 0, current => {
-    _ = current.runs.update("1", run => {
-      run.readings.push(Reading { ..run.readings[1], id: "2", note, restart })
-    })
-
-    add_event(edit current, "first")
+test "a run isn't resumed in secret" {
+  var stopped = sample()
+  stop(edit stopped)
+  resuming = broken_rule(stopped, "ann", 0, current => {
+    _ = current.runs.update("1", run => { run.stopped_at = none })
   })
 
-  expect repeating == "a reading that's sent twice in a row is saved once"
+  expect resuming == "a change to a run's past shows in its history"
 }
 
 test "a stopped run's readings and its history don't change" {
@@ -163,35 +205,29 @@ test "nobody else can make a run's history say that it was stopped" {
     == "only its owner adds to a run's history"
 }
 
-test "a run isn't resumed in secret" {
-  var stopped = sample()
+// ## Requests
+
+test "a request ends before the next is made" {
+  var asked = sample()
+  set_thread(edit asked, [("kaisa", :asked)])
+  expect broken_rule(asked, "bo", 1, it => set_thread(edit it, [("kaisa", :asked), ("bo", :asked)]))
+    == "a request ends before the next is made"
+}
+
+test "no request waits on a stopped run, whichever came first" {
+  var asked = sample(), stopped = sample()
+  set_thread(edit asked, [("kaisa", :asked)])
   stop(edit stopped)
-  resuming = broken_rule(stopped, "ann", 0, current => {
-    _ = current.runs.update("1", run => { run.stopped_at = none })
+  expect broken_rule(asked, "ann", 0, it => stop(edit it)) == "no request waits on a stopped run"
+  expect broken_rule(stopped, "kaisa", 1, it => set_thread(edit it, [("kaisa", :asked)]))
+    == "no request waits on a stopped run"
+
+  answering = broken_rule(asked, "ann", 0, it => {
+    stop(edit it)
+    set_thread(edit it, [("kaisa", :asked), ("ann", :stopped)])
   })
 
-  expect resuming == "a change to a run's past shows in its history"
-}
-
-test "a run that has a record isn't deleted" {
-  expect not is_allowed("ann", current => current.runs.remove("1"))
-
-  var saved = State {}
-  saved.runs.insert("1", run_of("ann"))
-  match each("reading", "history", "request") {
-    "reading" => saved.runs.put("1", Run { ..run_of("ann"), readings: daily("5") })
-    "history" => add_event(edit saved, "first")
-    else => set_thread(edit saved, [("kaisa", :asked), ("kaisa", :withdrew)])
-  }
-
-  expect broken_rule(saved, "ann", 0, current => current.runs.remove("1"))
-    == "a run that has a record isn't deleted"
-}
-
-fn set_thread(edit current: State, said: [(Str, Act)]) {
-  messages =
-    said.map(((author_id, act)) => Message { author_id, at: Moment.epoch(), act, text: "" })
-  current.threads.put("1", Private("ann", Thread { messages }))
+  expect answering is none
 }
 
 test "only a leader asks, in their own name" {
@@ -211,32 +247,4 @@ test "a waiting request can only be answered by the owner or withdrawn by a lead
   expect broken_rule(asked, author, 1, it => it.threads.remove("1")) is not none
   expect broken_rule(asked, author, 1, it => set_thread(edit it, [("bo", :asked), (author, act)]))
     is not none
-}
-
-test "no request waits on a stopped run, whichever came first" {
-  var asked = sample(), stopped = sample()
-  set_thread(edit asked, [("kaisa", :asked)])
-  stop(edit stopped)
-  expect broken_rule(asked, "ann", 0, it => stop(edit it)) == "no request waits on a stopped run"
-  expect broken_rule(stopped, "kaisa", 1, it => set_thread(edit it, [("kaisa", :asked)]))
-    == "no request waits on a stopped run"
-
-  answering = broken_rule(asked, "ann", 0, it => {
-    stop(edit it)
-    set_thread(edit it, [("kaisa", :asked), ("ann", :stopped)])
-  })
-
-  expect answering is none
-}
-
-test "a request ends before the next is made" {
-  var asked = sample()
-  set_thread(edit asked, [("kaisa", :asked)])
-  expect broken_rule(asked, "bo", 1, it => set_thread(edit it, [("kaisa", :asked), ("bo", :asked)]))
-    == "a request ends before the next is made"
-}
-
-test "only a leader can say that someone has left" {
-  expect is_allowed("kaisa", 1, current => current.departures.put("ann", Moment.epoch()))
-  expect not is_allowed("ann", current => current.departures.put("ann", Moment.epoch()))
 }

@@ -3,7 +3,7 @@
 import locale
 import ../../share/readings { Restart }
 import ../../share/verdict { Label }
-import ./labels { step_name }
+import ./steps { step_name }
 import ./plot { Plot, Point }
 
 pub view Chart(plot: Plot, label: Str, is_large: Bool = false) {

@@ -5,7 +5,8 @@ import widgets/dialog
 import widgets/toasts
 import ../../src/requests { Case, ShownMessage }
 import ../../src/thread { Act }
-import ./labels { MessageAge, days }
+import ./day_words { days }
+import ./request_status { MessageAge }
 import ./run_actions { StopButton }
 
 table verb(act: Act) -> Str {

@@ -8,7 +8,7 @@ import extra/data_table
 import ../../share/figure { Figure }
 import ../../share/readings { Reading, has_restart, is_new_low, totals }
 import ../../src/board { RunSummary }
-import ./labels { step_name }
+import ./steps { step_name }
 import ./paging { Paging }
 import ./reading_editor { ReadingEditor }
 

@@ -7,10 +7,13 @@ import ../../src/requests { Case }
 import ../../src/review
 import ./chart { Sparkline }
 import ./conversation { LeaderButton }
-import ./labels { AttemptBadge, Forecast, LabelBadge, MessageAge, days, last_seen, work_since_best }
+import ./day_words { days }
+import ./labels { LabelBadge, last_seen }
 import ./layout { Shell }
 import ./paging { Paging }
 import ./plot { Plot }
+import ./progress { AttemptBadge, Forecast, work_since_best }
+import ./request_status { MessageAge }
 
 // What the table sorts by. Its cells are drawn from the case that has the same id.
 data Row { id: Text, title: Text, days: Int, label: Label }

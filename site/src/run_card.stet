@@ -3,8 +3,11 @@ import time
 import ../../share/readings { best }
 import ../../src/board { RunSummary }
 import ./chart { Chart }
-import ./labels { AttemptBadge, Forecast, LabelBadge, RequestBadge, days_ago, reason }
+import ./day_words { days_ago }
+import ./labels { LabelBadge, reason }
 import ./plot { Plot }
+import ./progress { AttemptBadge, Forecast }
+import ./request_status { RequestBadge }
 
 pub view RunCard(run: RunSummary, children: view()) {
   <li class="card run-card is-{run.label.name}">

@@ -7,16 +7,17 @@ import ../../src/board { RunSummary }
 import ../../src/requests
 import ./chart { Chart, ChartKey }
 import ./conversation { Conversation }
+import ./day_words { days, days_ago }
 import ./history { History }
-import ./labels {
-  AttemptBadge, Forecast, LabelBadge, days, days_ago, readings_since_best, reason, step_name,
-}
+import ./labels { LabelBadge, reason }
 import ./layout { Shell }
 import ./plot { Plot }
+import ./progress { AttemptBadge, Forecast, readings_since_best }
 import ./reading_form { ReadingForm }
 import ./readings_table { ReadingsTable }
 import ./run_actions { RunActions }
 import ./run_card { byline }
+import ./steps { step_name }
 
 view RunScreen(id: Text) at "/runs/{id}" in Shell {
   live run = await Server.board.one(id)

@@ -12,6 +12,12 @@ pub table Restart | words: Str    | title: Str {
   new_attempt     | "new attempt" | "New attempt"
 }
 
+// How a form offers each. As a column above, it would count as a change to what's saved.
+pub table Restart.choice(self) -> Str {
+  :continued   => "Continued where it left off"
+  :new_attempt => @title
+}
+
 // Two readings can be alike in all else, so each has an id that no other in its run ever gets.
 pub data Reading {
   key id: Text,

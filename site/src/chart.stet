@@ -3,7 +3,6 @@
 import locale
 import ../../share/readings { Restart }
 import ../../share/verdict { Label }
-import ./steps { step_name }
 import ./plot { Plot, Point }
 
 pub view Chart(plot: Plot, label: Str, is_large: Bool = false) {
@@ -29,7 +28,7 @@ pub view Chart(plot: Plot, label: Str, is_large: Bool = false) {
       }
       <Trace points={plot.points}/>
       for point in plot.points key point.reading.id {
-        <Dot point={point} is_restarted={plot.is_restarted}/>
+        <Dot point={point}/>
       }
     </div>
   </div>
@@ -83,9 +82,9 @@ pub view ChartKey(is_restarted: Bool) {
   </ul>
 }
 
-view Dot(point: Point, is_restarted: Bool) {
+view Dot(point: Point) {
   live reading = point.reading
-  live step = step_name(point.reading.step, point.total, is_restarted)
+  live step = point.steps.name()
 
   <span
     class="dot"

@@ -1,10 +1,11 @@
 // Where things go on a chart: totals across, and the error down a log scale. Every position is a
 // percentage, from the left or from the top.
 import ../../share/figure { Figure, power_of_ten }
-import ../../share/readings { Reading, attempt_start, has_restart, is_new_low, totals }
+import ../../share/readings { Reading, attempt_start, has_restart, is_new_low }
 import ../../share/verdict { window }
+import ./steps { Steps, with_steps }
 
-pub data Point { x: F64, y: F64, reading: Reading, total: Int, is_new_low: Bool }
+pub data Point { x: F64, y: F64, reading: Reading, steps: Steps, is_new_low: Bool }
 pub data Tick { at: F64, key label: Text }
 
 pub data Plot {
@@ -34,14 +35,15 @@ pub fn Plot.new(readings: [Reading], from: Size, target: Figure?, least_span: F6
   (top, bottom) = (highest.value.log10(), lowest.value.log10())
   spare = max(0.0, least_span - (top - bottom)) / 2.0
   down = Scale { first: top + spare, last: bottom - spare }
-  sums = totals(readings)
-  across = Scale { first: F64(sums[from]), last: F64(sums[readings.size - 1]) }
+  paired = with_steps(readings)
+  (first, last) = (paired[from].1, paired[readings.size - 1].1)
+  across = Scale { first: F64(first.total), last: F64(last.total) }
 
   var points = List<Point>()
   for position in from..readings.size {
-    (reading, total) = (readings[position], sums[position])
-    (x, y) = (across.place(F64(total)), down.place(reading.error.value.log10()))
-    points.push(Point { x, y, reading, total, is_new_low: is_new_low(readings, position) })
+    (reading, steps) = paired[position]
+    (x, y) = (across.place(F64(steps.total)), down.place(reading.error.value.log10()))
+    points.push(Point { x, y, reading, steps, is_new_low: is_new_low(readings, position) })
   }
 
   attempt_size = readings.size - max(from, attempt_start(readings))
@@ -85,7 +87,7 @@ fn step_ticks(points: [Point]) -> List<Tick> {
   var ticks = List<Tick>()
   for point in reverse points {
     if ticks.last() is some(next) and next.at - point.x < least_step_tick_gap { continue }
-    ticks.push(Tick { at: point.x, label: "{point.total}" })
+    ticks.push(Tick { at: point.x, label: "{point.steps.total}" })
   }
 
   ticks.reversed()

@@ -69,8 +69,9 @@ pub view ReadingForm(run: RunSummary) {
 
 pub view RestartOptions() {
   <option value="">"No restart"</option>
-  <option value="continued">"Continued where it left off"</option>
-  <option value="new_attempt">"New attempt"</option>
+  for restart in Restart.all key restart {
+    <option value={restart.name}>{restart.choice()}</option>
+  }
 }
 
 // Says how the figure was understood and what it would do, so that a slip is seen before it's

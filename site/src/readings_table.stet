@@ -6,11 +6,11 @@ import icons { Icon }
 import time
 import extra/data_table
 import ../../share/figure { Figure }
-import ../../share/readings { Reading, has_restart, is_new_low, totals }
+import ../../share/readings { Reading, Restart, has_restart, is_new_low }
 import ../../src/board { RunSummary }
-import ./steps { step_name }
 import ./paging { Paging }
 import ./reading_editor { ReadingEditor }
+import ./steps { with_steps }
 
 table Move | title: Str {
   first    | "First"
@@ -25,7 +25,8 @@ data Row {
   id: Text,
   step: Int,
   total: Int,
-  restart: Text,
+  step_name: Text,
+  restart: Restart?,
   day: time.Date,
   error: Figure,
   magnitude: F64,
@@ -69,12 +70,12 @@ pub view ReadingsTable(run: RunSummary) {
         "magnitude" => "{row.error.pretty()}"
         "move" => <div>
           <span class.success={row.move is :new_low}>{row.move.title}</span>
-          if row.restart != "" { <div><span class="badge">{row.restart}</span></div> }
+          if row.restart is some(restart) { <div><span class="badge">{restart.title}</span></div> }
         </div>
         "actions" => {
           <button
             class="ghost icon small"
-            aria-label="Correct {step_name(row.step, row.total, @is_restarted)}"
+            aria-label="Correct {row.step_name}"
             on.click={@chosen = row}
           >
             <Icon name={icons.pencil}/>
@@ -106,14 +107,16 @@ fn columns_for(is_restarted: Bool, is_editable: Bool) -> List<data_table.Column>
 }
 
 fn rows_of(readings: [Reading]) -> List<Row> {
-  sums = totals(readings)
+  paired = with_steps(readings)
   List.filled_by(readings.size, position => {
-    Reading { id, step, day, error, note, restart } = readings[position]
+    (reading, steps) = paired[position]
+    Reading { id, step, day, error, note, restart } = reading
     Row {
       id,
       step,
-      total: sums[position],
-      restart: restart?.title else "",
+      total: steps.total,
+      step_name: steps.name(),
+      restart,
       day,
       error,
       magnitude: error.value,
@@ -133,14 +136,13 @@ fn move_at(readings: [Reading], position: Size) -> Move {
 fn as_csv(readings: [Reading]) -> Text {
   var sheet = csv.Writer.for_people(',', [:general, :general, :general, :words, :general, :words])
   sheet.write_row(["date", "step", "error", "note", "total", "restart"])
-  sums = totals(readings)
-  for i, it in readings {
+  for (it, steps) in with_steps(readings) {
     sheet.write_row([
       "{it.day}",
       "{it.step}",
       "{it.error}",
       it.note,
-      "{sums[i]}",
+      "{steps.total}",
       it.restart?.words else "",
     ])
   }

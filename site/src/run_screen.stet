@@ -1,7 +1,7 @@
 // All about one run.
 import locale
 import time
-import ../../share/readings { attempt_start, best_position, has_restart, totals }
+import ../../share/readings { attempt_start, best_position }
 import ../../share/verdict { window }
 import ../../src/board { RunSummary }
 import ../../src/requests
@@ -17,7 +17,7 @@ import ./reading_form { ReadingForm }
 import ./readings_table { ReadingsTable }
 import ./run_actions { RunActions }
 import ./run_card { byline }
-import ./steps { step_name }
+import ./steps { with_steps }
 
 view RunScreen(id: Text) at "/runs/{id}" in Shell {
   live run = await Server.board.one(id)
@@ -63,22 +63,21 @@ view RunScreen(id: Text) at "/runs/{id}" in Shell {
 }
 
 view Figures(run: RunSummary) {
-  live sums = totals(run.readings)
-  live is_restarted = has_restart(run.readings)
+  live readings = with_steps(run.readings)
 
   <dl class="stats">
-    if run.readings.last() is some(latest) and best_position(run.readings) is some(best_at) {
-      lowest = run.readings[best_at]
-      latest_step = step_name(latest.step, @sums[@sums.size - 1], @is_restarted)
+    if @readings.last() is some((latest, latest_steps))
+        and best_position(run.readings) is some(best_at) {
+      (lowest, lowest_steps) = @readings[best_at]
       <div>
         <dt>"Latest"</dt>
         <dd>{latest.error.pretty()}</dd>
-        <dd>"{latest_step}, {days_ago(time.days_between(latest.day, run.today))}"</dd>
+        <dd>"{latest_steps.name()}, {days_ago(time.days_between(latest.day, run.today))}"</dd>
       </div>
       <div>
         <dt>"Best"</dt>
         <dd>{lowest.error.pretty()}</dd>
-        <dd>{step_name(lowest.step, @sums[best_at], @is_restarted)}</dd>
+        <dd>{lowest_steps.name()}</dd>
       </div>
     }
     <div><dt>"Target"</dt><dd>{run.details.target.pretty()}</dd></div>

@@ -2,8 +2,8 @@
 import time
 import ./figure { Figure }
 import ./readings {
-  Reading, count_since_best, current_attempt, has_converged, is_new_low, sets_new_best,
-  sets_new_low,
+  Reading, attempt_start, count_since_best, current_attempt, has_converged, is_new_low,
+  sets_new_best, sets_new_low,
 }
 
 pub table Label | title: Str {
@@ -21,6 +21,12 @@ pub const days_until_unwatched = 3
 
 // How many of the latest readings a trend is judged by.
 pub const window = 3
+
+// The position of the reading before the current attempt's last three, or of its first if it has no
+// more than three. The pace and the close-up both begin there.
+pub fn lead_in_position(readings: [Reading]) -> Size {
+  max(attempt_start(readings), readings.size - window - 1)
+}
 
 // The label of a run that its owner hasn't stopped.
 pub fn label(readings: [Reading], target: Figure, today: time.Date) -> Label {

@@ -40,3 +40,15 @@ test "a restart doesn't change when a run has converged or is unwatched" {
   expect label_of("1 2 3 4 new_attempt:10:5e-9") == :converged
   expect label_of(second_attempt_run, days_old: 3) == :unwatched
 }
+
+test "the lead-in is the reading before the last three, unless that's in an earlier attempt" {
+  (errors, position): (Str, Size) = each(
+    ("", 0),
+    ("5 4 3", 0),
+    ("5 4 3 2 1", 1),
+    (continued_run, 1),
+    ("5 4 3 new_attempt:10:9 20:8", 3),
+    (second_attempt_run, 4),
+  )
+  expect lead_in_position(daily(errors)) == position
+}

@@ -3,7 +3,7 @@
 import time
 import ../../share/figure { Figure }
 import ../../share/readings { Reading, best, current_attempt }
-import ../../share/verdict { window }
+import ../../share/verdict { lead_in_position }
 
 // Further off than this, a number of days would only look more exact than it is.
 const most_days_foreseen = 60
@@ -16,7 +16,7 @@ pub type Pace = days_left(Int) | creeping
 pub fn pace_of(whole_run: [Reading], target: Figure) -> Pace? {
   readings = current_attempt(whole_run)
   latest = try readings.last()
-  start = max(0, readings.size - window - 1)
+  start = lead_in_position(readings)
   days = time.days_between(readings[start].day, latest.day)
   best_before = (try best(readings[..=start])).error.value
   best_now = (try best(readings)).error.value

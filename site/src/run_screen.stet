@@ -1,8 +1,8 @@
 // All about one run.
 import locale
 import time
-import ../../share/readings { attempt_start, best_position }
-import ../../share/verdict { window }
+import ../../share/readings { best_position }
+import ../../share/verdict { lead_in_position }
 import ../../src/board { RunSummary }
 import ../../src/requests
 import ./chart { Chart, ChartKey }
@@ -94,9 +94,8 @@ view Figures(run: RunSummary) {
 view ChartCard(run: RunSummary) {
   var is_close_up = false
 
-  // A close-up has the readings that decide the label, and the one before them in their attempt.
   live plot = if @is_close_up {
-    Plot(run.readings, max(attempt_start(run.readings), run.readings.size - window - 1), none)
+    Plot(run.readings, lead_in_position(run.readings), none)
   } else {
     Plot(run.readings, 0, run.details.target)
   }

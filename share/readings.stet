@@ -141,8 +141,8 @@ pub fn attempts_since_best(readings: [Reading]) -> Int {
 
 // ## Lows and bests
 
-// What a new low and a new best are. The labels, the page's marks and the leader's count are each
-// proved against these, so keep them apart from their code.
+// What a new low and a new best are. The labels, the page's new lows and the leader's count are
+// each proved against these, so keep them apart from their code.
 pub spec fn sets_new_low(readings: [Reading], at: Int) -> Bool {
   0 <= at < readings.size and every i in 0..at {
     readings[at].error.value < readings[i].error.value

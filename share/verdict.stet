@@ -71,9 +71,9 @@ pub fn trend(readings: [Reading]) -> Label {
   if is_peak or is_dip { :swinging } else { :stalled }
 }
 
-// The page marks new lows by `is_new_low`, which `trend` doesn't call. Still, a run is improving
-// just when one of its last three readings has that mark.
-pub proof fn marks_explain_the_trend(readings: [Reading]) {
+// The page finds new lows by `is_new_low`, which `trend` doesn't call. Still, a run is improving
+// just when the page shows one of its last three readings as a new low.
+pub proof fn new_lows_explain_the_trend(readings: [Reading]) {
   require readings.size > 0
 
   claim (trend(readings) == :improving)

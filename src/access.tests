@@ -2,7 +2,7 @@ import server/access_test { Customer }
 import server/scenarios { TestClient, anonymous }
 import server/two_worlds
 import ./helpers {
-  ask_about, correct_reading, defend_run, id_of, invited, lab_with_stall, position, readings_of,
+  ask_about, case_seen_by, correct_reading, defend_run, id_of, invited, lab_with_stall, readings_of,
   resume_run, run_with, signed_in, stop_run, withdraw_request,
 }
 import ./main { play }
@@ -45,7 +45,7 @@ test "a colleague can't tell that an owner has been asked, or what they answered
     ((kaisa, aino, id), bo) = (lab_with_stall(), invited("bo"))
     _ = worlds.secretly(owner: aino, outsiders: [bo, anonymous()], () => {
       ask_about(kaisa, id, "Is it stuck?")
-      aino.post_call(Server.requests.defend(position(aino, id), "It will turn"))
+      aino.post_call(Server.requests.defend(case_seen_by(aino, id), "It will turn"))
     })
   })
 }

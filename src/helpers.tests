@@ -11,7 +11,7 @@ import ./account
 import ./board { Standing }
 import ./logbook
 import ./people
-import ./requests { Case, Defense, Position }
+import ./requests { Case, CaseStanding, Defense }
 import ./reset
 import ./roles { Role }
 import ./run { Details, Remark }
@@ -64,15 +64,17 @@ pub fn run_with(owner: TestClient, title: Str, errors: Str, ending: Int = 0) -> 
   id
 }
 
-pub fn seen_by(member: TestClient, id: Str) -> Seen<Standing> {
+pub fn run_seen_by(member: TestClient, id: Str) -> Seen<Standing> {
   Seen.of(member.send(Server.board.one(id)).standing)
 }
 
 pub fn stop_run(owner: TestClient, id: Str, remark: Remark = "") {
-  owner.send(Server.runs.stop(seen_by(owner, id), remark))
+  owner.send(Server.runs.stop(run_seen_by(owner, id), remark))
 }
 
-pub fn resume_run(owner: TestClient, id: Str) { owner.send(Server.runs.resume(seen_by(owner, id))) }
+pub fn resume_run(owner: TestClient, id: Str) {
+  owner.send(Server.runs.resume(run_seen_by(owner, id)))
+}
 
 // ## Readings
 
@@ -123,20 +125,20 @@ pub fn case_of(member: TestClient, id: Str) -> Case {
   member.send(Server.requests.about(id)) else panic("they're only a colleague")
 }
 
-pub fn position(member: TestClient, id: Str) -> Seen<Position> {
+pub fn case_seen_by(member: TestClient, id: Str) -> Seen<CaseStanding> {
   Seen.of(case_of(member, id).position)
 }
 
 pub fn ask_about(leader: TestClient, id: Str, text: Remark = "") {
-  leader.send(Server.requests.ask(position(leader, id), text))
+  leader.send(Server.requests.ask(case_seen_by(leader, id), text))
 }
 
 pub fn withdraw_request(leader: TestClient, id: Str) {
-  leader.send(Server.requests.withdraw(position(leader, id)))
+  leader.send(Server.requests.withdraw(case_seen_by(leader, id)))
 }
 
 pub fn defend_run(owner: TestClient, id: Str, text: Defense) {
-  owner.send(Server.requests.defend(position(owner, id), text))
+  owner.send(Server.requests.defend(case_seen_by(owner, id), text))
 }
 
 // ## Whole labs

@@ -6,7 +6,7 @@ import server/backend { Now, Tx, User }
 import server/private_rows { Private }
 import ./archive
 import ./board { Standing }
-import ./requests { Defense, Position }
+import ./requests { CaseStanding, Defense }
 import ./review
 import ./roles { Role }
 import ./run { Remark }
@@ -127,15 +127,15 @@ pub fn review_hides(edit db: State, secret: Secret, user: User, now: Now) -> Pro
 
 // ## Mutations
 
-// The ones that look at what's been said.
-pub type Attempt =
-  | ask(Seen<Position>, Remark)
-  | withdraw(Seen<Position>)
-  | defend(Seen<Position>, Defense)
+// A colleague's call to one of the mutations that look at what's been said.
+pub type Probe =
+  | ask(Seen<CaseStanding>, Remark)
+  | withdraw(Seen<CaseStanding>)
+  | defend(Seen<CaseStanding>, Defense)
   | stop(Seen<Standing>, Remark)
   | delete(Text)
 
-fn Attempt.run_id(self) -> Str {
+fn Probe.run_id(self) -> Str {
   match self {
     :ask(seen, _) | :withdraw(seen) | :defend(seen, _) => seen.value.run.id
     :stop(seen, _) => seen.value.id
@@ -143,7 +143,7 @@ fn Attempt.run_id(self) -> Str {
   }
 }
 
-fn Attempt.make(self, edit db: State, edit tx: Tx) {
+fn Probe.make(self, edit db: State, edit tx: Tx) {
   match self {
     :ask(seen, text) => requests.ask(edit db, edit tx, seen, text)
     :withdraw(seen) => requests.withdraw(edit db, edit tx, seen)
@@ -153,19 +153,19 @@ fn Attempt.make(self, edit db: State, edit tx: Tx) {
   }
 }
 
-// A colleague who tries one of those on that run is refused, and in the same words either way.
+// A colleague who probes that run is refused, and in the same words either way.
 pub fn refusal_hides(
   edit db: State,
   said: Private<Thread>?,
   edit tx: Tx,
-  attempt: Attempt,
+  probe: Probe,
 ) -> ProofOnly<Bool> fails nothing {
   claim result
 
-  secret = Secret { run_id: attempt.run_id(), said }
+  secret = Secret { run_id: probe.run_id(), said }
   if secret.is_open_to(db, tx.user_id, tx.role) { return proof_only(true) }
-  before = outcome(() => attempt.make(edit db, edit tx))
+  before = outcome(() => probe.make(edit db, edit tx))
   secret.put_in(edit db)
-  after = outcome(() => attempt.make(edit db, edit tx))
+  after = outcome(() => probe.make(edit db, edit tx))
   proof_only(before is :refused(_) and identical(before, after))
 }

@@ -2,7 +2,7 @@ import calls { Edit }
 import server/scenarios { TestClient, checkpoint, kill, last_as_reply, set_peer, start, wait }
 import ../share/samples { figure }
 import ./helpers {
-  ask_about, converge, defend_run, details, id_of, lab_with_stall, position, remove_reading,
+  ask_about, case_seen_by, converge, defend_run, details, id_of, lab_with_stall, remove_reading,
   resume_run, signed_in, stop_run, withdraw_request,
 }
 import ./main { play }
@@ -15,7 +15,7 @@ test "the owner gets one mail for a request, with a link and without its words" 
   play(() => {
     (kaisa, aino, id) = lab_with_stall()
     since = checkpoint()
-    asking = Server.requests.ask(position(kaisa, id), "Between us")
+    asking = Server.requests.ask(case_seen_by(kaisa, id), "Between us")
     kaisa.send(asking)
     expect kaisa.send(asking) fails e and e.message == "Its owner has already been asked."
     wait(1m)

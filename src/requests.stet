@@ -22,14 +22,18 @@ pub data ShownMessage { author: Text, age: Age, act: Act, text: Text }
 pub data Case {
   run: RunSummary,
   messages: List<ShownMessage>,
-  position: Position,
+  position: CaseStanding,  // Open tabs and scripts read this by its name, so that stays.
   may_ask: Bool,
   may_withdraw: Bool,
   may_answer: Bool,
 }
 
 // What someone saw of a case when they chose what to say.
-pub data Position { run: Standing, message_count: Int }
+pub data CaseStanding { run: Standing, message_count: Int }
+
+fn CaseStanding.new(db: State, id: Str, run: Run, said: Thread) -> CaseStanding {
+  CaseStanding { run: Standing(db, id, run), message_count: said.messages.size }
+}
 
 // Gives none to a colleague, whether or not anything has been asked.
 export query about(user: User, db: State, now: Now, id: Text) -> Case? {
@@ -76,26 +80,26 @@ pub fn case_for(db: State, user: User, id: Str, run: Run, now: Moment) -> Case? 
       act: it.act,
       text: it.text,
     }),
-    position: Position { run: Standing(db, id, run), message_count: said.messages.size },
+    position: CaseStanding(db, id, run, said),
     may_ask: is_running and said.allows(party, :asked) and not db.departures.has(run.owner_id),
     may_withdraw: is_running and said.allows(party, :withdrew),
     may_answer: is_running and said.allows(party, :defended),
   }
 }
 
-export mutation ask(edit db: State, edit tx: Tx, seen: Seen<Position>, text: Remark = "") {
+export mutation ask(edit db: State, edit tx: Tx, seen: Seen<CaseStanding>, text: Remark = "") {
   say(edit db, edit tx, seen, :asked, text)
 }
 
-export mutation withdraw(edit db: State, edit tx: Tx, seen: Seen<Position>) {
+export mutation withdraw(edit db: State, edit tx: Tx, seen: Seen<CaseStanding>) {
   say(edit db, edit tx, seen, :withdrew, "")
 }
 
-export mutation defend(edit db: State, edit tx: Tx, seen: Seen<Position>, text: Defense) {
+export mutation defend(edit db: State, edit tx: Tx, seen: Seen<CaseStanding>, text: Defense) {
   say(edit db, edit tx, seen, :defended, text)
 }
 
-fn say(edit db: State, edit tx: Tx, seen: Seen<Position>, act: Act, text: Remark) {
+fn say(edit db: State, edit tx: Tx, seen: Seen<CaseStanding>, act: Act, text: Remark) {
   id = seen.value.run.id
   (run, said) = access.thread_to_add_to(db, tx, id, act)
   logbook_rules.check_running(run)
@@ -106,7 +110,7 @@ fn say(edit db: State, edit tx: Tx, seen: Seen<Position>, act: Act, text: Remark
     fail calls.invalid("No request is waiting. It may have been answered or withdrawn.")
   }
 
-  seen.check_unchanged(Position { run: Standing(db, id, run), message_count: said.messages.size })
+  seen.check_unchanged(CaseStanding(db, id, run, said))
   db.threads.put(id, Private(run.owner_id, with_message(said, tx, act, text)))
 
   // If the mail has been held up until the request is over, it isn't sent.

@@ -4,8 +4,8 @@ import test_tabs { css }
 import server/scenarios { TestClient, becomes_true, wait }
 import ../share/samples { figure }
 import ./helpers {
-  ask_about, badges, card_titles, case_of, converge, defend_run, enter_reading, id_of, invited,
-  lab_with_stall, position, remove_reading, run_with, seen_by, signed_in, stop_run,
+  ask_about, badges, card_titles, case_of, case_seen_by, converge, defend_run, enter_reading, id_of,
+  invited, lab_with_stall, remove_reading, run_seen_by, run_with, signed_in, stop_run,
   withdraw_request,
 }
 import ./logbook
@@ -35,13 +35,13 @@ test "a request changes nothing about a run, however long it waits, until the ow
 test "only a leader asks or withdraws, and only the owner answers" {
   play(() => {
     ((kaisa, aino, id), bo) = (lab_with_stall(), invited("bo"))
-    asking = Server.requests.ask(position(kaisa, id))
+    asking = Server.requests.ask(case_seen_by(kaisa, id))
     for other in [copy aino, copy bo] { expect other.send(asking) fails e and e.kind is :forbidden }
     expect defend_run(aino, id, "Unasked") fails e
       and e.message.starts_with("No request is waiting.")
 
     kaisa.send(asking)
-    seen = position(kaisa, id)
+    seen = case_seen_by(kaisa, id)
     for other in [copy aino, copy bo] {
       expect other.send(Server.requests.withdraw(seen)) fails e and e.kind is :forbidden
     }
@@ -65,7 +65,7 @@ test "a leader can't be rid of a request about their own run without answering" 
 test "a leader can't ask without having seen the latest reading" {
   play(() => {
     (kaisa, aino, id) = lab_with_stall()
-    asking = Server.requests.ask(position(kaisa, id))
+    asking = Server.requests.ask(case_seen_by(kaisa, id))
     aino.send(Server.logbook.record(id, 500, figure("0.5")))
     expect kaisa.send(asking) fails e and e.code == "changed_elsewhere"
   })
@@ -75,7 +75,7 @@ test "a defense isn't taken as the answer to a later request" {
   play(() => {
     (kaisa, aino, id) = lab_with_stall()
     ask_about(kaisa, id, "Is it stuck?")
-    late_answer = Server.requests.defend(position(aino, id), "No")
+    late_answer = Server.requests.defend(case_seen_by(aino, id), "No")
     withdraw_request(kaisa, id)
     ask_about(kaisa, id, "Do you still need it?")
     expect aino.send(late_answer) fails e and e.code == "changed_elsewhere"
@@ -124,7 +124,7 @@ test "if two leaders ask as the owner stops, no request is doubled or left waiti
   play(() => {
     ((kaisa, aino, id), admin) = (lab_with_stall(), signed_in("admin"))
     (asking, stopping) =
-      (Server.requests.ask(position(kaisa, id)), Server.runs.stop(seen_by(aino, id)))
+      (Server.requests.ask(case_seen_by(kaisa, id)), Server.runs.stop(run_seen_by(aino, id)))
     replies = simulate(only: [], () => tasks.map_index(3, i => match i {
       0 => kaisa.post_call(asking)
       1 => admin.post_call(asking)

@@ -3,8 +3,8 @@ import server/scenarios { anonymous, move_clock }
 import ../share/samples { day, figure }
 import ./archive
 import ./helpers {
-  card_titles, column, details, invited, remove_reading, resume_run, run_with, seen_by, signed_in,
-  stop_run,
+  card_titles, column, details, invited, remove_reading, resume_run, run_seen_by, run_with,
+  signed_in, stop_run,
 }
 import ./logbook
 import ./main { play }
@@ -95,7 +95,7 @@ test "a late stop doesn't undo a resume, or pass over a new reading" with scenar
   play(() => {
     aino = invited("aino")
     id = run_with(aino, "Ozone", "1 2 3 4")
-    late_stop = Server.runs.stop(seen_by(aino, id))
+    late_stop = Server.runs.stop(run_seen_by(aino, id))
     if each(true, false) {
       aino.send(Server.logbook.record(id, 500, figure("0.1")))
     } else {
@@ -112,7 +112,7 @@ test "a late resume doesn't undo a second stop, or a late edit a newer one" with
     aino = invited("aino")
     id = run_with(aino, "Ozone", "5")
     stop_run(aino, id)
-    late_resume = Server.runs.resume(seen_by(aino, id))
+    late_resume = Server.runs.resume(run_seen_by(aino, id))
     resume_run(aino, id)
     stop_run(aino, id)
     expect aino.send(late_resume) fails e and e.code == "changed_elsewhere"

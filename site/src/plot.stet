@@ -64,7 +64,7 @@ fn Scale.place(self, value: F64) -> F64 {
   (margin + (100.0 - 2.0 * margin) * (value - @first) / (@last - @first)).round_to(2)
 }
 
-// Marks the powers of ten, or just the two ends if the range is too narrow to hold two powers.
+// Labels the powers of ten, or just the two ends if the range is too narrow to hold two powers.
 fn error_ticks(scale: Scale, lowest: Figure, highest: Figure) -> List<Tick> {
   top = scale.first.floor().to_int_clamped(-30, 30)
   bottom = scale.last.ceil().to_int_clamped(-30, 30)
@@ -82,7 +82,7 @@ fn error_ticks(scale: Scale, lowest: Figure, highest: Figure) -> List<Tick> {
   ticks
 }
 
-// Marks the readings' own totals, from the latest back, and skips any that would be crowded.
+// Labels the readings' own totals, from the latest back, and skips any that would be crowded.
 fn step_ticks(points: [Point]) -> List<Tick> {
   var ticks = List<Tick>()
   for point in reverse points {

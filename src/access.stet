@@ -38,7 +38,7 @@ pub fn past(db: State, _user: User) -> List<(Text, Run)> {
 }
 
 // Nobody can stop the runs of someone who has left, so they would head the leaders' list for ever.
-fn is_on_board(db: State, saved: Run) -> Bool {
+pub fn is_on_board(db: State, saved: Run) -> Bool {
   saved.stage() is :running and not db.departures.has(saved.owner_id)
 }
 

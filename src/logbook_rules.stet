@@ -30,7 +30,7 @@ pub fn with_reading(run: Run, reading: Reading, today: time.Date) -> Readings {
 
   // This comes first, since the reading that's repeated may have converged or filled the run.
   check_not_repeated(reading, run.readings)
-  check_running(run)
+  run.check_running()
   if run.readings.size >= max_readings {
     fail calls.invalid("A run can have at most 1,000 readings. Go on with it as a new run.")
   }
@@ -95,14 +95,6 @@ table merged(passed_on: Restart?, own: Restart?) -> Restart? {
   none | _                  => own
   _    | some(:new_attempt) => own
   _    | _                  => passed_on
-}
-
-pub fn check_running(run: Run) {
-  match run.stage() {
-    :running => {}
-    :converged => fail calls.invalid("This run has already converged.")
-    :stopped => fail calls.invalid("This run has been stopped.")
-  }
 }
 
 // An unmarked repeat is refused by `check_follows`, since its step doesn't rise.

@@ -4,6 +4,7 @@ import error
 import smtp
 import server/jobs
 import server/mail
+import ./access
 import ./mail_settings { Mailer }
 import ./state { database }
 
@@ -30,11 +31,11 @@ fn send(mailer: Mailer, site_url: Href, run_id: Str) {
   claim if succeeds { jobs.require_sent returned _ }
 
   run = database.state().runs.get(run_id) else panic("a run that was asked about isn't deleted")
-  owner = database.members().get(run.owner_id) else panic("an account that has runs isn't removed")
 
   // The request needs no answer for now, but will again if the run comes back to the board.
-  if owner.disabled or run.stage() is not :running { fail jobs.again_in(5m) }
+  if not access.is_on_board(database.state(), run) { fail jobs.again_in(5m) }
 
+  owner = database.members().get(run.owner_id) else panic("an account that has runs isn't removed")
   address = smtp.Address.parse_international(owner.name)
     else fail error.other("mail: the address of a run's owner can't be read")
   link: Href = "{site_url}/runs/{run_id}"

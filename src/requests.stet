@@ -7,7 +7,6 @@ import ./access
 import ./account
 import ./age { Age }
 import ./board { RunSummary, Standing }
-import ./logbook_rules
 import ./request_mail { RequestMails }
 import ./roles { Role }
 import ./run { Remark, Run }
@@ -102,7 +101,7 @@ export mutation defend(edit db: State, edit tx: Tx, seen: Seen<CaseStanding>, te
 fn say(edit db: State, edit tx: Tx, seen: Seen<CaseStanding>, act: Act, text: Remark) {
   id = seen.value.run.id
   (run, said) = access.thread_to_add_to(db, tx, id, act)
-  logbook_rules.check_running(run)
+  run.check_running()
   if act is :asked {
     if said.is_waiting() { fail calls.invalid("Its owner has already been asked.") }
     if db.departures.has(run.owner_id) { fail calls.invalid("Its owner has left the lab.") }

@@ -1,4 +1,5 @@
 // A calculation, as it's saved.
+import calls
 import time
 import server/store
 import ../share/figure { Figure }
@@ -69,6 +70,14 @@ pub fn Run.stage(self) -> Stage {
 
   if @stopped_at is not none { return :stopped }
   if has_converged(@readings, @details.target) { :converged } else { :running }
+}
+
+pub fn Run.check_running(self) {
+  match @stage() {
+    :running => {}
+    :converged => fail calls.invalid("This run has already converged.")
+    :stopped => fail calls.invalid("This run has been stopped.")
+  }
 }
 
 pub fn Run.label(self, today: time.Date) -> Label {

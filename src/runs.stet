@@ -4,7 +4,6 @@ import server/backend { Tx }
 import ./access
 import ./board { Standing }
 import ./lab_time
-import ./logbook_rules
 import ./requests
 import ./run { Details, Remark, Run }
 import ./state { State }
@@ -49,7 +48,7 @@ export mutation stop(edit db: State, edit tx: Tx, seen: Seen<Standing>, remark: 
 
   id = seen.value.id
   var run = access.own_run(db, tx, id)
-  logbook_rules.check_running(run)
+  run.check_running()
   seen.check_unchanged(Standing(db, id, run))
   run.stopped_at = tx.now
   db.runs.put(id, run)

@@ -50,7 +50,7 @@ test "a colleague can't tell that an owner has been asked, or what they answered
   })
 }
 
-// List what a lower role may use after `except`, so that a route that's added later is refused too.
+// What a leader may use comes after `except`, so that a route that's added later is refused too.
 const only_for_admins = """
   /_calls/people/* except /_calls/people/list /_calls/people/invite /_calls/people/withdraw
   /_calls/people/set_disabled

@@ -14,14 +14,13 @@ import ./review
 import ./runs
 import ./state { database }
 
-// To keep one user from filling the server, add `calls_per_tenant` (`stet doc OVERLOAD`).
 pub fn config() -> http.Config {
   http.Config {
-    logged_params: ["id"],  // The log shows each mutation's id, so it mustn't be a secret.
+    logged_params: ["id"],  // No id of a run or a person is a secret, so the log can show it.
   }
 }
 
-// A file's add_routes serves its queries and mutations.
+// Serves each file's queries and mutations, and starts the two jobs that send mail.
 pub fn add(edit router: backend.Router) {
   account.add_routes(edit router)
   archive.add_routes(edit router)

@@ -3,74 +3,31 @@
 
 It takes minutes, so the gate doesn't run it. Its last lines name the steps that it couldn't try.
 """
-import json
 import os
-import re
 import socket
 import subprocess
+import sys
 import tempfile
-import time
-import urllib.request
-import uuid
-from contextlib import contextmanager
 from pathlib import Path
 
-PASSWORD = "a-long-test-password"
+PROJECT = Path(__file__).resolve().parent.parent
+sys.path.insert(0, str(PROJECT / "test"))
+
+from lab_client import FIRST_ADMIN, PASSWORD, serving
 
 with socket.socket() as probe:
     probe.bind(("127.0.0.1", 0))
     PORT = probe.getsockname()[1]
-URL = f"http://127.0.0.1:{PORT}"
 
 
-class Client:
-    cookie = ""
-
-    def call(self, export, **arguments):
-        headers = {
-            "content-type": "application/json",
-            "origin": URL,
-            "cookie": self.cookie,
-            "idempotency-key": str(uuid.uuid4()),
-        }
-        request = urllib.request.Request(f"{URL}/_calls/{export}", json.dumps(arguments).encode(), headers)
-        with urllib.request.urlopen(request, timeout=30) as reply:
-            given = reply.headers.get_all("set-cookie", [])
-            self.cookie = "; ".join(line.split(";")[0] for line in given) or self.cookie
-            return json.load(reply)
-
-
-def signed_in(name):
-    client = Client()
-    client.call("account/sign_in", email=f"{name}@example.com", password=PASSWORD)
-    return client
-
-
-def logged(pattern):
-    for _ in range(300):
-        if found := re.search(pattern, Path("server.log").read_text()):
-            return found
-        time.sleep(0.1)
-    raise AssertionError(f"the server never logged {pattern}:\n{Path('server.log').read_text()}")
-
-
-@contextmanager
 def released_server(**settings):
     settings |= {
-        "PORT": str(PORT),
         "STET_BEHIND_PROXY": "none",
         "SMTP": "log",
         "MAIL_FROM": "app@example.com",
-        "SITE_URL": URL,
+        "SITE_URL": f"http://127.0.0.1:{PORT}",
     }
-    with open("server.log", "w") as log:
-        process = subprocess.Popen(["out/main"], env=os.environ | settings, stdout=log, stderr=log)
-    try:
-        logged("listening")
-        yield
-    finally:
-        process.terminate()
-        process.wait()
+    return serving("out/main", PORT, settings)
 
 
 def deploy():
@@ -83,13 +40,13 @@ def deploy():
     return True
 
 
-def fill_lab():
-    admin = signed_in("admin")
+def fill_lab(server):
+    admin = server.signed_in("admin")
     admin.call("people/invite", name="Aino", email="aino@example.com", role="researcher")
-    Client().call("reset/set_password", code=logged(r"/reset#([\w.~-]+)")[1], password=PASSWORD)
-    aino = signed_in("aino")
-    details = {"title": "Ozone", "method": "", "place": "", "target": "1e-8", "started": "2020-01-01"}
-    run = aino.call("runs/start", details=details)
+    code = server.logged(r"/reset#([\w.~-]+)")[1]
+    server.visitor().call("reset/set_password", code=code, password=PASSWORD)
+    aino = server.signed_in("aino")
+    run = aino.start_run("Ozone")
     for step, error in [(100, "1e-2"), (200, "1e-3"), (300, "4e-3")]:
         aino.call("logbook/record", id=run, step=step, error=error)
     aino.call("logbook/record", id=run, step=40, error="2e-3", restart="continued")
@@ -97,21 +54,20 @@ def fill_lab():
     return run
 
 
-def read_lab(run):
-    people = [signed_in("admin"), signed_in("aino")]
+def read_lab(server, run):
+    people = [server.signed_in("admin"), server.signed_in("aino")]
     return [(it.call("requests/about", id=run), it.call("board/history", id=run)) for it in people]
 
 
-project = Path(__file__).resolve().parent.parent
 with tempfile.TemporaryDirectory() as folder:
-    subprocess.run(["git", "clone", "--quiet", project, folder], check=True)
+    subprocess.run(["git", "clone", "--quiet", PROJECT, folder], check=True)
     os.chdir(folder)
     subprocess.run(["stet", "release", "--verify", "--target", "x86_64-linux-gnu"], check=True)
     is_deployed = deploy()
 
-    with released_server(DATA="data", ADMIN_EMAIL="admin@example.com", ADMIN_PASSWORD=PASSWORD):
-        run = fill_lab()
-        saved = read_lab(run)
+    with released_server(DATA="data", **FIRST_ADMIN) as server:
+        run = fill_lab(server)
+        saved = read_lab(server, run)
         if is_deployed:
             subprocess.run(["out/backup", "--from", "data", "--to", "backup"], check=True)
     subprocess.run(["cp", "-a", "data", "stopped-copy"], check=True)
@@ -122,9 +78,9 @@ with tempfile.TemporaryDirectory() as folder:
     assert case["run"]["label"] == "improving" and len(history) == 1
     assert case["may_answer"] and [it["text"] for it in case["messages"]] == ["Is it stuck?"]
     for backup in ["stopped-copy", "backup"] if is_deployed else ["stopped-copy"]:
-        with released_server(DATA=backup, DATA_THERE="1"):
-            assert read_lab(run) == saved
-            signed_in("aino").call("logbook/record", id=run, step=80, error="1e-4")
+        with released_server(DATA=backup, DATA_THERE="1") as server:
+            assert read_lab(server, run) == saved
+            server.signed_in("aino").call("logbook/record", id=run, step=80, error="1e-4")
 
 print("Passed. The Docker image wasn't tried.")
 if not is_deployed:

@@ -16,13 +16,13 @@ pub Figure is Shown, FromText {
   fn read(text: Str) -> Figure? {
     var plain = text.trim().lower_ascii().replace(",", ".").replace("−", "-")
     for sign in ["×", "x", "*", "·"] { plain = plain.replace(" {sign} ", sign) }
-    for spelling in exponent_spellings { plain = plain.replace(spelling, "e") }
+    for mark in exponent_marks { plain = plain.replace(mark, "e") }
     Figure { value: try Magnitude.of(try plain.to_float()) }
   }
 }
 
 // Other ways to write the "e" of 3.2e-5. Fortran programs print a D.
-const exponent_spellings: [Str] = ["×10^", "x10^", "*10^", "·10^", "d"]
+const exponent_marks: [Str] = ["×10^", "x10^", "*10^", "·10^", "d"]
 
 // As it would be printed, such as 3.2×10⁻⁵. No digit is dropped, since the last may be what makes
 // it a new low.

@@ -126,8 +126,8 @@ To open a backup, start the server with DATA set to that folder and DATA_THERE=1
 
 ### What hasn't been tried
 `slow/put_online.py` follows these steps in a fresh clone. The release, the released server, and opening a copy that was made while it was stopped have all been tried that way. These three steps are untried, since they need Docker or tools that the offline copy of Stet lacks:
-- Nobody has run `stet deploy docker`, or used its Dockerfile or the image.
-- Nobody has run out/backup, or opened a backup that it made.
+- `stet deploy docker` hasn't been tried, and nor have its Dockerfile and the image.
+- out/backup hasn't been run, so no backup that it made has been opened.
 - `--verify` hasn't checked the machine code, so the release ends with "passed, but not verified".
 
 ## Known limits
@@ -142,7 +142,7 @@ These follow from the rules, but may surprise you:
 - A reading that's entered on two devices is saved once, but only the latest reading is compared. A repeat of an earlier one is saved if it follows the other rules, and so is one with the next day's date.
 - An owner can turn a stalled run to Improving by starting a new attempt, or by removing its best reading. Only its history tells a leader why.
 - A figure can't be pasted as the app prints it, so write 3.2×10⁻⁵ as `3.2e-5`. A two-digit year is saved as it's typed, as the year 27.
-- A run's history gives its times by the reader's own clock, where all other dates are Finnish.
+- A run's history gives its times by the reader's own time zone, and not by Finland's.
 - Anyone can take the same name as a colleague.
 - Disabling someone who hasn't accepted their invitation ends their link, so they have to be invited again.
 

@@ -21,8 +21,8 @@ export mutation rename(edit db: State, edit tx: Tx, change: Edit<UserName>) -> U
 export query is_leader(user: User) -> Bool { roles.is_leader(user.role) }
 export query is_admin(user: User) -> Bool { user.role >= Role.admin.rank() }
 
-// The board shows unpublished work, so this only tells a caller why they can't join. No screen
-// calls it. Without its Session, a caller whose own has ended would be told to sign in instead.
+// Always refuses, since the board shows unpublished work. No screen calls it. It takes a Session so
+// that a caller whose own has ended gets the same refusal, and isn't told to sign in.
 export mutation join(
   edit _session: Session,
   name: UserName,
